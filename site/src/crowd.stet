@@ -1,0 +1,96 @@
+// The crowd, and the rule for when each person in it stands.
+import ./seats { Column, Seat, column_count, reach, row_count, seat_count }
+import ./stadium { Stadium, standing_time }
+
+// Nobody follows fewer standing neighbors than this.
+pub const enough_neighbors = 3
+
+// People who stood less than this long ago are slow to get up again, even once they've rested. So a
+// wave that follows another too closely drops back, and waves space themselves out.
+const winded_time = 100
+
+const long_ago = -1000
+
+pub data Spectator { rose_at: Int = long_ago }
+
+pub type Crowd { pub readonly stadium: Stadium, pub readonly now: Int, spectators: List<Spectator> }
+
+pub fn Crowd.new(take stadium: Stadium) -> Crowd {
+  Crowd { stadium, now: 0, spectators: List.filled(seat_count, Spectator {}) }
+}
+
+pub fn Crowd.time_since_rising(self, seat: Seat) -> Int { @now - @spectators[seat.index()].rose_at }
+
+pub fn Crowd.is_standing(self, seat: Seat) -> Bool { @time_since_rising(seat) < standing_time }
+
+// How long it will be until this person can stand again. It's 0 or less once they can.
+pub fn Crowd.rest_left(self, seat: Seat) -> Int {
+  standing_time + @stadium.rest_for(seat) - @time_since_rising(seat)
+}
+
+pub fn Crowd.is_rested(self, seat: Seat) -> Bool { @rest_left(seat) <= 0 }
+
+pub fn Crowd.standing_neighbors(self, seat: Seat) -> List<Seat> {
+  seat.neighbors().filter(other => @is_standing(other))
+}
+
+// Moves on by one tick. Everyone decides by what they see now, and then they all rise together.
+pub fn Crowd.step(edit self, is_pressed: Bool) {
+  rising = @find_rising(is_pressed)
+  @now += 1
+  for seat in rising { @spectators[seat.index()] = Spectator { rose_at: @now } }
+}
+
+fn Crowd.find_rising(self, is_pressed: Bool) -> List<Seat> {
+  has_standers = List.filled_by(column_count, column => @has_standers(column))
+  var rising = List<Seat>()
+  for column in 0..column_count {
+    // Most of the crowd is nowhere near a wave, so it saves time to skip them.
+    if not is_pressed and not is_within_reach(column, has_standers) { continue }
+
+    for row in 0..row_count {
+      seat = Seat { column, row }
+      if @will_rise(seat, is_pressed) { rising.push(seat) }
+    }
+  }
+
+  rising
+}
+
+fn is_within_reach(column: Column, is_marked: [Bool]) -> Bool {
+  for other in column - reach..column + reach + 1 {
+    if is_marked[seats.wrap(other)] { return true }
+  }
+
+  false
+}
+
+fn Crowd.has_standers(self, column: Column) -> Bool {
+  for row in 0..row_count {
+    if @is_standing(Seat { column, row }) { return true }
+  }
+
+  false
+}
+
+fn Crowd.will_rise(self, seat: Seat, is_pressed: Bool) -> Bool {
+  if not @is_rested(seat) { return false }
+
+  // The fans keep their eyes on the player, whatever anyone else is doing.
+  if seat.is_fan() { return is_pressed }
+
+  standing = @standing_neighbors(seat)
+  standing.size >= enough_neighbors and @pull_of(standing) >= @hesitation(seat)
+}
+
+// The more neighbors are up, and the longer they've been up, the harder it is to stay seated.
+fn Crowd.pull_of(self, standing: [Seat]) -> Int {
+  standing.sum(other => @time_since_rising(other) + 1)
+}
+
+// How much pull it takes to get this person up. This is what sets the speed of a wave.
+fn Crowd.hesitation(self, seat: Seat) -> Int {
+  shyness = seat.quirk() * 8 / 100
+  weariness = if @time_since_rising(seat) < winded_time { 8 } else { 0 }
+  11 + shyness + weariness
+}

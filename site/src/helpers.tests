@@ -1,0 +1,23 @@
+import ./crowd { Crowd }
+import ./seats { Seat }
+import ./stadium { Span, Stadium }
+
+// The old-timers sit just anticlockwise of the fans, and nothing happens in the match.
+pub const quiet_stadium = Stadium { old_timers: Span { first: 215, width: 8 } }
+
+pub fn press(edit crowd: Crowd) { crowd.step(true) }
+
+pub fn pass(edit crowd: Crowd, ticks: Int) {
+  for _ in 0..ticks { crowd.step(false) }
+}
+
+// Presses twice, the second time while only the old-timers are still tired.
+pub fn launch(edit crowd: Crowd) {
+  press(edit crowd)
+  pass(edit crowd, 55)
+  press(edit crowd)
+}
+
+pub fn standing_seats(crowd: Crowd) -> List<Seat> {
+  seats.all_seats().filter(seat => crowd.is_standing(seat))
+}
