@@ -1,6 +1,8 @@
 // The crowd, and the rule for when each person in it stands.
 import ./seats { Column, Seat, column_count, reach, row_count, seat_count }
 import ./stadium { Stadium, standing_time }
+import ./trail { Origin, Trail }
+import ./waves { Waves }
 
 // Nobody follows fewer standing neighbors than this.
 pub const enough_neighbors = 3
@@ -11,15 +13,25 @@ const winded_time = 100
 
 const long_ago = -1000
 
-pub data Spectator { rose_at: Int = long_ago }
+// When someone last stood up, and the trail that they took then.
+data Spectator { rose_at: Int = long_ago, trail: Trail = Trail.start(Origin { tick: long_ago }) }
 
-pub type Crowd { pub readonly stadium: Stadium, pub readonly now: Int, spectators: List<Spectator> }
+data Rise { seat: Seat, trail: Trail }
+
+pub type Crowd {
+  pub readonly stadium: Stadium,
+  pub readonly now: Int,
+  pub readonly waves: Waves,
+  spectators: List<Spectator>,
+}
 
 pub fn Crowd.new(take stadium: Stadium) -> Crowd {
-  Crowd { stadium, now: 0, spectators: List.filled(seat_count, Spectator {}) }
+  Crowd { stadium, now: 0, waves: Waves(), spectators: List.filled(seat_count, Spectator {}) }
 }
 
 pub fn Crowd.time_since_rising(self, seat: Seat) -> Int { @now - @spectators[seat.index()].rose_at }
+
+pub fn Crowd.trail_of(self, seat: Seat) -> Trail { @spectators[seat.index()].trail }
 
 pub fn Crowd.is_standing(self, seat: Seat) -> Bool { @time_since_rising(seat) < standing_time }
 
@@ -36,25 +48,28 @@ pub fn Crowd.standing_neighbors(self, seat: Seat) -> List<Seat> {
 
 // Moves on by one tick. Everyone decides by what they see now, and then they all rise together.
 pub fn Crowd.step(edit self, is_pressed: Bool) {
-  rising = @find_rising(is_pressed)
+  rises = @find_rises(is_pressed)
   @now += 1
-  for seat in rising { @spectators[seat.index()] = Spectator { rose_at: @now } }
+  for rise in rises {
+    @spectators[rise.seat.index()] = Spectator { rose_at: @now, trail: rise.trail }
+    @waves.record(rise.seat, rise.trail)
+  }
 }
 
-fn Crowd.find_rising(self, is_pressed: Bool) -> List<Seat> {
+fn Crowd.find_rises(self, is_pressed: Bool) -> List<Rise> {
   has_standers = List.filled_by(column_count, column => @has_standers(column))
-  var rising = List<Seat>()
+  var rises = List<Rise>()
   for column in 0..column_count {
     // Most of the crowd is nowhere near a wave, so it saves time to skip them.
     if not is_pressed and not is_within_reach(column, has_standers) { continue }
 
     for row in 0..row_count {
       seat = Seat { column, row }
-      if @will_rise(seat, is_pressed) { rising.push(seat) }
+      if @decide(seat, is_pressed) is some(trail) { rises.push(Rise { seat, trail }) }
     }
   }
 
-  rising
+  rises
 }
 
 fn is_within_reach(column: Column, is_marked: [Bool]) -> Bool {
@@ -73,14 +88,25 @@ fn Crowd.has_standers(self, column: Column) -> Bool {
   false
 }
 
-fn Crowd.will_rise(self, seat: Seat, is_pressed: Bool) -> Bool {
-  if not @is_rested(seat) { return false }
+// Returns the trail that this person stands up with, or none if they don't stand up.
+fn Crowd.decide(self, seat: Seat, is_pressed: Bool) -> Trail? {
+  if not @is_rested(seat) { return none }
 
   // The fans keep their eyes on the player, whatever anyone else is doing.
-  if seat.is_fan() { return is_pressed }
+  if seat.is_fan() {
+    if not is_pressed { return none }
+    return @follow(seat, @standing_neighbors(seat)) else Trail.start(Origin { tick: @now })
+  }
 
   standing = @standing_neighbors(seat)
-  standing.size >= enough_neighbors and @pull_of(standing) >= @hesitation(seat)
+  if standing.size < enough_neighbors or @pull_of(standing) < @hesitation(seat) { return none }
+  @follow(seat, standing)
+}
+
+// People join whichever wave has come furthest, so that a passing ripple can't steal its lap.
+fn Crowd.follow(self, seat: Seat, standing: [Seat]) -> Trail? {
+  leader = try standing.max_by(other => @trail_of(other).distance())
+  @trail_of(leader).handed_on(leader, seat)
 }
 
 // The more neighbors are up, and the longer they've been up, the harder it is to stay seated.
