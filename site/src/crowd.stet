@@ -1,7 +1,8 @@
 // The crowd, and the rule for when each person in it stands.
+import ./feeding { Feed }
 import ./seats { Column, Seat, column_count, reach, row_count, seat_count }
 import ./stadium { Stadium, standing_time }
-import ./trail { Origin, Trail }
+import ./trail { Origin, Trail, WaveId }
 import ./waves { Waves }
 
 // Nobody follows fewer standing neighbors than this.
@@ -14,7 +15,10 @@ const winded_time = 100
 const long_ago = -1000
 
 // When someone last stood up, and the trail that they took then.
-data Spectator { rose_at: Int = long_ago, trail: Trail = Trail.start(Origin { tick: long_ago }) }
+data Spectator {
+  rose_at: Int = long_ago,
+  trail: Trail = Trail.start(Origin { tick: long_ago, lasts: 0 }),
+}
 
 data Rise { seat: Seat, trail: Trail }
 
@@ -46,14 +50,27 @@ pub fn Crowd.standing_neighbors(self, seat: Seat) -> List<Seat> {
   seat.neighbors().filter(other => @is_standing(other))
 }
 
+// How much of a full load of energy a wave has, as a percentage.
+pub fn Crowd.energy(self, wave: WaveId) -> Int {
+  (@waves.time_left(wave, @now) * 100).ceil_div(@stadium.stamina)
+}
+
 // Moves on by one tick. Everyone decides by what they see now, and then they all rise together.
 pub fn Crowd.step(edit self, is_pressed: Bool) {
   rises = @find_rises(is_pressed)
+  feed = if is_pressed { feeding.feed_on_offer(self) } else { none }
   @now += 1
   for rise in rises {
     @spectators[rise.seat.index()] = Spectator { rose_at: @now, trail: rise.trail }
     @waves.record(rise.seat, rise.trail)
   }
+
+  if feed is some(given) { @give(given) }
+}
+
+fn Crowd.give(edit self, feed: Feed) {
+  boosted = @waves.time_left(feed.wave, @now) + @stadium.stamina * feed.timing.boost / 100
+  @waves.last_until(feed.wave, @now + min(boosted, @stadium.stamina))
 }
 
 fn Crowd.find_rises(self, is_pressed: Bool) -> List<Rise> {
@@ -95,16 +112,19 @@ fn Crowd.decide(self, seat: Seat, is_pressed: Bool) -> Trail? {
   // The fans keep their eyes on the player, whatever anyone else is doing.
   if seat.is_fan() {
     if not is_pressed { return none }
-    return @follow(seat, @standing_neighbors(seat)) else Trail.start(Origin { tick: @now })
+    fresh = Trail.start(Origin { tick: @now, lasts: @stadium.stamina })
+    return @follow(seat, @standing_neighbors(seat)) else fresh
   }
 
   standing = @standing_neighbors(seat)
-  if standing.size < enough_neighbors or @pull_of(standing) < @hesitation(seat) { return none }
-  @follow(seat, standing)
+  if standing.size < enough_neighbors { return none }
+  trail = try @follow(seat, standing)
+  energy = @energy(trail.wave())
+  if energy > 0 and @pull_of(standing) >= @hesitation(seat, energy) { trail } else { none }
 }
 
 // People join whichever wave has come furthest, so that a passing ripple can't steal its lap.
-fn Crowd.follow(self, seat: Seat, standing: [Seat]) -> Trail? {
+pub fn Crowd.follow(self, seat: Seat, standing: [Seat]) -> Trail? {
   leader = try standing.max_by(other => @trail_of(other).distance())
   @trail_of(leader).handed_on(leader, seat)
 }
@@ -115,8 +135,9 @@ fn Crowd.pull_of(self, standing: [Seat]) -> Int {
 }
 
 // How much pull it takes to get this person up. This is what sets the speed of a wave.
-fn Crowd.hesitation(self, seat: Seat) -> Int {
+fn Crowd.hesitation(self, seat: Seat, energy: Int) -> Int {
   shyness = seat.quirk() * 8 / 100
   weariness = if @time_since_rising(seat) < winded_time { 8 } else { 0 }
-  11 + shyness + weariness
+  boredom = (100 - energy) * 6 / 100
+  9 + shyness + weariness + boredom
 }

@@ -9,12 +9,16 @@ pub const usual_rest = 24
 pub const fans_rest = 30
 pub const old_timers_rest = 92
 
+pub type Stamina = Int where it > 0
+
 // A run of columns, which goes clockwise from the first.
 pub data Span { first: Column, width: Int }
 
 pub fn Span.has(self, column: Column) -> Bool { (column - @first).floor_mod(column_count) < @width }
 
 pub data Stadium {
+  // How long a wave lasts here on a full load of energy.
+  stamina: Stamina = 800,
   // These people need a longer rest than anyone else, so they're the ones to launch a wave beside.
   old_timers: Span? = none,
 }

@@ -5,8 +5,10 @@ import ./seats { Seat }
 
 pub type Heading = clockwise | anticlockwise
 
-// The moment when some people stood without following anyone.
-pub data Origin { tick: Int }
+// The moment when some people stood without following anyone, and how long their energy will last.
+pub data Origin { tick: Int, lasts: Int }
+
+pub fn Origin.spent_at(self) -> Int { @tick + @lasts }
 
 // An origin can send out one wave in each direction.
 pub data WaveId { origin: Origin, heading: Heading }
