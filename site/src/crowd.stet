@@ -75,10 +75,11 @@ fn Crowd.give(edit self, feed: Feed) {
 
 fn Crowd.find_rises(self, is_pressed: Bool) -> List<Rise> {
   has_standers = List.filled_by(column_count, column => @has_standers(column))
+  is_prompted = is_pressed or @stadium.cheer_at(@now) is not none
   var rises = List<Rise>()
   for column in 0..column_count {
     // Most of the crowd is nowhere near a wave, so it saves time to skip them.
-    if not is_pressed and not is_within_reach(column, has_standers) { continue }
+    if not is_prompted and not is_within_reach(column, has_standers) { continue }
 
     for row in 0..row_count {
       seat = Seat { column, row }
@@ -107,20 +108,34 @@ fn Crowd.has_standers(self, column: Column) -> Bool {
 
 // Returns the trail that this person stands up with, or none if they don't stand up.
 fn Crowd.decide(self, seat: Seat, is_pressed: Bool) -> Trail? {
-  if not @is_rested(seat) { return none }
+  if not @is_rested(seat) or not @stadium.is_occupied(seat, @now) { return none }
 
   // The fans keep their eyes on the player, whatever anyone else is doing.
   if seat.is_fan() {
-    if not is_pressed { return none }
-    fresh = Trail.start(Origin { tick: @now, lasts: @stadium.stamina })
-    return @follow(seat, @standing_neighbors(seat)) else fresh
+    return if is_pressed { @lead(seat) } else { none }
   }
 
+  if @join_neighbors(seat) is some(trail) { trail } else { @join_cheer(seat) }
+}
+
+// The fans join a wave if there's one beside them, and otherwise they start their own.
+fn Crowd.lead(self, seat: Seat) -> Trail {
+  fresh = Trail.start(Origin { tick: @now, lasts: @stadium.stamina })
+  @follow(seat, @standing_neighbors(seat)) else fresh
+}
+
+fn Crowd.join_neighbors(self, seat: Seat) -> Trail? {
   standing = @standing_neighbors(seat)
   if standing.size < enough_neighbors { return none }
   trail = try @follow(seat, standing)
   energy = @energy(trail.wave())
   if energy > 0 and @pull_of(standing) >= @hesitation(seat, energy) { trail } else { none }
+}
+
+fn Crowd.join_cheer(self, seat: Seat) -> Trail? {
+  cheer = try @stadium.cheer_at(@now)
+  if not cheer.span.has(seat.column) { return none }
+  Trail.start(Origin { tick: @now, lasts: cheer.lasts })
 }
 
 // People join whichever wave has come furthest, so that a passing ripple can't steal its lap.

@@ -1,6 +1,7 @@
 // Standing as a wave passes gives it fresh energy, and better timing gives it more.
 import ./crowd { Crowd }
 import ./seats { captain }
+import ./stadium { Stadium }
 import ./trail { WaveId }
 
 // The boost is a percentage of a new wave's energy.
@@ -22,9 +23,15 @@ pub fn feed_on_offer(crowd: Crowd) -> Feed? {
   wave = (try crowd.follow(captain, standing)).wave()
   Feed {
     wave,
-    timing: timing_with(standing.size, captain.neighbors().size),
+    timing: timing_with(standing.size, most_standing(crowd.stadium)),
     is_rescue: crowd.energy(wave) < flagging_energy,
   }
+}
+
+// At a tunnel the wave stops short, so only the neighbors on one side can be up.
+fn most_standing(stadium: Stadium) -> Int {
+  neighbors = captain.neighbors().count(seat => stadium.has_seat(seat))
+  if stadium.has_tunnel { neighbors / 2 } else { neighbors }
 }
 
 // The most neighbors are up when the crest of the wave is right over the fans.

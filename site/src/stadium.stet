@@ -1,5 +1,5 @@
 // What makes one stadium play differently from another.
-import ./seats { Column, Seat, column_count }
+import ./seats { Column, Seat, column_count, first_fan_column, last_fan_column, section_width }
 
 // All the times in the rules are in ticks.
 pub const ticks_per_second = 40
@@ -9,6 +9,9 @@ pub const usual_rest = 24
 pub const fans_rest = 30
 pub const old_timers_rest = 92
 
+// People take up to this long to set off for a snack, and the same to come back.
+pub const straggle_time = 60
+
 pub type Stamina = Int where it > 0
 
 // A run of columns, which goes clockwise from the first.
@@ -16,11 +19,46 @@ pub data Span { first: Column, width: Int }
 
 pub fn Span.has(self, column: Column) -> Bool { (column - @first).floor_mod(column_count) < @width }
 
+pub fn sections(first: Int, count: Int) -> Span {
+  Span { first: seats.wrap(first * section_width), width: count * section_width }
+}
+
+pub type Team = home | away
+pub type Cause = goal(Team) | near_miss(Team) | drums
+
+// The match brings a span of the crowd to its feet. The ripples from that spread for `lasts` ticks.
+pub data Cheer { tick: Int, cause: Cause, span: Span, lasts: Int }
+
+// Most of a span goes for a snack. Everyone in the first `rows_left` rows stays, with a few behind.
+pub data SnackBreak { from: Int, until: Int, span: Span, rows_left: Int }
+
+pub fn SnackBreak.empties(self, seat: Seat, tick: Int) -> Bool {
+  if not @span.has(seat.column) or seat.is_fan() { return false }
+  quirk = seat.quirk()
+  seat.row >= @rows_left + quirk % 3 and @from <= tick - quirk * straggle_time / 100 < @until
+}
+
 pub data Stadium {
   // How long a wave lasts here on a full load of energy.
   stamina: Stamina = 800,
   // These people need a longer rest than anyone else, so they're the ones to launch a wave beside.
   old_timers: Span? = none,
+  // The fans sit on a balcony over the players' tunnel, which no wave can cross without them.
+  has_tunnel: Bool = false,
+  cheers: List<Cheer> = [],
+  snack_breaks: List<SnackBreak> = [],
+}
+
+pub fn Stadium.has_seat(self, seat: Seat) -> Bool {
+  not (@has_tunnel and first_fan_column <= seat.column <= last_fan_column) or seat.is_fan()
+}
+
+pub fn Stadium.is_occupied(self, seat: Seat, tick: Int) -> Bool {
+  @has_seat(seat) and not @snack_breaks.any(snack => snack.empties(seat, tick))
+}
+
+pub fn Stadium.cheer_at(self, tick: Int) -> Cheer? {
+  @cheers.first_where(cheer => cheer.tick == tick)
 }
 
 pub fn Stadium.is_old_timer(self, seat: Seat) -> Bool {
