@@ -62,7 +62,7 @@ pub fn Crowd.step(edit self, is_pressed: Bool) {
   @now += 1
   for rise in rises {
     @spectators[rise.seat.index()] = Spectator { rose_at: @now, trail: rise.trail }
-    @waves.record(rise.seat, rise.trail)
+    @waves.record(rise.seat, rise.trail, @now)
   }
 
   if feed is some(given) { @give(given) }
@@ -128,8 +128,7 @@ fn Crowd.join_neighbors(self, seat: Seat) -> Trail? {
   standing = @standing_neighbors(seat)
   if standing.size < enough_neighbors { return none }
   trail = try @follow(seat, standing)
-  energy = @energy(trail.wave())
-  if energy > 0 and @pull_of(standing) >= @hesitation(seat, energy) { trail } else { none }
+  if @pull_of(standing) >= @hesitation(seat, @energy(trail.wave())) { trail } else { none }
 }
 
 fn Crowd.join_cheer(self, seat: Seat) -> Trail? {
@@ -138,10 +137,12 @@ fn Crowd.join_cheer(self, seat: Seat) -> Trail? {
   Trail.start(Origin { tick: @now, lasts: cheer.lasts })
 }
 
-// People join whichever wave has come furthest, so that a passing ripple can't steal its lap.
+// People join whichever wave has come furthest, so that a passing ripple can't steal its lap. But
+// they won't join one that's out of energy.
 pub fn Crowd.follow(self, seat: Seat, standing: [Seat]) -> Trail? {
   leader = try standing.max_by(other => @trail_of(other).distance())
-  @trail_of(leader).handed_on(leader, seat)
+  trail = @trail_of(leader).handed_on(leader, seat)
+  if @energy(trail.wave()) > 0 { trail } else { none }
 }
 
 // The more neighbors are up, and the longer they've been up, the harder it is to stay seated.

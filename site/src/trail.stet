@@ -3,7 +3,10 @@
 // up.
 import ./seats { Seat }
 
-pub type Heading = clockwise | anticlockwise
+pub table Heading | sign: Int {
+  clockwise       | 1
+  anticlockwise   | -1
+}
 
 // The moment when some people stood without following anyone, and how long their energy will last.
 pub data Origin { tick: Int, lasts: Int }

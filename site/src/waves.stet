@@ -1,11 +1,16 @@
 // The record of how far each wave has got, from which the score comes.
 import ./seats { Column, Seat, column_count }
+import ./stadium { standing_time }
 import ./trail { Trail, WaveId }
+
+// A stir that has gone fewer columns than this isn't shown as a wave.
+const shortest_run = 8
 
 pub data Wave {
   // The furthest that any one chain of people has carried it, in columns.
   distance: Int,
   front: Column,
+  moved_at: Int,
   // Nobody follows it after this tick, unless it's fed first.
   spent_at: Int,
 }
@@ -20,12 +25,13 @@ pub fn Waves.new() -> Waves { Waves { all: Map() } }
 pub fn Waves.laps(self) -> Int { @all.values().sum(wave => wave.laps()) }
 
 // Notes that the person in this seat has just stood up.
-pub fn Waves.record(edit self, seat: Seat, trail: Trail) {
-  spent_at = trail.origin.spent_at()
-  edit wave = @all.get_or_insert(trail.wave(), Wave { distance: 0, front: seat.column, spent_at })
+pub fn Waves.record(edit self, seat: Seat, trail: Trail, now: Int) {
+  fresh = Wave { distance: 0, front: seat.column, moved_at: now, spent_at: trail.origin.spent_at() }
+  edit wave = @all.get_or_insert(trail.wave(), fresh)
   if trail.distance() > wave.distance {
     wave.distance = trail.distance()
     wave.front = seat.column
+    wave.moved_at = now
   }
 }
 
@@ -37,4 +43,16 @@ pub fn Waves.time_left(self, id: WaveId, now: Int) -> Int {
 
 pub fn Waves.last_until(edit self, id: WaveId, spent_at: Int) {
   if edit @all.get(id) is some(wave) { wave.spent_at = spent_at }
+}
+
+// The waves that are on the move. One may pause for as long as its leaders stay on their feet.
+pub fn Waves.running(self, now: Int) -> List<(WaveId, Wave)> {
+  var running = List<(WaveId, Wave)>()
+  for id, wave in @all {
+    if wave.distance >= shortest_run and now - wave.moved_at <= standing_time {
+      running.push((id, wave))
+    }
+  }
+
+  running
 }

@@ -1,0 +1,61 @@
+// Reads the crowd around the fans, to tell the player what the button would do right now.
+import ./crowd { Crowd }
+import ./feeding { Feed }
+import ./seats { Seat, captain, first_fan_column, last_fan_column, reach, row_count }
+import ./trail { Heading }
+
+pub type Advice =
+  | resting
+  | feed(Feed)
+  // Standing now would send a ripple into a wave that's nearly here.
+  | wave_coming
+  | launch(Heading)
+  | ripple
+  | neighbors_tired
+
+// A wave that's this many columns away, or fewer, is nearly here.
+const warning_distance = 26
+
+// A ripple takes this long to clear the fans' columns, so a side has to stay tired until then.
+const time_to_clear = 22
+
+// People who will have rested by this time still catch the fans on their feet.
+const time_to_catch = 6
+
+pub fn advise(crowd: Crowd) -> Advice {
+  if not crowd.is_rested(captain) { return :resting }
+  if feeding.feed_on_offer(crowd) is some(feed) { return :feed(feed) }
+  if is_wave_coming(crowd) { return :wave_coming }
+
+  match (readiness(crowd, :anticlockwise), readiness(crowd, :clockwise)) {
+    (:tired, :rested) => :launch(:clockwise)
+    (:rested, :tired) => :launch(:anticlockwise)
+    (:rested | :stirring, :rested | :stirring) => :ripple
+    else => :neighbors_tired
+  }
+}
+
+fn is_wave_coming(crowd: Crowd) -> Bool {
+  crowd.waves.running(crowd.now).any(((id, wave)) => {
+    to_go = seats.offset(wave.front, captain.column) * id.heading.sign
+    0 <= to_go <= warning_distance
+  })
+}
+
+// Those who are stirring are still tired, but not for long enough to stop a ripple.
+pub type Readiness = rested | stirring | tired
+
+pub fn readiness(crowd: Crowd, side: Heading) -> Readiness {
+  waits = seats_beside_fans(side)
+    .filter(seat => crowd.stadium.is_occupied(seat, crowd.now))
+    .map(seat => crowd.rest_left(seat))
+  if waits.all(wait => wait >= time_to_clear) { return :tired }
+  if waits.all(wait => wait <= time_to_catch) { :rested } else { :stirring }
+}
+
+// The strip of seats, from the front row to the back, that a wave has to cross to leave on this
+// side.
+fn seats_beside_fans(side: Heading) -> List<Seat> {
+  first = if side == :clockwise { last_fan_column + 1 } else { first_fan_column - reach }
+  List.filled_by(reach * row_count, i => Seat { column: first + i / row_count, row: i % row_count })
+}
