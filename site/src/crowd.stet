@@ -10,7 +10,7 @@ pub const enough_neighbors = 3
 
 // People who stood less than this long ago are slow to get up again, even once they've rested. So a
 // wave that follows another too closely drops back, and waves space themselves out.
-const winded_time = 100
+const winded_time = 114
 
 const long_ago = -1000
 
@@ -137,12 +137,11 @@ fn Crowd.join_cheer(self, seat: Seat) -> Trail? {
   Trail.start(Origin { tick: @now, lasts: cheer.lasts })
 }
 
-// People join whichever wave has come furthest, so that a passing ripple can't steal its lap. But
-// they won't join one that's out of energy.
+// People join whichever wave has come furthest, so that a passing ripple can't steal its lap.
 pub fn Crowd.follow(self, seat: Seat, standing: [Seat]) -> Trail? {
   leader = try standing.max_by(other => @trail_of(other).distance())
   trail = @trail_of(leader).handed_on(leader, seat)
-  if @energy(trail.wave()) > 0 { trail } else { none }
+  if @waves.can_join(trail, @now) { trail } else { none }
 }
 
 // The more neighbors are up, and the longer they've been up, the harder it is to stay seated.
@@ -155,5 +154,5 @@ fn Crowd.hesitation(self, seat: Seat, energy: Int) -> Int {
   shyness = seat.quirk() * 8 / 100
   weariness = if @time_since_rising(seat) < winded_time { 8 } else { 0 }
   boredom = (100 - energy) * 6 / 100
-  9 + shyness + weariness + boredom
+  10 + shyness + weariness + boredom
 }

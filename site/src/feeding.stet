@@ -1,7 +1,7 @@
 // Standing as a wave passes gives it fresh energy, and better timing gives it more.
 import ./crowd { Crowd }
-import ./seats { captain }
-import ./stadium { Stadium }
+import ./seats { Seat, captain }
+import ./stadium { standing_time }
 import ./trail { WaveId }
 
 // The boost is a percentage of a new wave's energy.
@@ -23,19 +23,15 @@ pub fn feed_on_offer(crowd: Crowd) -> Feed? {
   wave = (try crowd.follow(captain, standing)).wave()
   Feed {
     wave,
-    timing: timing_with(standing.size, most_standing(crowd.stadium)),
+    timing: timing_among(crowd, standing),
     is_rescue: crowd.energy(wave) < flagging_energy,
   }
 }
 
-// At a tunnel the wave stops short, so only the neighbors on one side can be up.
-fn most_standing(stadium: Stadium) -> Int {
-  neighbors = captain.neighbors().count(seat => stadium.has_seat(seat))
-  if stadium.has_tunnel { neighbors / 2 } else { neighbors }
-}
-
-// The most neighbors are up when the crest of the wave is right over the fans.
-fn timing_with(standing: Int, most: Int) -> Timing {
-  if standing * 100 >= most * 65 { return :perfect }
-  if standing * 100 >= most * 30 { :good } else { :scrappy }
+// When the crest of a wave is over the fans, their neighbors are halfway through standing, on
+// average.
+fn timing_among(crowd: Crowd, standing: [Seat]) -> Timing {
+  average = F64(standing.sum(seat => crowd.time_since_rising(seat))) / F64(standing.size)
+  error = (average - F64(standing_time - 1) / 2.0).abs()
+  if error <= 2.0 { :perfect } else if error <= 4.0 { :good } else { :scrappy }
 }

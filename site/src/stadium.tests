@@ -46,7 +46,8 @@ test "a goal's ripple wipes out a wave, and its twin doesn't inherit the lap" {
   pass(edit crowd, 245)
 
   // All that's left is the twin, which has run on to the fans.
-  expect standing_seats(crowd).size > 50 and standing_seats(crowd).all(seat => seat.column < 20)
+  expect standing_seats(crowd).size > 50
+  expect standing_seats(crowd).all(seat => Span { first: 206, width: 20 }.has(seat.column))
   pass(edit crowd, 200)
   expect standing_seats(crowd).is_empty() and crowd.waves.laps() == 0
 }
@@ -70,6 +71,20 @@ test "a snack break slows a wave without stopping it" {
   usual = ticks_to_first_lap(quiet_stadium) else panic("no lap")
   slowed = ticks_to_first_lap(Stadium { ..quiet_stadium, snack_breaks: [snack] })
   expect slowed is some(ticks) and ticks > usual + 10
+}
+
+test "people who come back just behind a wave don't turn it round" {
+  snack = SnackBreak {
+    from: -100,
+    until: 170 + 10 * each(0..8),
+    span: sections(5, 3),
+    rows_left: 2,
+  }
+
+  var crowd = Crowd(Stadium { ..quiet_stadium, snack_breaks: [snack] })
+  launch(edit crowd)
+  pass(edit crowd, 300)
+  expect standing_seats(crowd).size > 50 and standing_seats(crowd).all(seat => seat.column > 150)
 }
 
 test "only the fans can carry a wave over the tunnel" {

@@ -1,5 +1,5 @@
 // The record of how far each wave has got, from which the score comes.
-import ./seats { Column, Seat, column_count }
+import ./seats { Column, Seat, column_count, section_width }
 import ./stadium { standing_time }
 import ./trail { Trail, WaveId }
 
@@ -16,6 +16,11 @@ pub data Wave {
 }
 
 pub fn Wave.laps(self) -> Int { @distance / column_count }
+
+// A wave may pause for as long as its leaders stay on their feet.
+pub fn Wave.is_running(self, now: Int) -> Bool {
+  @distance >= shortest_run and now - @moved_at <= standing_time
+}
 
 pub type Waves { pub readonly all: Map<WaveId, Wave> }
 
@@ -41,17 +46,21 @@ pub fn Waves.time_left(self, id: WaveId, now: Int) -> Int {
   max(spent_at - now, 0)
 }
 
+// Nobody joins a wave that's out of energy, or one that has long gone by. Without the second rule,
+// people who came back from a snack just behind a wave could turn it round on itself.
+pub fn Waves.can_join(self, trail: Trail, now: Int) -> Bool {
+  furthest = @all.get(trail.wave())?.distance else 0
+  @time_left(trail.wave(), now) > 0 and trail.distance() >= furthest - section_width
+}
+
 pub fn Waves.last_until(edit self, id: WaveId, spent_at: Int) {
   if edit @all.get(id) is some(wave) { wave.spent_at = spent_at }
 }
 
-// The waves that are on the move. One may pause for as long as its leaders stay on their feet.
 pub fn Waves.running(self, now: Int) -> List<(WaveId, Wave)> {
   var running = List<(WaveId, Wave)>()
   for id, wave in @all {
-    if wave.distance >= shortest_run and now - wave.moved_at <= standing_time {
-      running.push((id, wave))
-    }
+    if wave.is_running(now) { running.push((id, wave)) }
   }
 
   running

@@ -1,0 +1,59 @@
+// Works out what just happened, for the captions and the sounds. Nothing here affects the crowd.
+import ./advice { Advice }
+import ./crowd { Crowd }
+import ./game { Game }
+import ./seats { Column }
+import ./stadium { Cheer, SnackBreak, standing_time }
+import ./trail { WaveId }
+import ./waves { Wave }
+
+pub type Ending = met_another | faded | fell_at_tunnel | met_tired_people
+
+pub type News =
+  | pressed(Advice)
+  | lap(Column)
+  | wave_ended(Ending, Column)
+  | cheered(Cheer)
+  | snacks_opened(SnackBreak)
+
+// Moves the game on by one tick, and reports on it.
+pub fn step(edit game: Game, is_pressed: Bool) -> List<News> {
+  if game.is_over() { return [] }
+  var news = from_the_match(game.crowd)
+  if is_pressed { news.push(:pressed(game.advice())) }
+
+  before = game.crowd.waves.running(game.crowd.now)
+  game.step(is_pressed)
+  for (id, earlier) in before {
+    wave = game.crowd.waves.all.get(id) else panic("waves stay on record")
+    if wave.laps() > earlier.laps() { news.push(:lap(wave.front)) }
+    if not wave.is_running(game.crowd.now) {
+      news.push(:wave_ended(ending(game.crowd, id, wave), wave.front))
+    }
+  }
+
+  news
+}
+
+fn from_the_match(crowd: Crowd) -> List<News> {
+  var news = List<News>()
+  if crowd.stadium.cheer_at(crowd.now) is some(cheer) { news.push(:cheered(cheer)) }
+  for snack in crowd.stadium.snack_breaks {
+    if snack.from == crowd.now { news.push(:snacks_opened(snack)) }
+  }
+
+  news
+}
+
+fn ending(crowd: Crowd, id: WaveId, wave: Wave) -> Ending {
+  has_met_another = crowd.waves.all.any(
+    (other_id, other) => other_id.heading != id.heading
+      and seats.offset(wave.front, other.front).abs() <= 8
+      and (wave.moved_at - other.moved_at).abs() <= standing_time
+  )
+  if has_met_another { return :met_another }
+  if crowd.energy(id) == 0 { return :faded }
+
+  ahead = seats.Seat { column: seats.wrap(wave.front + id.heading.sign), row: 0 }
+  if crowd.stadium.has_seat(ahead) { :met_tired_people } else { :fell_at_tunnel }
+}
