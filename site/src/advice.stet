@@ -37,7 +37,7 @@ pub fn advise(crowd: Crowd) -> Advice {
 
 fn is_wave_coming(crowd: Crowd) -> Bool {
   crowd.waves.running(crowd.now).any(((id, wave)) => {
-    to_go = seats.offset(wave.front, captain.column) * id.heading.sign
+    to_go = seats.offset(wave.front(), captain.column) * id.heading.sign
     0 <= to_go <= warning_distance
   })
 }

@@ -10,7 +10,9 @@ fn headings_after_press(crowd: Crowd) -> List<Heading> {
   pass(edit trial, 70)
   Heading.all.filter(
     heading => trial.waves.all.any(
-      (id, wave) => id.origin.tick == crowd.now and id.heading == heading and wave.distance > 15
+      (id, wave) => id.origin.tick == crowd.now
+        and id.heading == heading
+        and wave.lead.distance() > 15
     )
   )
 }

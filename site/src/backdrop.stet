@@ -44,10 +44,20 @@ fn draw_pitch(pen: Pen, look: Look) {
   pen.fill_rect(corner.x - 12.0, corner.y - 8.0, pitch_length + 24.0, pitch_breadth + 16.0)
   pen.fill_style = look.stripe
   for stripe in 0..14 by 2 {
-    pen.fill_rect(corner.x + F64(stripe) * pitch_length / 14.0, corner.y, pitch_length / 14.0, pitch_breadth)
+    pen.fill_rect(
+      corner.x + F64(stripe) * pitch_length / 14.0,
+      corner.y,
+      pitch_length / 14.0,
+      pitch_breadth,
+    )
   }
 
-  paint.line(pen, [middle.moved(0.0, -pitch_breadth / 2.0), middle.moved(0.0, pitch_breadth / 2.0)], 1.6, chalk)
+  paint.line(
+    pen,
+    [middle.moved(0.0, -pitch_breadth / 2.0), middle.moved(0.0, pitch_breadth / 2.0)],
+    1.6,
+    chalk,
+  )
   pen.stroke_rect(corner.x, corner.y, pitch_length, pitch_breadth)
   pen.begin_path()
   pen.ellipse(middle.x, middle.y, 52, 44, 0, 0, tau)

@@ -26,14 +26,20 @@ pub fn Bowl.new(squareness: F64) -> Bowl {
   outline = List.filled_by(4001, i => on_outline(F64(i) / 4000.0 * tau, squareness))
   var lengths: List<F64> = [0.0]
   for i in 1..outline.size {
-    lengths.push(lengths[i - 1] + (outline[i].x - outline[i - 1].x).hypot(outline[i].y - outline[i - 1].y))
+    lengths.push(
+      lengths[i - 1] + (outline[i].x - outline[i - 1].x).hypot(outline[i].y - outline[i - 1].y)
+    )
   }
 
   points = List.filled_by(column_count, column => {
     along = lengths[4000] * F64(seats.wrap(column - section_width / 2)) / F64(column_count)
     after = max(lengths.partition_point(length => length <= along), 1)
-    outline[after - 1].toward(outline[after], (along - lengths[after - 1]) / (lengths[after] - lengths[after - 1]))
+    outline[after - 1].toward(
+      outline[after],
+      (along - lengths[after - 1]) / (lengths[after] - lengths[after - 1]),
+    )
   })
+
   Bowl { spokes: List.filled_by(column_count, column => spoke_at(points, column)) }
 }
 
@@ -50,7 +56,8 @@ fn spoke_at(points: [Point], column: Int) -> Spoke {
   Spoke { at: points[column], outward: Point { x: y / x.hypot(y), y: -x / x.hypot(y) } }
 }
 
-// The point where a column's anticlockwise edge meets the front of a row. Rows below 0 are on the track.
+// The point where a column's anticlockwise edge meets the front of a row. Rows below 0 are on the
+// track.
 pub fn Bowl.corner(self, column: Int, row: F64) -> Point {
   spoke = @spokes[seats.wrap(column)]
   rows_back = row - F64(row_count) / 2.0

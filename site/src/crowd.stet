@@ -1,41 +1,38 @@
 // The crowd, and the rule for when each person in it stands.
+import ./fairness { has_enough_neighbors, is_fair, is_linked, is_ready, is_up }
 import ./feeding { Feed }
-import ./seats { Column, Seat, column_count, reach, row_count, seat_count }
+import ./seats { Column, Seat, can_see, column_count, reach, row_count, seat_count }
 import ./stadium { Stadium, standing_time }
 import ./trail { Origin, Trail, WaveId }
 import ./waves { Waves }
 
 // Nobody follows fewer standing neighbors than this.
-pub const enough_neighbors = 3
+const enough_neighbors = 3
 
 // People who stood less than this long ago are slow to get up again, even once they've rested. So a
 // wave that follows another too closely drops back, and waves space themselves out.
 const winded_time = 114
 
-const long_ago = -1000
-
-// When someone last stood up, and the trail that they took then.
-data Spectator {
-  rose_at: Int = long_ago,
-  trail: Trail = Trail.start(Origin { tick: long_ago, lasts: 0 }),
-}
-
-data Rise { seat: Seat, trail: Trail }
+const long_ago = Origin { tick: -1000, lasts: 0 }
 
 pub type Crowd {
   pub readonly stadium: Stadium,
   pub readonly now: Int,
   pub readonly waves: Waves,
-  spectators: List<Spectator>,
+  // For each seat, the trail from when its occupant last stood up.
+  trails: List<Trail>,
 }
+  claim @trails.size == seat_count
+  claim every index, trail in @trails { trail.seat.index() == index and trail.rose_at <= @now }
 
 pub fn Crowd.new(take stadium: Stadium) -> Crowd {
-  Crowd { stadium, now: 0, waves: Waves(), spectators: List.filled(seat_count, Spectator {}) }
+  trails = seats.all_seats().map(seat => Trail.start(long_ago, seat))
+  Crowd { stadium, now: 0, waves: Waves(), trails }
 }
 
-pub fn Crowd.time_since_rising(self, seat: Seat) -> Int { @now - @spectators[seat.index()].rose_at }
+pub fn Crowd.trail_of(self, seat: Seat) -> read Trail { @trails[seat.index()] }
 
-pub fn Crowd.trail_of(self, seat: Seat) -> Trail { @spectators[seat.index()].trail }
+pub fn Crowd.time_since_rising(self, seat: Seat) -> Int { @now - @trail_of(seat).rose_at }
 
 pub fn Crowd.is_standing(self, seat: Seat) -> Bool { @time_since_rising(seat) < standing_time }
 
@@ -47,6 +44,8 @@ pub fn Crowd.rest_left(self, seat: Seat) -> Int {
 pub fn Crowd.is_rested(self, seat: Seat) -> Bool { @rest_left(seat) <= 0 }
 
 pub fn Crowd.standing_neighbors(self, seat: Seat) -> List<Seat> {
+  claim result.size == seat.neighbors().count(other => is_up(other, self))
+
   seat.neighbors().filter(other => @is_standing(other))
 }
 
@@ -57,12 +56,37 @@ pub fn Crowd.energy(self, wave: WaveId) -> Int {
 
 // Moves on by one tick. Everyone decides by what they see now, and then they all rise together.
 pub fn Crowd.step(edit self, is_pressed: Bool) {
+  claim @now == old @now + 1 and identical(@stadium, old @stadium)
+
+  // Nobody stands unless they're rested and prompted.
+  claim every seat: Seat {
+    identical(@trail_of(seat), (old self).trail_of(seat))
+      or is_fair(@trail_of(seat), old self, is_pressed)
+  }
+
+  // A wave only gets further when someone really stands.
+  claim every id, wave in @waves.all {
+    identical(some(wave.lead), (old @waves).all.get(id)?.lead)
+      or is_fair(wave.lead, old self, is_pressed)
+  }
+
   rises = @find_rises(is_pressed)
   feed = if is_pressed { feeding.feed_on_offer(self) } else { none }
   @now += 1
-  for rise in rises {
-    @spectators[rise.seat.index()] = Spectator { rose_at: @now, trail: rise.trail }
-    @waves.record(rise.seat, rise.trail, @now)
+  for trail in rises {
+    invariant @trails.size == seat_count
+    invariant every index, kept in @trails {
+      kept.seat.index() == index
+        and (identical(kept, (old @trails)[index]) or is_fair(kept, old self, is_pressed))
+    }
+
+    invariant every id, wave in @waves.all {
+      identical(some(wave.lead), (old @waves).all.get(id)?.lead)
+        or is_fair(wave.lead, old self, is_pressed)
+    }
+
+    @trails[trail.seat.index()] = trail
+    @waves.record(trail)
   }
 
   if feed is some(given) { @give(given) }
@@ -73,17 +97,18 @@ fn Crowd.give(edit self, feed: Feed) {
   @waves.last_until(feed.wave, @now + min(boosted, @stadium.stamina))
 }
 
-fn Crowd.find_rises(self, is_pressed: Bool) -> List<Rise> {
+fn Crowd.find_rises(self, is_pressed: Bool) -> List<Trail> {
+  claim every rise in result { is_fair(rise, self, is_pressed) }
+
   has_standers = List.filled_by(column_count, column => @has_standers(column))
   is_prompted = is_pressed or @stadium.cheer_at(@now) is not none
-  var rises = List<Rise>()
+  var rises = List<Trail>()
   for column in 0..column_count {
     // Most of the crowd is nowhere near a wave, so it saves time to skip them.
     if not is_prompted and not is_within_reach(column, has_standers) { continue }
 
     for row in 0..row_count {
-      seat = Seat { column, row }
-      if @decide(seat, is_pressed) is some(trail) { rises.push(Rise { seat, trail }) }
+      if @decide(Seat { column, row }, is_pressed) is some(trail) { rises.push(trail) }
     }
   }
 
@@ -108,6 +133,11 @@ fn Crowd.has_standers(self, column: Column) -> Bool {
 
 // Returns the trail that this person stands up with, or none if they don't stand up.
 fn Crowd.decide(self, seat: Seat, is_pressed: Bool) -> Trail? {
+  claim if result is some(rise) { rise.seat == seat and is_fair(rise, self, is_pressed) }
+
+  // The button never fails a fan who's ready.
+  claim if is_pressed and seat.is_fan() and is_ready(seat, self) { result is not none }
+
   if not @is_rested(seat) or not @stadium.is_occupied(seat, @now) { return none }
 
   // The fans keep their eyes on the player, whatever anyone else is doing.
@@ -120,11 +150,17 @@ fn Crowd.decide(self, seat: Seat, is_pressed: Bool) -> Trail? {
 
 // The fans join a wave if there's one beside them, and otherwise they start their own.
 fn Crowd.lead(self, seat: Seat) -> Trail {
-  fresh = Trail.start(Origin { tick: @now, lasts: @stadium.stamina })
+  fresh = Trail.start(Origin { tick: @now, lasts: @stadium.stamina }, seat)
   @follow(seat, @standing_neighbors(seat)) else fresh
 }
 
 fn Crowd.join_neighbors(self, seat: Seat) -> Trail? {
+  claim if result is some(rise) {
+    rise.seat == seat and rise.rose_at == @now + 1 and is_linked(rise, self)
+  }
+
+  claim if result is not none { has_enough_neighbors(seat, self) }
+
   standing = @standing_neighbors(seat)
   if standing.size < enough_neighbors { return none }
   trail = try @follow(seat, standing)
@@ -134,13 +170,18 @@ fn Crowd.join_neighbors(self, seat: Seat) -> Trail? {
 fn Crowd.join_cheer(self, seat: Seat) -> Trail? {
   cheer = try @stadium.cheer_at(@now)
   if not cheer.span.has(seat.column) { return none }
-  Trail.start(Origin { tick: @now, lasts: cheer.lasts })
+  Trail.start(Origin { tick: @now, lasts: cheer.lasts }, seat)
 }
 
 // People join whichever wave has come furthest, so that a passing ripple can't steal its lap.
 pub fn Crowd.follow(self, seat: Seat, standing: [Seat]) -> Trail? {
+  proved require every other in standing { can_see(seat, other) and @is_standing(other) }
+  claim if result is some(rise) {
+    rise.seat == seat and rise.rose_at == @now + 1 and is_linked(rise, self)
+  }
+
   leader = try standing.max_by(other => @trail_of(other).distance())
-  trail = @trail_of(leader).handed_on(leader, seat)
+  trail = @trail_of(leader).handed_on(seat, @now + 1)
   if @waves.can_join(trail, @now) { trail } else { none }
 }
 

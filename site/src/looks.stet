@@ -22,24 +22,54 @@ pub data Look {
 pub fn of(venue: Venue) -> Look {
   match venue {
     :puddle_lane => Look {
-      squareness: 2.9, grass: "#3f9b4f", stripe: "#48a858", track: "#2c7340",
-      concrete: "#3a4050", wall: "#6e4438", home: "#c8453e", away: "#d9dde3",
+      squareness: 2.9,
+      grass: "#3f9b4f",
+      stripe: "#48a858",
+      track: "#2c7340",
+      concrete: "#3a4050",
+      wall: "#6e4438",
+      home: "#c8453e",
+      away: "#d9dde3",
     }
     :harbor_park => Look {
-      squareness: 2.4, grass: "#3c8c55", stripe: "#45985e", track: "#9c4f3e",
-      concrete: "#3d3548", wall: "#54405e", home: "#1f9e8c", away: "#d9667f",
+      squareness: 2.4,
+      grass: "#3c8c55",
+      stripe: "#45985e",
+      track: "#9c4f3e",
+      concrete: "#3d3548",
+      wall: "#54405e",
+      home: "#1f9e8c",
+      away: "#d9667f",
     }
     :tunnel_road => Look {
-      squareness: 4.2, grass: "#2f8448", stripe: "#379151", track: "#23513a",
-      concrete: "#2e333d", wall: "#3d4654", home: "#a03a62", away: "#62a86b",
+      squareness: 4.2,
+      grass: "#2f8448",
+      stripe: "#379151",
+      track: "#23513a",
+      concrete: "#2e333d",
+      wall: "#3d4654",
+      home: "#a03a62",
+      away: "#62a86b",
     }
     :the_cauldron => Look {
-      squareness: 3.4, grass: "#2c8040", stripe: "#348d49", track: "#2b2329",
-      concrete: "#2f252b", wall: "#521d24", home: "#d63a2f", away: "#d9dde3",
+      squareness: 3.4,
+      grass: "#2c8040",
+      stripe: "#348d49",
+      track: "#2b2329",
+      concrete: "#2f252b",
+      wall: "#521d24",
+      home: "#d63a2f",
+      away: "#d9dde3",
     }
     :glacier_bowl => Look {
-      squareness: 2.6, grass: "#79ab94", stripe: "#88b8a2", track: "#cfdfe8",
-      concrete: "#353f4c", wall: "#a9bfcf", home: "#c2562c", away: "#3f9467",
+      squareness: 2.6,
+      grass: "#79ab94",
+      stripe: "#88b8a2",
+      track: "#cfdfe8",
+      concrete: "#353f4c",
+      wall: "#a9bfcf",
+      home: "#c2562c",
+      away: "#3f9467",
     }
   }
 }

@@ -26,9 +26,9 @@ pub fn step(edit game: Game, is_pressed: Bool) -> List<News> {
   game.step(is_pressed)
   for (id, earlier) in before {
     wave = game.crowd.waves.all.get(id) else panic("waves stay on record")
-    if wave.laps() > earlier.laps() { news.push(:lap(wave.front)) }
+    if wave.lead.laps() > earlier.lead.laps() { news.push(:lap(wave.front())) }
     if not wave.is_running(game.crowd.now) {
-      news.push(:wave_ended(ending(game.crowd, id, wave), wave.front))
+      news.push(:wave_ended(ending(game.crowd, id, wave), wave.front()))
     }
   }
 
@@ -48,12 +48,12 @@ fn from_the_match(crowd: Crowd) -> List<News> {
 fn ending(crowd: Crowd, id: WaveId, wave: Wave) -> Ending {
   has_met_another = crowd.waves.all.any(
     (other_id, other) => other_id.heading != id.heading
-      and seats.offset(wave.front, other.front).abs() <= 8
-      and (wave.moved_at - other.moved_at).abs() <= standing_time
+      and seats.offset(wave.front(), other.front()).abs() <= 8
+      and (wave.lead.rose_at - other.lead.rose_at).abs() <= standing_time
   )
   if has_met_another { return :met_another }
   if crowd.energy(id) == 0 { return :faded }
 
-  ahead = seats.Seat { column: seats.wrap(wave.front + id.heading.sign), row: 0 }
+  ahead = seats.Seat { column: seats.wrap(wave.front() + id.heading.sign), row: 0 }
   if crowd.stadium.has_seat(ahead) { :met_tired_people } else { :fell_at_tunnel }
 }

@@ -8,7 +8,8 @@ import ./paint { Pen }
 import ./session
 import ./stands
 
-// The canvas has this many pixels to each unit of the picture, which keeps it sharp on most screens.
+// The canvas has this many pixels to each unit of the picture, which keeps it sharp on most
+// screens.
 const sharpness = 1.5
 
 // What stays the same all match.

@@ -13,7 +13,9 @@ pub fn Point.toward(self, other: Point, share: F64) -> Point {
 }
 
 // A fixed number from 0 to 1 that looks random, for scattering things.
-pub fn scatter(seed: Int) -> F64 { ((F64(seed) * 12.9898).sin_full_range() * 43_758.5453).floor_mod(1.0) }
+pub fn scatter(seed: Int) -> F64 {
+  ((F64(seed) * 12.9898).sin_full_range() * 43_758.5453).floor_mod(1.0)
+}
 
 pub fn disc(pen: Pen, center: Point, radius: F64, color: Str) {
   pen.fill_style = color

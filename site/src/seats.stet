@@ -52,8 +52,22 @@ pub fn offset(from: Column, to: Column) -> Int {
   ahead
 }
 
-// The seats that someone can see. The twelve fans act as one, so they all see what any of them can.
+// The twelve fans act as one, so they all see what any of them can.
+pub spec fn can_see(seat: Seat, other: Seat) -> Bool {
+  if seat.is_fan() {
+    not other.is_fan()
+      and first_fan_column - reach <= other.column <= last_fan_column + reach
+      and first_fan_row - reach <= other.row <= last_fan_row + reach
+  } else {
+    seat != other
+      and offset(seat.column, other.column).abs() <= reach
+      and (seat.row - other.row).abs() <= reach
+  }
+}
+
 pub fn Seat.neighbors(self) -> List<Seat> {
+  claim every other in result { can_see(self, other) }
+
   if @is_fan() {
     seats_around(first_fan_column, last_fan_column, first_fan_row, last_fan_row)
   } else {

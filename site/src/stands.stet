@@ -66,7 +66,9 @@ fn draw_covers(pen: Pen, bowl: Bowl, look: Look, crowd: Crowd, column: Column) {
 fn draw_standing(pen: Pen, bowl: Bowl, crowd: Crowd, standing: [Seat], blend: F64) {
   pen.global_composite_operation = :lighter
   for seat in standing {
-    if seat.row % 4 == 1 { paint.glow(pen, bowl.seat(seat), 38.0, "255 170 40", 0.17 * lift(crowd, seat, blend)) }
+    if seat.row % 4 == 1 {
+      paint.glow(pen, bowl.seat(seat), 38.0, "255 170 40", 0.17 * lift(crowd, seat, blend))
+    }
   }
 
   pen.global_composite_operation = :source_over
@@ -79,7 +81,12 @@ fn draw_person(pen: Pen, at: Point, seat: Seat, lifted: F64) {
   shoulders = at.moved(0.0, -1.0 - 8.0 * lifted)
   shirt = if seat.is_fan() or lifted < 0.6 { looks.gold } else { "#fff3c4" }
   hands = -9.0 * lifted
-  paint.line(pen, [shoulders.moved(-5.0, hands), shoulders.moved(0.0, 3.0), shoulders.moved(5.0, hands)], 1.7, shirt)
+  paint.line(
+    pen,
+    [shoulders.moved(-5.0, hands), shoulders.moved(0.0, 3.0), shoulders.moved(5.0, hands)],
+    1.7,
+    shirt,
+  )
   pen.fill_style = shirt
   pen.fill_rect(at.x - 2.8, shoulders.y, 5.6, at.y + 4.0 - shoulders.y)
   paint.disc(pen, shoulders.moved(0.0, -2.2), 2.4, looks.skin(seat))

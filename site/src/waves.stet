@@ -1,5 +1,5 @@
 // The record of how far each wave has got, from which the score comes.
-import ./seats { Column, Seat, column_count, section_width }
+import ./seats { Column, column_count, section_width }
 import ./stadium { standing_time }
 import ./trail { Trail, WaveId }
 
@@ -7,37 +7,43 @@ import ./trail { Trail, WaveId }
 const shortest_run = 8
 
 pub data Wave {
-  // The furthest that any one chain of people has carried it, in columns.
-  distance: Int,
-  front: Column,
-  moved_at: Int,
+  // The trail of the chain that has carried it furthest.
+  lead: Trail,
   // Nobody follows it after this tick, unless it's fed first.
   spent_at: Int,
 }
 
-pub fn Wave.laps(self) -> Int { @distance / column_count }
+pub fn Wave.front(self) -> Column { @lead.seat.column }
 
 // A wave may pause for as long as its leaders stay on their feet.
 pub fn Wave.is_running(self, now: Int) -> Bool {
-  @distance >= shortest_run and now - @moved_at <= standing_time
+  @lead.distance() >= shortest_run and now - @lead.rose_at <= standing_time
 }
 
 pub type Waves { pub readonly all: Map<WaveId, Wave> }
+  // So no chain is on record twice.
+  claim every id, wave in @all { wave.lead.wave() == id }
 
 pub fn Waves.new() -> Waves { Waves { all: Map() } }
 
-// Each wave's laps are rounded down before they're added, so parts of laps never add up.
-pub fn Waves.laps(self) -> Int { @all.values().sum(wave => wave.laps()) }
+pub fn Waves.laps(self) -> Int {
+  claim result == @all.values().sum(wave => wave.lead.travel.abs() / column_count)
 
-// Notes that the person in this seat has just stood up.
-pub fn Waves.record(edit self, seat: Seat, trail: Trail, now: Int) {
-  fresh = Wave { distance: 0, front: seat.column, moved_at: now, spent_at: trail.origin.spent_at() }
-  edit wave = @all.get_or_insert(trail.wave(), fresh)
-  if trail.distance() > wave.distance {
-    wave.distance = trail.distance()
-    wave.front = seat.column
-    wave.moved_at = now
+  // However many ripples there are, they don't add up to a lap.
+  claim (result == 0) == every _, wave in @all { wave.lead.distance() < column_count }
+
+  @all.values().sum(wave => wave.lead.laps())
+}
+
+// Notes that someone has just stood up with this trail.
+pub fn Waves.record(edit self, trail: Trail) {
+  claim every id, wave in @all {
+    identical(wave.lead, trail) or identical(some(wave), (old @all).get(id))
   }
+
+  edit wave =
+    @all.get_or_insert(trail.wave(), Wave { lead: trail, spent_at: trail.origin.spent_at() })
+  if trail.distance() > wave.lead.distance() { wave.lead = trail }
 }
 
 pub fn Waves.time_left(self, id: WaveId, now: Int) -> Int {
@@ -49,11 +55,15 @@ pub fn Waves.time_left(self, id: WaveId, now: Int) -> Int {
 // Nobody joins a wave that's out of energy, or one that has long gone by. Without the second rule,
 // people who came back from a snack just behind a wave could turn it round on itself.
 pub fn Waves.can_join(self, trail: Trail, now: Int) -> Bool {
-  furthest = @all.get(trail.wave())?.distance else 0
+  furthest = @all.get(trail.wave())?.lead.distance() else 0
   @time_left(trail.wave(), now) > 0 and trail.distance() >= furthest - section_width
 }
 
 pub fn Waves.last_until(edit self, id: WaveId, spent_at: Int) {
+  claim every other: WaveId {
+    identical(@all.get(other)?.lead, (old @all).get(other)?.lead)
+  }
+
   if edit @all.get(id) is some(wave) { wave.spent_at = spent_at }
 }
 

@@ -9,7 +9,7 @@ test "two ripples that cover the whole stadium between them aren't a lap" {
     pass(edit crowd, 200)
   }
 
-  expect crowd.waves.all.values().sum(wave => wave.distance) >= 4 * (column_count - 4)
+  expect crowd.waves.all.values().sum(wave => wave.lead.distance()) >= 4 * (column_count - 4)
   expect crowd.waves.laps() == 0
 }
 
@@ -20,8 +20,8 @@ test "a lap counts when the wave is back where it began, whichever way it went" 
   while crowd.waves.laps() == 0 and crowd.now < 600 { pass(edit crowd, 1) }
 
   expect crowd.waves.laps() == 1
-  wave = crowd.waves.all.values().max_by(wave => wave.distance) else panic("no wave")
-  expect 6 <= wave.front <= 11
+  wave = crowd.waves.all.values().max_by(wave => wave.lead.distance()) else panic("no wave")
+  expect 6 <= wave.front() <= 11
 }
 
 test "a wave is paid once for a lap, though 14 rows of people finish it" {
