@@ -1,3 +1,4 @@
+import ./stadium { Cheer }
 import ./helpers { launch, pass, press, quiet_stadium, standing_seats }
 
 test "nobody stands unprompted" {
@@ -49,4 +50,31 @@ test "with nobody still tired, a second press fares no better than the first" {
   launch(edit crowd)
   pass(edit crowd, 260)
   expect standing_seats(crowd).is_empty()
+}
+
+test "waves wipe each other out wherever they meet, even if one is much weaker" {
+  weak = Cheer {
+    tick: 9 * each(0..3),
+    cause: :drums,
+    span: stadium.sections(each(3..10), 1),
+    lasts: 300,
+  }
+
+  var crowd = Crowd(Stadium { cheers: [weak] }), times_risen = 0
+  for tick in 0..260 {
+    crowd.step(tick == 0)
+    times_risen += standing_seats(crowd).count(seat => crowd.time_since_rising(seat) == 0)
+  }
+
+  expect times_risen == seat_count and standing_seats(crowd).is_empty()
+}
+
+test "skipping the quiet columns never misses anyone" {
+  var crowd = Crowd(quiet_stadium)
+  launch(edit crowd)
+  for _ in 0..360 {
+    expected = seats.all_seats().filter(seat => crowd.decide(seat, false) is not none)
+    expect crowd.find_rises(false).map(rise => rise.seat) == expected
+    pass(edit crowd, 1)
+  }
 }

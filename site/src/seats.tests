@@ -26,3 +26,9 @@ test "the fans all see the same 44 seats, and none of their own" {
   expect captain.neighbors().size == 44
   expect not captain.neighbors().any(seat => seat.is_fan())
 }
+
+test "nobody is counted twice as a neighbor" {
+  for seat in all_seats() {
+    expect Set.of(seat.neighbors()).size == seat.neighbors().size
+  }
+}
