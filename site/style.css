@@ -4,14 +4,13 @@
 
 .game {
   display: grid;
-  grid-template-rows: auto minmax(0, 1fr) auto;
+  grid-template-rows: auto minmax(0, 1fr) 180px auto;
   height: 100dvh;
   background: #0d1220;
 }
 
-#overview {
+canvas {
   display: block;
   width: 100%;
   height: 100%;
-  object-fit: contain;
 }

@@ -1,3 +1,4 @@
+import ./close_up { CloseUp }
 import ./overview { Overview }
 import ./session
 
@@ -5,6 +6,7 @@ view Page() {
   <main class="game dark">
     <p id="laps">{session.game.laps()}</p>
     <div class="stage"><Overview/></div>
+    <CloseUp/>
     <button on.click={session.press()}>"Stand"</button>
   </main>
 }

@@ -79,7 +79,7 @@ fn draw_tunnel(pen: Pen, bowl: Bowl) {
 
 fn draw_seated(pen: Pen, at: Point, seat: Seat, look: Look, stadium: Stadium) {
   is_old = stadium.is_old_timer(seat)
-  shirt = if seat.is_fan() { looks.gold } else if is_old { "#8a7a66" } else { look.shirt(seat) }
+  shirt = if seat.is_fan() { looks.gold } else if is_old { looks.tweed } else { look.shirt(seat) }
   paint.block(pen, at.moved(0.0, 4.0), 7.4, 5.0, shirt)
   paint.disc(pen, at.moved(0.0, -1.9), 2.2, if is_old { "#eceff4" } else { looks.skin(seat) })
 }

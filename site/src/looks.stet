@@ -5,6 +5,7 @@ import ./venues { Venue }
 
 pub const gold = "#ffd23f"
 pub const tired_blue = "#4f7dff"
+pub const tweed = "#8a7a66"
 pub const danger = "#ff6b6b"
 
 pub data Look {

@@ -7,52 +7,56 @@ import ./looks
 import ./paint { Pen }
 import ./session
 import ./stands
+import ./venues { Venue }
 
-// The canvas has this many pixels to each unit of the picture, which keeps it sharp on most
-// screens.
-const sharpness = 1.5
-
-// What stays the same all match.
-data Scenery { bowl: Bowl, backdrop: HTMLCanvasElement }
-
-fn prepare(game: Game) -> Scenery {
-  look = looks.of(game.venue)
-  shape = Bowl(look.squareness)
-  canvas = document.create_element("canvas")
-  canvas.width = bowl.width * sharpness
-  canvas.height = bowl.height * sharpness
-  if canvas.get_context("2d") is some(pen) {
-    pen.scale(sharpness, sharpness)
-    backdrop.draw(pen, shape, look, game.crowd.stadium)
-  }
-
-  Scenery { bowl: shape, backdrop: canvas }
-}
-
-fn draw(pen: Pen, scenery: Scenery, game: Game, blend: F64) {
-  pen.set_transform(sharpness, 0, 0, sharpness, 0, 0)
-  pen.clear_rect(0, 0, bowl.width, bowl.height)
-  pen.draw_image(scenery.backdrop, 0, 0, bowl.width, bowl.height)
-  stands.draw(pen, scenery.bowl, looks.of(game.venue), game.crowd, blend)
-}
-
-fn animate(canvas: HTMLCanvasElement) {
-  pen = canvas.get_context("2d") else return
-  scenery = prepare(session.game)
-  loop {
-    draw(pen, scenery, session.game, session.blend)
-    _ = await Window.next_frame()
-  }
-}
+// What stays the same until the stadium changes, or the size of the picture does.
+data Scenery { venue: Venue, scale: F64, bowl: Bowl, backdrop: HTMLCanvasElement }
 
 pub view Overview() {
   <canvas
     id="overview"
-    key={session.game.venue}
-    width={(bowl.width * sharpness).to_int_clamped()}
-    height={(bowl.height * sharpness).to_int_clamped()}
     role="img"
     aria-label="{session.game.venue.title}, from above"
     on.mount={await animate(element)}
   ></canvas>
+}
+
+fn animate(canvas: HTMLCanvasElement) {
+  pen = canvas.get_context("2d") else return
+  var scenery = prepare(session.game, 0.1)
+  loop {
+    (width, height) = paint.fit_to_box(canvas)
+    scale = min(width / bowl.width, height / bowl.height)
+    if scenery.venue != session.game.venue or scenery.scale != scale {
+      scenery = prepare(session.game, scale)
+    }
+
+    // The backdrop lands on whole pixels, which keeps it sharp.
+    (left, top) =
+      (((width - bowl.width * scale) / 2.0).floor(), ((height - bowl.height * scale) / 2.0).floor())
+    pen.reset_transform()
+    pen.clear_rect(0, 0, width, height)
+    pen.draw_image(scenery.backdrop, left, top)
+    pen.set_transform(scale, 0, 0, scale, left, top)
+    draw(pen, scenery.bowl, session.game, session.blend)
+    _ = await Window.next_frame()
+  }
+}
+
+fn prepare(game: Game, scale: F64) -> Scenery {
+  look = looks.of(game.venue)
+  plan = Bowl(look.squareness)
+  canvas = document.create_element("canvas")
+  canvas.width = (bowl.width * scale).ceil()
+  canvas.height = (bowl.height * scale).ceil()
+  if canvas.get_context("2d") is some(pen) {
+    pen.scale(scale, scale)
+    backdrop.draw(pen, plan, look, game.crowd.stadium)
+  }
+
+  Scenery { venue: game.venue, scale, bowl: plan, backdrop: canvas }
+}
+
+fn draw(pen: Pen, plan: Bowl, game: Game, blend: F64) {
+  stands.draw(pen, plan, looks.of(game.venue), game.crowd, blend)
 }

@@ -17,6 +17,18 @@ pub fn scatter(seed: Int) -> F64 {
   ((F64(seed) * 12.9898).sin_full_range() * 43_758.5453).floor_mod(1.0)
 }
 
+// Gives a canvas as many pixels as it covers on the screen, and returns its width and height.
+pub fn fit_to_box(canvas: HTMLCanvasElement) -> (F64, F64) {
+  density = window.device_pixel_ratio.clamp(1.0, 2.0)
+  width = (F64(canvas.client_width) * density).to_int_clamped(1, 4096)
+  height = (F64(canvas.client_height) * density).to_int_clamped(1, 4096)
+
+  // Setting either size wipes the canvas, even if it's the same as before.
+  if canvas.width != width { canvas.width = width }
+  if canvas.height != height { canvas.height = height }
+  (F64(width), F64(height))
+}
+
 pub fn disc(pen: Pen, center: Point, radius: F64, color: Str) {
   pen.fill_style = color
   pen.begin_path()

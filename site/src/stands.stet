@@ -1,6 +1,6 @@
 // Draws what the crowd is doing over the backdrop: who's away, who's tired and who's on their feet.
 import browser
-import math { pi, tau }
+import math { pi }
 import ./bowl { Bowl }
 import ./crowd { Crowd }
 import ./looks { Look }

@@ -1,0 +1,162 @@
+// The close-up of the fans and their neighbors, which is what the player times the button by.
+import browser
+import ./crowd { Crowd }
+import ./figure { Figure, Headwear }
+import ./game { Game }
+import ./looks { Look }
+import ./paint { Pen, Point }
+import ./seats { Seat, first_fan_column, first_fan_row, last_fan_column, row_count }
+import ./session
+import ./stadium { Span, standing_time }
+import ./stands
+
+// The picture is scaled to show at least this much. Its origin is at the bottom, below the fans.
+const least_width = 560.0
+const least_height = 166.0
+
+const column_width = 31.0
+const row_height = 31.0
+const board_height = 24.0
+const front_row = first_fan_row
+const fan_columns = Span { first: first_fan_column, width: last_fan_column - first_fan_column + 1 }
+
+const hair_colors = ["#2b2220", "#5a3a26", "#b5762f", "#1a1a1f", "#83452b"]
+
+pub view CloseUp() {
+  <canvas
+    id="close-up"
+    role="img"
+    aria-label="Your twelve fans and their neighbors"
+    on.mount={await animate(element)}
+  ></canvas>
+}
+
+fn animate(canvas: HTMLCanvasElement) {
+  pen = canvas.get_context("2d") else return
+  loop {
+    (width, height) = paint.fit_to_box(canvas)
+    scale = min(width / least_width, height / least_height)
+    pen.set_transform(scale, 0, 0, scale, width / 2.0, height)
+    draw(pen, width / scale, height / scale, session.game, session.blend)
+    _ = await Window.next_frame()
+  }
+}
+
+// The x of a column's left edge. Columns to the left of the top of the ring are negative.
+fn left_of(column: Int) -> F64 {
+  (F64(column - first_fan_column) - F64(fan_columns.width) / 2.0) * column_width
+}
+
+fn foot_of(row: Int) -> F64 { 2.0 - board_height - F64(row - front_row) * row_height }
+
+fn draw(pen: Pen, width: F64, height: F64, game: Game, blend: F64) {
+  look = looks.of(game.venue)
+  pen.fill_style = look.concrete
+  pen.fill_rect(-width / 2.0, -height, width, height)
+
+  to_edge = (width / 2.0 / column_width).ceil().to_int_clamped(0, 60)
+  (first, end) = (first_fan_column - to_edge, last_fan_column + to_edge + 1)
+  back_row = (height / row_height).to_int_clamped(0, row_count - front_row - 1) + front_row
+  for row in reverse front_row..back_row + 1 {
+    draw_step(pen, width, row, game.crowd.stadium.has_tunnel)
+    for column in first..end {
+      seat = Seat { column: seats.wrap(column), row }
+
+      // The rows are staggered, so that faces show between the people in front.
+      stagger = if row % 2 == 0 { 4.0 } else { -3.0 }
+      foot = Point { x: left_of(column) + column_width / 2.0 + stagger, y: foot_of(row) }
+      draw_seat(pen, foot, seat, look, game.crowd, blend)
+    }
+  }
+
+  draw_glow(pen, first, end, game.crowd, blend)
+  draw_board(pen, first, end, game.crowd)
+}
+
+// A wave is as golden here as it is from above.
+fn draw_glow(pen: Pen, first: Int, end: Int, crowd: Crowd, blend: F64) {
+  pen.global_composite_operation = :lighter
+  for column in first..end {
+    lift = stands.lift(crowd, Seat { column: seats.wrap(column), row: front_row + 1 }, blend)
+    center = Point { x: left_of(column) + column_width / 2.0, y: -95.0 }
+    if lift > 0.0 { paint.glow(pen, center, 95.0, "255 185 60", 0.16 * lift) }
+  }
+
+  pen.global_composite_operation = :source_over
+}
+
+// Each step shades all that's behind it, which keeps the eye on the front rows.
+fn draw_step(pen: Pen, width: F64, row: Int, has_tunnel: Bool) {
+  foot = foot_of(row)
+  pen.fill_style = "rgb(8 10 20 / {if row >= seats.last_fan_row { 0.42 } else { 0.0 }})"
+  pen.fill_rect(-width / 2.0, foot - 300.0, width, 300)
+  pen.fill_style = "rgb(0 0 0 / 0.3)"
+  pen.fill_rect(-width / 2.0, foot - 8.0, width, 10)
+  if has_tunnel {
+    pen.fill_style = "#07090f"
+    pen.fill_rect(
+      left_of(first_fan_column),
+      foot - row_height,
+      F64(fan_columns.width) * column_width,
+      row_height + 2.0,
+    )
+  }
+}
+
+fn draw_seat(pen: Pen, foot: Point, seat: Seat, look: Look, crowd: Crowd, blend: F64) {
+  if not crowd.stadium.has_seat(seat) { return }
+  if crowd.is_standing(seat) or crowd.stadium.is_occupied(seat, crowd.now) {
+    figure.draw(pen, foot, figure_for(seat, look, crowd, blend))
+  } else {
+    paint.block(pen, foot, 22.0, 16.0, "rgb(255 255 255 / 0.12)")
+  }
+}
+
+fn figure_for(seat: Seat, look: Look, crowd: Crowd, blend: F64) -> Figure {
+  wait = if crowd.is_standing(seat) { 0 } else { crowd.rest_left(seat) }
+  (shirt, headwear) = outfit(seat, look, crowd)
+  Figure {
+    shirt,
+    skin: looks.skin(seat),
+    headwear,
+    lift: stands.lift(crowd, seat, blend),
+    tiredness: (F64(wait) / 16.0).clamp(0.0, 1.0),
+  }
+}
+
+fn outfit(seat: Seat, look: Look, crowd: Crowd) -> (Str, Headwear) {
+  if seat.is_fan() { return (looks.gold, :bobble_hat) }
+  if crowd.stadium.is_old_timer(seat) { return (looks.tweed, :flat_cap) }
+  (look.shirt(seat), :hair(hair_colors[seat.quirk() / 3 % hair_colors.size]))
+}
+
+// The board along the front names each group, and fills with blue to show how much rest they need.
+fn draw_board(pen: Pen, first: Int, end: Int, crowd: Crowd) {
+  pen.fill_style = "#10141f"
+  pen.fill_rect(left_of(first), -board_height, F64(end - first) * column_width, board_height)
+  pen.fill_style = looks.tired_blue
+  for column in first..end {
+    seat = Seat { column: seats.wrap(column), row: first_fan_row }
+    share = F64(max(crowd.rest_left(seat), 0)) / F64(standing_time + crowd.stadium.rest_for(seat))
+    pen.fill_rect(
+      left_of(column) + 1.0,
+      -board_height * share,
+      column_width - 2.0,
+      board_height * share,
+    )
+  }
+
+  name_group(pen, "YOUR TWELVE", fan_columns, looks.gold)
+  if crowd.stadium.old_timers is some(span) { name_group(pen, "OLD-TIMERS", span, "#e8e2d4") }
+  for span in Set.of(
+    crowd.stadium.cheers.filter(cheer => cheer.cause == :drums).map(cheer => cheer.span)
+  ) {
+    name_group(pen, "DRUMMERS", span, "#ffb4a8")
+  }
+}
+
+fn name_group(pen: Pen, name: Str, span: Span, color: Str) {
+  first = first_fan_column + seats.offset(first_fan_column, span.first)
+  x = left_of(first) + F64(span.width) * column_width / 2.0
+  paint.label(pen, name, Point { x, y: 1.0 - board_height / 2.0 }, 14.0, color)
+}
