@@ -2,15 +2,154 @@
 
 @palette { color: #ffd23f; gray: cool }
 
+:root {
+  --font-size: 16px;
+  --radius: 10px;
+  --gold: #ffd23f;
+  --night: #0d1220;
+  --panel: #131a2c;
+  --edge: #2b3552;
+  --faint: #a9b3cc;
+  background: var(--night);
+}
+
+/* The frame */
+
 .game {
   display: grid;
-  grid-template-rows: auto minmax(0, 1fr) 180px auto;
+  grid-template: auto minmax(0, 1fr) auto / minmax(0, 1fr);
   height: 100dvh;
-  background: #0d1220;
+  color: #f3f5fa;
+  background: var(--night);
 }
+
+.stage {
+  display: grid;
+  grid-template: minmax(0, 1fr) clamp(84px, 20dvh, 220px) / minmax(0, 1fr);
+  min-height: 0;
+  touch-action: manipulation;
+  user-select: none;
+}
+
+.from-above {
+  position: relative;
+  padding: 4px 0 8px;
+  background: radial-gradient(ellipse at 50% 45%, var(--sky-near) 25%, var(--sky-far));
+}
+
+.sky-puddle_lane { --sky-near: #3f7f8f; --sky-far: #16384d }
+.sky-harbor_park { --sky-near: #c9694f; --sky-far: #3b2350 }
+.sky-tunnel_road { --sky-near: #2d3f66; --sky-far: #0d1426 }
+.sky-the_cauldron { --sky-near: #8a2a1f; --sky-far: #1a0a12 }
+.sky-glacier_bowl { --sky-near: #6f93b3; --sky-far: #1c3350 }
 
 canvas {
   display: block;
   width: 100%;
   height: 100%;
+}
+
+/* The scoreboard */
+
+.scoreboard {
+  display: grid;
+  grid-template-columns: 11rem 1fr auto;
+  align-items: center;
+  gap: 0 1.5rem;
+  padding: 0.4rem 1rem;
+}
+
+.fixture h1 { font-size: 1.05rem }
+.fixture p { color: var(--faint); font-size: 0.875rem; white-space: nowrap }
+#clock { display: inline-block; width: 2.2em; color: var(--gold); font-weight: 700 }
+
+.timeline {
+  position: relative;
+  height: 6px;
+  margin: 17px 0;
+  border-radius: 3px;
+  background: var(--edge);
+}
+
+.timeline > div { position: absolute; top: 50%; display: grid; place-items: center }
+.timeline .past { filter: brightness(0.5) }
+.played { height: 6px; translate: 0 -50%; border-radius: 3px; background: var(--gold); transition: width 1s linear }
+.snack { height: 22px; translate: 0 -50%; border-radius: 6px; color: #ffd9ae; background: rgb(190 115 40 / 0.6) }
+.cheer { width: 26px; height: 26px; translate: -50% -50%; border-radius: 50%; color: #fff; background: #c93b4b }
+
+.laps {
+  position: absolute;
+  top: 0.75rem;
+  left: 1rem;
+  display: grid;
+  justify-items: start;
+  font-weight: 600;
+  text-shadow: 0 2px 8px rgb(0 0 0 / 0.6);
+}
+
+#laps {
+  display: inline-block;
+  margin-right: 0.1em;
+  color: var(--gold);
+  font-size: clamp(2.5rem, 10dvh, 5.5rem);
+  font-weight: 900;
+  line-height: 1;
+  animation: pop 0.5s ease-out;
+}
+
+.laps small { color: inherit; font-weight: 400 }
+
+.stars { display: inline-flex; gap: 0.1em; color: rgb(255 255 255 / 0.45) }
+.stars span { display: flex }
+.stars .won { color: var(--gold) }
+.stars .won svg { fill: currentColor }
+
+@keyframes pop { from { scale: 1.6; color: #fff } }
+
+/* The button */
+
+.controls {
+  display: grid;
+  grid-template-columns: 1fr 17rem 1fr;
+  align-items: center;
+  gap: 0.5rem 1.5rem;
+  padding: 0.6rem 1rem 0.9rem;
+}
+
+.tip { justify-self: end; max-width: 27rem; font-size: 0.95rem; line-height: 1.3; text-align: right }
+.keys { color: var(--faint); font-size: 0.875rem }
+
+#stand {
+  display: grid;
+  place-items: center;
+  height: 3.6rem;
+  border-radius: 1.8rem;
+  color: var(--night);
+  background: var(--face);
+  box-shadow: 0 4px 0 color-mix(in srgb, var(--face) 55%, black), 0 0 2rem var(--halo, transparent);
+  font-size: 1.5rem;
+  font-weight: 900;
+  touch-action: manipulation;
+  user-select: none;
+}
+
+#stand:active { translate: 0 3px }
+#stand.tone-plain { --face: #eef1f8 }
+#stand.tone-waiting { --face: #2c3d73; color: #c3d1ff }
+#stand.tone-warning { --face: #6b5620; color: #ffe9a3 }
+#stand.tone-launch { --face: #52ec94; --halo: #52ec94 }
+#stand.tone-feed { --face: var(--gold); --halo: var(--gold) }
+
+@media (max-width: 720px) {
+  .scoreboard { grid-template-columns: 1fr auto }
+  .timeline { grid-area: 2 / 1 / auto / -1 }
+  .cheer { width: 22px; height: 22px }
+  .controls { grid-template-columns: 1fr }
+  .tip { justify-self: center; align-content: center; min-height: 3.9em; text-align: center }
+  .keys { display: none }
+  #stand { height: 4.5rem; border-radius: 2.25rem }
+}
+
+@media (prefers-reduced-motion: reduce) {
+  #laps { animation: none }
 }

@@ -1,13 +1,81 @@
-import test_tabs { css, open_tab, wait }
+import test_tabs { BrowserTab, css, open_tab, wait }
 
-test "two well-timed presses make a lap" with test_tabs {
+with test_tabs
+
+// A small window and few frames make a whole match quick to play.
+fn start() -> BrowserTab {
   tab = open_tab("/")
+  tab.resize(800, 500)
   tab.set_frame_rate(10)
-  tab.click("Stand")
+  tab
+}
+
+fn text_of(tab: BrowserTab, selector: Str) -> Text { tab.texts(css(selector)).join("|") }
+
+fn wait_for_cue(tab: BrowserTab, cue: Str) {
+  expect test_tabs.becomes_true(20s, () => text_of(tab, "#cue") == cue)
+}
+
+fn launch(tab: BrowserTab) {
+  tab.press("space")
   wait(1400ms)
+  tab.press("space")
+}
+
+test "the button and the tips talk a newcomer through a first lap" {
+  set_time_limit(120s)
+  tab = start()
+  expect text_of(tab, "#cue") == "Stand" and tab.has_text(css(".tip"), "Stand once")
   tab.click("Stand")
-  wait(7s)
-  expect tab.texts(css("#laps")) == ["0"]
-  wait(2s)
-  expect tab.texts(css("#laps")) == ["1"]
+  wait_for_cue(tab, "Resting…")
+  wait_for_cue(tab, "Launch →")
+  tab.click("Stand")
+  wait(3s)
+  expect tab.has_text(css(".tip"), "It's away!")
+  wait_for_cue(tab, "Wait for it…")
+  expect text_of(tab, "#laps") == "0"
+  wait_for_cue(tab, "Feed it!")
+  wait(1s)
+  expect text_of(tab, ".laps p") == "1lap" and text_of(tab, "#next-star") == "Next star at 3"
+  expect tab.has_text(css(".tip"), "room for another wave")
+}
+
+test "Space, Enter and a tap on the crowd all work as the button" {
+  set_time_limit(120s)
+  tab = start()
+  match each(0..3) {
+    0 => tab.press("space")
+    1 => tab.press_in("Stand", "enter")
+    else => tab.click(css("#close-up"))
+  }
+
+  wait(300ms)
+  expect text_of(tab, "#cue") == "Resting…"
+}
+
+test "a long press is one press, by key or by pointer" {
+  set_time_limit(120s)
+  tab = start()
+  if each(true, false) {
+    tab.key_down("space")
+    wait(1300ms)
+    tab.key_repeat("space")
+    tab.key_up("space")
+  } else {
+    tab.point_at("Stand", 100.0, 20.0)
+    tab.pointer_down()
+    wait(1300ms)
+    tab.pointer_up()
+  }
+
+  wait(200ms)
+  expect text_of(tab, "#cue") == "Launch →"
+}
+
+test "the timeline shows what's coming" {
+  tab = start()
+  expect tab.attribute(css(".snack"), "aria-label") == "Pies from 45′ to 60′"
+  (bar, goal) =
+    (tab.bounding_box(css(".timeline")), tab.bounding_box(test_tabs.role(:img, "Goal at 38′")))
+  expect ((goal.x + goal.width / 2.0 - bar.x) / bar.width).is_near(38.0 / 90.0, 0.005)
 }

@@ -16,6 +16,8 @@ pub table Venue | title: Str     | snack: Str       | star_laps: [Int; 3] {
 
 pub fn Venue.stars(self, laps: Int) -> Int { @star_laps.count(needed => laps >= needed) }
 
+pub fn Venue.next_star(self, laps: Int) -> Int? { @star_laps.first_where(needed => laps < needed) }
+
 pub table blurb(venue: Venue) -> Str {
   :puddle_lane  => "A gentle afternoon. The old-timers on your left need a long rest, so launch while they get their breath back."
   :harbor_park  => "A goal feast. Each goal sends out ripples that wipe out a wave, but you can rescue one that limps as far as your block."

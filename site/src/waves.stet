@@ -1,7 +1,7 @@
 // The record of how far each wave has got, from which the score comes.
 import ./seats { Column, column_count, section_width }
 import ./stadium { standing_time }
-import ./trail { Trail, WaveId }
+import ./trail { Heading, Trail, WaveId }
 
 // A stir that has gone fewer columns than this isn't shown as a wave.
 const shortest_run = 8
@@ -74,4 +74,9 @@ pub fn Waves.running(self, now: Int) -> List<(WaveId, Wave)> {
   }
 
   running
+}
+
+// How many more running waves go this way than the other. The rest will wipe each other out in pairs.
+pub fn Waves.surplus(self, heading: Heading, now: Int) -> Int {
+  @running(now).sum(((id, _)) => id.heading.sign * heading.sign)
 }

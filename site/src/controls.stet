@@ -1,0 +1,34 @@
+// The one button, and the coach's tip.
+import ./coach
+import ./session
+
+pub view Controls() {
+  live cue = coach.cue(session.game.advice())
+  live current_tip = coach.tip(session.game.crowd)
+  var shown_tip = @current_tip
+
+  // Two ripples start and end a moment apart, which would otherwise make the tip flicker.
+  task settle_tip {
+    restart on @current_tip
+
+    await sleep(400ms)
+    @shown_tip = @current_tip
+  }
+
+  <footer class="controls">
+    <p class="tip" role="status">{@shown_tip.words}</p>
+    // A finger or a mouse counts as it goes down. Only a click from a key or a screen reader has no count.
+    <button
+      id="stand"
+      class="plain tone-{@cue.1.name}"
+      aria-label="Stand"
+      aria-describedby="cue"
+      autofocus
+      on.pointerdown={session.press()}
+      on.click={if event.click_count == 0 { session.press() }}
+    >
+      <span id="cue">{@cue.0}</span>
+    </button>
+    <p class="keys">"Press " <kbd>"Space"</kbd> ", or tap the crowd"</p>
+  </footer>
+}
