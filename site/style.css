@@ -140,7 +140,74 @@ canvas {
 #stand.tone-launch { --face: #52ec94; --halo: #52ec94 }
 #stand.tone-feed { --face: var(--gold); --halo: var(--gold) }
 
+/* The menu */
+
+.game.in-menu { grid-template: minmax(0, 1fr) / 23rem minmax(0, 1fr) }
+
+.menu {
+  display: grid;
+  align-content: safe center;
+  gap: 1rem;
+  padding: 1.5rem;
+  overflow-y: auto;
+}
+
+.menu h1 { font-size: 2.1rem; font-weight: 900; line-height: 0.95; letter-spacing: -0.02em }
+.menu h1 em { display: block; color: var(--gold); font-size: 2.1em; font-style: normal }
+.menu hgroup p { margin-top: 0.6rem; color: var(--faint) }
+.menu .row { justify-content: center }
+.blurb { min-height: 6em; font-size: 0.95rem; line-height: 1.45 }
+.kick-off { height: 3.25rem; border-radius: 2rem; font-size: 1.25rem; font-weight: 800 }
+
+.venues { display: grid; gap: 0.4rem }
+
+.venue {
+  display: grid;
+  grid-template-columns: auto 1fr auto auto;
+  align-items: center;
+  gap: 0.6rem;
+  padding: 0.55rem 0.75rem;
+  border: 2px solid transparent;
+  border-radius: var(--radius);
+  background: var(--panel);
+  text-align: left;
+}
+
+.venue::before {
+  content: "";
+  width: 1.8rem;
+  height: 1.25rem;
+  border: 4px solid var(--sky-near);
+  border-radius: 45%;
+  background: #3f9b4f;
+}
+
+.venue:hover { border-color: var(--edge) }
+.venue[aria-pressed="true"] { border-color: var(--gold) }
+
+/* The dialogs */
+
+dialog { color: #f3f5fa; background: var(--panel) }
+
+.moves { display: grid; grid-template-columns: auto 1fr; gap: 0.75rem 1rem; margin: 0 }
+.moves dt { color: var(--gold); font-size: 1rem; font-weight: 800 }
+.moves dd { margin: 0 }
+.moves .launch { color: #52ec94 }
+.moves .rescue { color: #ff8f8f }
+.tired { color: #86a6ff }
+
+.full-time { text-align: center }
+.full-time h2 { outline: none }
+.full-time .stars { justify-content: center; font-size: 2.5rem }
+.full-time footer { justify-content: center }
+#result { color: var(--gold); font-size: 4rem; font-weight: 900; line-height: 1 }
+
 @media (max-width: 720px) {
+  .game.in-menu { grid-template: auto auto / minmax(0, 1fr); height: auto }
+  .in-menu .stage { order: -1; grid-template-rows: 58vw 96px }
+  .menu { padding: 1rem; overflow: visible }
+  .menu h1 em { display: inline; font-size: 1em }
+  .kick-off { position: sticky; bottom: 0.75rem }
   .scoreboard { grid-template-columns: 1fr auto }
   .timeline { grid-area: 2 / 1 / auto / -1 }
   .cheer { width: 22px; height: 22px }

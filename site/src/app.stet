@@ -1,30 +1,61 @@
+import icons { Icon }
 import ./close_up { CloseUp }
 import ./controls { Controls }
+import ./dialogs { FullTime, Help, Paused }
+import ./menu { Menu }
 import ./overview { Overview }
 import ./scoreboard { LapCounter, Scoreboard }
 import ./session
 
 // Space is the button wherever the focus is, so that using another control doesn't take it away.
 fn handle_key(event: KeyEvent) {
-  if event.key != " " { return }
+  if session.phase != :playing or event.ctrl or event.meta or event.alt { return }
+  match event.key {
+    " " => if not event.repeat { session.press() }
+    "Escape" | "p" | "P" => session.pause()
+    else => return
+  }
+
   event.prevent_default()
-  if not event.repeat { session.press() }
 }
 
 view Page() {
+  var shows_help = false
+  live venue = session.game.venue
+  live is_in_menu = session.phase == :menu
+
   <main
-    class="game dark sky-{session.game.venue.name}"
+    class="game dark sky-{@venue.name}"
+    class.in-menu={@is_in_menu}
     on.keydown={handle_key(event)}
-    on.keyup={if event.key == " " { event.prevent_default() }}
+    on.keyup={if event.key == " " and session.phase == :playing { event.prevent_default() }}
   >
-    <Scoreboard>""</Scoreboard>
+    if @is_in_menu {
+      <Menu>
+        <button class="ghost" on.click={@shows_help = true}>
+          <Icon name={icons.circle_question_mark}/>"How to play"
+        </button>
+      </Menu>
+    } else {
+      <Scoreboard>
+        <button class="ghost icon" aria-label="Pause" on.click={session.pause()}>
+          <Icon name={icons.pause}/>
+        </button>
+      </Scoreboard>
+    }
     <div class="stage" on.pointerdown={session.press()}>
       <div class="from-above">
         <Overview/>
-        <LapCounter/>
+        if not @is_in_menu { <LapCounter/> }
       </div>
       <CloseUp/>
     </div>
-    <Controls/>
+    if not @is_in_menu { <Controls/> }
+    if @shows_help { <Help on.close={@shows_help = false}/> }
+    match session.phase {
+      :paused => <Paused/>
+      :finished(best) => <FullTime venue={@venue} laps={session.game.laps()} previous_best={best}/>
+      :menu | :playing => {}
+    }
   </main>
 }

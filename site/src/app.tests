@@ -1,26 +1,7 @@
-import test_tabs { BrowserTab, css, open_tab, wait }
+import test_tabs { css, wait }
+import ./playing { launch, start, text_of, wait_for_cue }
 
 with test_tabs
-
-// A small window and few frames make a whole match quick to play.
-fn start() -> BrowserTab {
-  tab = open_tab("/")
-  tab.resize(800, 500)
-  tab.set_frame_rate(10)
-  tab
-}
-
-fn text_of(tab: BrowserTab, selector: Str) -> Text { tab.texts(css(selector)).join("|") }
-
-fn wait_for_cue(tab: BrowserTab, cue: Str) {
-  expect test_tabs.becomes_true(20s, () => text_of(tab, "#cue") == cue)
-}
-
-fn launch(tab: BrowserTab) {
-  tab.press("space")
-  wait(1400ms)
-  tab.press("space")
-}
 
 test "the button and the tips talk a newcomer through a first lap" {
   set_time_limit(120s)

@@ -17,7 +17,8 @@ pub view Controls() {
 
   <footer class="controls">
     <p class="tip" role="status">{@shown_tip.words}</p>
-    // A finger or a mouse counts as it goes down. Only a click from a key or a screen reader has no count.
+    // A finger or a mouse counts as it goes down. Only a click from a key or a screen reader has no
+    // count.
     <button
       id="stand"
       class="plain tone-{@cue.1.name}"

@@ -12,7 +12,10 @@ pub view Scoreboard(children: view()) {
   <header class="scoreboard">
     <div class="fixture">
       <h1>{@venue.title}</h1>
-      <p><span id="clock">"{session.game.minute()}′"</span><span id="goals">"Home {@home}–{@away} Away"</span></p>
+      <p>
+        <span id="clock">"{session.game.minute()}′"</span>
+        <span id="goals">"Home {@home}–{@away} Away"</span>
+      </p>
     </div>
     <Timeline venue={@venue}/>
     <div class="row">children()</div>
@@ -22,15 +25,15 @@ pub view Scoreboard(children: view()) {
 fn percent_of_match(tick: Int) -> F64 { F64(tick) * 100.0 / F64(game.full_time) }
 
 pub table cause_name(cause: Cause) -> Str {
-  :goal(_) => "Goal"
+  :goal(_)      => "Goal"
   :near_miss(_) => "Near miss"
-  :drums => "Drums"
+  :drums        => "Drums"
 }
 
 table cause_icon(cause: Cause) -> icons.Drawing {
-  :goal(_) => icons.volleyball
+  :goal(_)      => icons.volleyball
   :near_miss(_) => icons.zap
-  :drums => icons.drum
+  :drums        => icons.drum
 }
 
 view Timeline(venue: Venue) {
@@ -71,14 +74,20 @@ pub view LapCounter() {
 
   <div class="laps">
     // A new key for each lap plays the animation again.
-    <p><strong id="laps" key={@laps}>{@laps}</strong>if @laps == 1 { "lap" } else { "laps" }</p>
+    <p>
+      <strong id="laps" key={@laps}>{@laps}</strong>if @laps == 1 { "lap" } else { "laps" }
+    </p>
     <Stars count={@venue.stars(@laps)}/>
-    if @venue.next_star(@laps) is some(needed) { <small id="next-star">"Next star at {needed}"</small> }
+    if @venue.next_star(@laps) is some(needed) {
+      <small id="next-star">"Next star at {needed}"</small>
+    }
   </div>
 }
 
 pub view Stars(count: Int) {
   <span class="stars" role="img" aria-label="{count} of 3 stars">
-    for star in 0..3 { <span class.won={star < count}><Icon name={icons.star}/></span> }
+    for star in 0..3 {
+      <span class.won={star < count}><Icon name={icons.star}/></span>
+    }
   </span>
 }

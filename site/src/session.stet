@@ -1,13 +1,20 @@
 // The match that's on the screen, and the clock that drives it.
+import ./autopilot
 import ./game { Game }
+import ./records
 import ./stadium { ticks_per_second }
+import ./venues { Venue }
 
 const tick_ms = 1000.0 / F64(ticks_per_second)
 
 // After a longer gap than this between frames, the match runs late instead of jumping ahead.
 const longest_frame_ms = 100.0
 
-pub var game = Game(:puddle_lane)
+// While the menu is up, the autopilot plays in the stadium that's chosen.
+pub type Phase = menu | playing | paused | finished(previous_best: Int?)
+
+pub var phase = Phase.menu
+pub var game = demonstration(:puddle_lane)
 
 // How far it is from the last tick to the next, from 0 to 1.
 pub var blend = 0.0
@@ -15,9 +22,46 @@ pub var blend = 0.0
 // A press waits here for the next tick.
 var is_pressed = false
 
-pub fn press() { @is_pressed = true }
+// This skips the first few seconds, so that there's a wave to see at once.
+fn demonstration(venue: Venue) -> Game {
+  var shown = Game(venue)
+  for _ in 0..4 * ticks_per_second { shown.step(autopilot.should_press(shown.crowd, 3)) }
+  shown
+}
+
+pub fn show_menu(venue: Venue) {
+  @game = demonstration(venue)
+  @phase = :menu
+}
+
+pub fn kick_off(venue: Venue) {
+  @game = Game(venue)
+  @is_pressed = false
+  @phase = :playing
+}
+
+pub fn press() {
+  if @phase == :playing { @is_pressed = true }
+}
+
+pub fn pause() {
+  if @phase == :playing { @phase = :paused }
+}
+
+pub fn resume() {
+  if @phase == :paused { @phase = :playing }
+}
+
+task pause_when_away {
+  loop {
+    await Window.wait_for(["blur", "visibilitychange"])
+    pause()
+  }
+}
 
 task keep_time {
+  run while @phase == :playing or @phase == :menu
+
   var last_frame = await Window.next_frame()
   loop {
     now = await Window.next_frame()
@@ -31,6 +75,21 @@ task keep_time {
 }
 
 fn tick() {
-  @game.step(@is_pressed)
-  @is_pressed = false
+  match @phase {
+    :menu => {
+      @game.step(autopilot.should_press(@game.crowd, 3))
+      if @game.is_over() { show_menu(@game.venue) }
+    }
+    :playing => {
+      @game.step(@is_pressed)
+      @is_pressed = false
+      if @game.is_over() { finish() }
+    }
+    :paused | :finished(_) => {}
+  }
+}
+
+fn finish() {
+  @phase = :finished(records.best(@game.venue))
+  records.add(@game.venue, @game.laps())
 }

@@ -76,7 +76,8 @@ pub fn Waves.running(self, now: Int) -> List<(WaveId, Wave)> {
   running
 }
 
-// How many more running waves go this way than the other. The rest will wipe each other out in pairs.
+// How many more running waves go this way than the other. The rest will wipe each other out in
+// pairs.
 pub fn Waves.surplus(self, heading: Heading, now: Int) -> Int {
   @running(now).sum(((id, _)) => id.heading.sign * heading.sign)
 }

@@ -1,0 +1,81 @@
+// The dialogs for the rules, a pause and the end of a match.
+import icons { Icon }
+import widgets/dialog
+import ./scoreboard { Stars }
+import ./session
+import ./venues { Venue }
+
+pub view Help(on.close) {
+  <dialog.Dialog aria-label="How to play" on.close={on.close()}>
+    <h2>"How to play"</h2>
+    <p>
+      "The button makes your twelve fans stand. Everyone else rises when enough neighbors do, and then turns "
+      <b class="tired">"blue"</b>
+      " until they've rested."
+    </p>
+    <Moves/>
+    <p>
+      "A lap counts when one unbroken wave passes all twelve sections. Watch the timeline: goals tire people and send out ripples, and snack breaks slow a wave down."
+    </p>
+    <footer><button class="primary" on.click={on.close()}>"Got it"</button></footer>
+  </dialog.Dialog>
+}
+
+view Moves() {
+  <dl class="moves">
+    <dt class="launch">"Launch"</dt>
+    <dd>
+      "Ripples go both ways, meet, and wipe each other out. Stand while just one side is still blue, and a single wave gets away."
+    </dd>
+    <dt>"Feed"</dt>
+    <dd>
+      "A wave runs out of energy. Stand as its crest passes over you to top it up. Too early, and your own ripple cuts it off."
+    </dd>
+    <dt class="rescue">"Rescue"</dt>
+    <dd>
+      "Feed a wave that's nearly spent, even one that a goal started, and it's yours. Up to three fit, and they all score."
+    </dd>
+  </dl>
+}
+
+pub view Paused() {
+  <dialog.Dialog aria-label="Paused" on.close={session.resume()}>
+    <h2>"Paused"</h2>
+    <Moves/>
+    <footer>
+      <button on.click={session.show_menu(session.game.venue)}>"Leave match"</button>
+      <button on.click={session.kick_off(session.game.venue)}>"Start over"</button>
+      <button class="primary" autofocus on.click={session.resume()}>"Resume"</button>
+    </footer>
+  </dialog.Dialog>
+}
+
+pub view FullTime(venue: Venue, laps: Int, previous_best: Int?) {
+  <dialog.AlertDialog class="full-time" aria-label="Full time" on.close={session.show_menu(venue)}>
+    // The heading takes the focus, so that one last press of Space doesn't dismiss the result.
+    <h2 tabindex="-1" autofocus>"Full time at {venue.title}"</h2>
+    <p id="result">{laps.with_noun("lap", "laps")}</p>
+    <Stars count={venue.stars(laps)}/>
+    <p id="verdict">{verdict(venue, laps, previous_best)}</p>
+    <footer>
+      <button on.click={session.show_menu(venue)}>"Stadiums"</button>
+      if Venue.all.get(Int(venue) + 1) is some(next) {
+        <button on.click={session.show_menu(next)}>"Next stadium"</button>
+      }
+      <button class="primary" on.click={session.kick_off(venue)}>
+        <Icon name={icons.rotate_ccw}/>"Play again"
+      </button>
+    </footer>
+  </dialog.AlertDialog>
+}
+
+fn verdict(venue: Venue, laps: Int, previous_best: Int?) -> Text {
+  if laps == 0 {
+    return "No wave made it round. Stand when the button turns green."
+  }
+
+  best = previous_best else 0
+  record = if laps > best { "That's your best here!" } else { "Your best here is {best}." }
+  needed = venue.next_star(laps) else return "{record} The whole stadium was yours."
+  "{record} {needed - laps} more would earn another star."
+}

@@ -1,0 +1,81 @@
+import test_tabs { css, role, wait }
+import ./playing { launch, open_menu, start, text_of }
+
+with test_tabs
+
+test "a match ends after 90 seconds, and its laps are kept as a best" {
+  set_time_limit(240s)
+  tab = start()
+  launch(tab)
+  wait(40s)
+  expect text_of(tab, "#clock") == "41′" and text_of(tab, "#goals") == "Home 1–0 Away"
+  wait(48s)
+  expect not tab.is_visible("Play again")
+  wait(1s)
+
+  // Unfed, the wave had the energy for two laps.
+  expect text_of(tab, "#result") == "2 laps"
+  expect text_of(tab, "#verdict") == "That's your best here! 1 more would earn another star."
+  tab.press("space")
+  tab.click("Next stadium")
+  expect tab.attribute("Harbor Park", "aria-pressed") == "true"
+  tab.reload()
+  expect tab.texts(css(".venue small", text: "2 laps")).size == 1
+  expect text_of(tab, "#best-puddle_lane") == "2 laps"
+}
+
+test "a worse match leaves the best alone, and playing again starts afresh" {
+  set_time_limit(240s)
+  tab = start("Tunnel Road")
+  tab.store(:local, "records", `{"best_laps":{"tunnel_road":12}}`)
+  wait(91s)
+  expect text_of(tab, "#result") == "0 laps"
+  tab.click("Play again")
+  expect text_of(tab, "#clock") == "0′" and text_of(tab, "#goals") == "Home 0–0 Away"
+  tab.click("Pause")
+  tab.click("Leave match")
+  expect text_of(tab, "#best-tunnel_road") == "12 laps"
+  expect tab.count(css(".venue .won")) == 2
+}
+
+test "the clock stops for a pause, however it's asked for" {
+  set_time_limit(120s)
+  tab = start()
+  wait(2500ms)
+  match each(0..3) {
+    0 => tab.click("Pause")
+    1 => tab.press("escape")
+    else => {
+      tab.hide()
+      tab.show()
+    }
+  }
+
+  wait(3s)
+  expect tab.is_visible(role(:dialog, "Paused")) and text_of(tab, "#clock") == "2′"
+  tab.click("Resume")
+  wait(1s)
+  expect text_of(tab, "#clock") == "3′" and text_of(tab, "#cue") == "Stand"
+}
+
+test "the demonstration's laps aren't the player's, and nor is a tap in the menu" {
+  set_time_limit(120s)
+  tab = open_menu()
+  wait(8s)
+  tab.click(css("#close-up"))
+  tab.click("Kick off")
+  wait(300ms)
+  expect text_of(tab, "#laps") == "0" and text_of(tab, "#cue") == "Stand"
+  expect tab.stored(:local, "records") is none
+}
+
+test "the rules can be read from the menu, even if the saved records are damaged" {
+  set_time_limit(120s)
+  tab = open_menu()
+  tab.store(:local, "records", "nonsense")
+  tab.reload()
+  tab.click("How to play")
+  expect tab.texts(css(".moves dt")) == ["Launch", "Feed", "Rescue"]
+  tab.click("Got it")
+  expect tab.count(role(:dialog)) == 0 and tab.count(css(".venue")) == 5
+}
