@@ -23,6 +23,8 @@
   background: var(--night);
 }
 
+:is(.scoreboard, .laps, .controls, .menu) :where(h1, p) { margin: 0 }
+
 .stage {
   display: grid;
   grid-template: minmax(0, 1fr) clamp(84px, 20dvh, 220px) / minmax(0, 1fr);
@@ -76,6 +78,8 @@ canvas {
 .played { height: 6px; translate: 0 -50%; border-radius: 3px; background: var(--gold); transition: width 1s linear }
 .snack { height: 22px; translate: 0 -50%; border-radius: 6px; color: #ffd9ae; background: rgb(190 115 40 / 0.6) }
 .cheer { width: 26px; height: 26px; translate: -50% -50%; border-radius: 50%; color: #fff; background: #c93b4b }
+.drums { background: #5d55c9 }
+.timeline > .snack { justify-items: start; padding-left: 4px }
 
 .laps {
   position: absolute;

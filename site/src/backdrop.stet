@@ -4,8 +4,8 @@ import math { tau }
 import ./bowl { Bowl, middle }
 import ./looks { Look }
 import ./paint { Pen, Point }
-import ./seats { Seat, first_fan_column, last_fan_column, row_count, section_count, section_width }
-import ./stadium { Stadium }
+import ./seats { Seat, row_count, section_count, section_width }
+import ./stadium { Stadium, fan_columns }
 
 pub const pitch_length = 580.0
 pub const pitch_breadth = 290.0
@@ -73,8 +73,7 @@ fn draw_pitch(pen: Pen, look: Look) {
 }
 
 fn draw_tunnel(pen: Pen, bowl: Bowl) {
-  columns = last_fan_column - first_fan_column + 1
-  paint.shape(pen, bowl.patch(first_fan_column, columns, -0.6, back + 0.2), "#0b0e16")
+  paint.shape(pen, bowl.patch(fan_columns.first, fan_columns.width, -0.6, back + 0.2), "#0b0e16")
 }
 
 fn draw_seated(pen: Pen, at: Point, seat: Seat, look: Look, stadium: Stadium) {

@@ -1,13 +1,15 @@
 // The close-up of the fans and their neighbors, which is what the player times the button by.
 import browser
+import math
 import ./crowd { Crowd }
 import ./figure { Figure, Headwear }
 import ./game { Game }
 import ./looks { Look }
+import ./markers
 import ./paint { Pen, Point }
 import ./seats { Seat, first_fan_column, first_fan_row, last_fan_column, row_count }
 import ./session
-import ./stadium { Span, standing_time }
+import ./stadium { Span, fan_columns, standing_time, ticks_per_second }
 import ./stands
 
 // The picture is scaled to show at least this much. Its origin is at the bottom, below the fans.
@@ -18,7 +20,6 @@ const column_width = 31.0
 const row_height = 31.0
 const board_height = 24.0
 const front_row = first_fan_row
-const fan_columns = Span { first: first_fan_column, width: last_fan_column - first_fan_column + 1 }
 
 const hair_colors = ["#2b2220", "#5a3a26", "#b5762f", "#1a1a1f", "#83452b"]
 
@@ -47,6 +48,10 @@ fn left_of(column: Int) -> F64 {
   (F64(column - first_fan_column) - F64(fan_columns.width) / 2.0) * column_width
 }
 
+fn middle_of(span: Span) -> F64 {
+  left_of(first_fan_column + seats.offset(first_fan_column, span.middle()))
+}
+
 fn foot_of(row: Int) -> F64 { 2.0 - board_height - F64(row - front_row) * row_height }
 
 fn draw(pen: Pen, width: F64, height: F64, game: Game, blend: F64) {
@@ -71,6 +76,25 @@ fn draw(pen: Pen, width: F64, height: F64, game: Game, blend: F64) {
 
   draw_glow(pen, first, end, game.crowd, blend)
   draw_board(pen, first, end, game.crowd)
+  for cheer in game.crowd.stadium.cheers {
+    ticks_to_go = F64(cheer.tick - game.crowd.now) - blend
+    if cheer.cause == :drums and 0.0 < ticks_to_go <= F64(markers.warning_time) {
+      draw_beat(pen, middle_of(cheer.span), ticks_to_go)
+    }
+  }
+}
+
+// A ring closes in on the drum, and meets it on the beat.
+fn draw_beat(pen: Pen, x: F64, ticks_to_go: F64) {
+  center = Point { x, y: -85.0 }
+  paint.disc(pen, center, 30.0, "#c93b4b")
+  paint.disc(pen, center, 24.0, "#fff6e6")
+  pen.stroke_style = "#ffffff"
+  pen.line_width = 5
+  pen.begin_path()
+  pen.arc(center.x, center.y, 30.0 + ticks_to_go * 1.1, 0, math.tau)
+  pen.stroke()
+  paint.label(pen, (ticks_to_go / F64(ticks_per_second)).ceil().to_fixed(0), center, 24.0, "#ffffff")
 }
 
 // A wave is as golden here as it is from above.
@@ -156,7 +180,5 @@ fn draw_board(pen: Pen, first: Int, end: Int, crowd: Crowd) {
 }
 
 fn name_group(pen: Pen, name: Str, span: Span, color: Str) {
-  first = first_fan_column + seats.offset(first_fan_column, span.first)
-  x = left_of(first) + F64(span.width) * column_width / 2.0
-  paint.label(pen, name, Point { x, y: 1.0 - board_height / 2.0 }, 14.0, color)
+  paint.label(pen, name, Point { x: middle_of(span), y: 1.0 - board_height / 2.0 }, 14.0, color)
 }

@@ -4,7 +4,9 @@ import ./backdrop
 import ./bowl { Bowl }
 import ./game { Game }
 import ./looks
+import ./markers
 import ./paint { Pen }
+import ./players
 import ./session
 import ./stands
 import ./venues { Venue }
@@ -58,5 +60,8 @@ fn prepare(game: Game, scale: F64) -> Scenery {
 }
 
 fn draw(pen: Pen, plan: Bowl, game: Game, blend: F64) {
-  stands.draw(pen, plan, looks.of(game.venue), game.crowd, blend)
+  look = looks.of(game.venue)
+  players.draw(pen, look, game.crowd.stadium.cheers, F64(game.crowd.now) + blend)
+  stands.draw(pen, plan, look, game.crowd, blend)
+  markers.draw(pen, plan, game)
 }

@@ -57,6 +57,7 @@ view Timeline(venue: Venue) {
     for cheer in @plan.cheers key cheer.tick {
       <div
         class="cheer"
+        class.drums={cheer.cause == :drums}
         class.past={cheer.tick <= @now}
         role="img"
         aria-label="{cause_name(cheer.cause)} at {cheer.tick / ticks_per_second}′"

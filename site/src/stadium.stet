@@ -19,6 +19,10 @@ pub data Span { first: Column, width: Int }
 
 pub fn Span.has(self, column: Column) -> Bool { (column - @first).floor_mod(column_count) < @width }
 
+pub fn Span.middle(self) -> Column { seats.wrap(@first + @width / 2) }
+
+pub const fan_columns = Span { first: first_fan_column, width: last_fan_column - first_fan_column + 1 }
+
 pub fn sections(first: Int, count: Int) -> Span {
   Span { first: seats.wrap(first * section_width), width: count * section_width }
 }
@@ -50,7 +54,7 @@ pub data Stadium {
 }
 
 pub fn Stadium.has_seat(self, seat: Seat) -> Bool {
-  not (@has_tunnel and first_fan_column <= seat.column <= last_fan_column) or seat.is_fan()
+  not (@has_tunnel and fan_columns.has(seat.column)) or seat.is_fan()
 }
 
 pub fn Stadium.is_occupied(self, seat: Seat, tick: Int) -> Bool {

@@ -1,0 +1,55 @@
+import test_tabs { BrowserTab, TestColor, css, wait }
+import ./paint { Point }
+import ./playing { launch, start }
+
+with test_tabs
+
+fn color_at(tab: BrowserTab, point: Point) -> TestColor {
+  box = tab.bounding_box(css("#overview"))
+  scale = min(box.width / bowl.width, box.height / bowl.height)
+  x = ((box.width - bowl.width * scale) / 2.0).floor() + point.x * scale
+  y = ((box.height - bowl.height * scale) / 2.0).floor() + point.y * scale
+  tab.color_at(css("#overview"), x, y)
+}
+
+fn is_blue(color: TestColor) -> Bool { color.b > 160 and color.b > color.r + 50 }
+
+fn is_gold(color: TestColor) -> Bool { color.r > 140 and color.g > 140 and color.b < 90 }
+
+test "the overview shows who's tired, and how much of its lap the wave has done" {
+  set_time_limit(120s)
+  tab = start()
+  tab.resize(1280, 900)
+  plan = Bowl(looks.of(:puddle_lane).squareness)
+  (old_timers, other_side) = (plan.at(3, 7.5), plan.at(14, 7.5))
+  wait(200ms)
+  expect not is_blue(color_at(tab, old_timers))
+
+  tab.press("space")
+  wait(1400ms)
+  expect is_blue(color_at(tab, old_timers)) and not is_blue(color_at(tab, other_side))
+
+  // Four seconds after its launch, the wave is a little over halfway round, going clockwise.
+  tab.press("space")
+  wait(4s)
+  expect is_gold(color_at(tab, plan.corner(63, -1.1)))
+    and not is_gold(color_at(tab, plan.corner(171, -1.1)))
+}
+
+test "the close-up shows the tired side on the same hand as the overview does" {
+  set_time_limit(120s)
+  (venue, tired_side) = each(("Puddle Lane", -1.0), ("Harbor Park", 1.0))
+  tab = start(venue)
+  tab.press("space")
+  wait(1400ms)
+  box = tab.bounding_box(css("#close-up"))
+
+  // This is the foot of the board, under the fourth column from the fans.
+  away = 5.5 * 31.0 * box.height / 166.0
+  expect is_blue(
+    tab.color_at(css("#close-up"), box.width / 2.0 + tired_side * away, box.height - 1.0)
+  )
+  expect not is_blue(
+    tab.color_at(css("#close-up"), box.width / 2.0 - tired_side * away, box.height - 1.0)
+  )
+}
