@@ -53,6 +53,21 @@ test "a long press is one press, by key or by pointer" {
   expect text_of(tab, "#cue") == "Launch →"
 }
 
+test "the page says what came of each press, and how a wave was lost" {
+  set_time_limit(120s)
+  tab = start("Tunnel Road")
+  launch(tab)
+  wait(200ms)
+  expect text_of(tab, "#said") == "Launched!"
+  tab.press("space")
+  wait(200ms)
+  expect text_of(tab, "#said") == "Still resting!"
+  wait(2s)
+  expect text_of(tab, "#said") == "Wiped out"
+  wait(7300ms)
+  expect text_of(tab, "#said") == "Lost at the tunnel" and text_of(tab, "#laps") == "0"
+}
+
 test "the timeline shows what's coming" {
   tab = start()
   expect tab.attribute(css(".snack"), "aria-label") == "Pies from 45′ to 60′"

@@ -2,6 +2,7 @@
 import browser
 import math
 import ./crowd { Crowd }
+import ./effects
 import ./figure { Figure, Headwear }
 import ./game { Game }
 import ./looks { Look }
@@ -39,6 +40,7 @@ fn animate(canvas: HTMLCanvasElement) {
     scale = min(width / least_width, height / least_height)
     pen.set_transform(scale, 0, 0, scale, width / 2.0, height)
     draw(pen, width / scale, height / scale, session.game, session.blend)
+    draw_captions(pen, F64(session.game.crowd.now) + session.blend)
     _ = await Window.next_frame()
   }
 }
@@ -81,6 +83,12 @@ fn draw(pen: Pen, width: F64, height: F64, game: Game, blend: F64) {
     if cheer.cause == :drums and 0.0 < ticks_to_go <= F64(markers.warning_time) {
       draw_beat(pen, middle_of(cheer.span), ticks_to_go)
     }
+  }
+}
+
+fn draw_captions(pen: Pen, time: F64) {
+  for caption in session.shown_captions {
+    if caption.place == :close_up { effects.draw_caption(pen, caption, Point { x: 0.0, y: -132.0 }, 30.0, time) }
   }
 }
 

@@ -2,6 +2,7 @@
 import browser
 import ./backdrop
 import ./bowl { Bowl }
+import ./effects
 import ./game { Game }
 import ./looks
 import ./markers
@@ -61,7 +62,16 @@ fn prepare(game: Game, scale: F64) -> Scenery {
 
 fn draw(pen: Pen, plan: Bowl, game: Game, blend: F64) {
   look = looks.of(game.venue)
-  players.draw(pen, look, game.crowd.stadium.cheers, F64(game.crowd.now) + blend)
+  time = F64(game.crowd.now) + blend
+  players.draw(pen, look, game.crowd.stadium.cheers, time)
   stands.draw(pen, plan, look, game.crowd, blend)
+  if game.venue == :glacier_bowl { effects.draw_snow(pen, time) }
   markers.draw(pen, plan, game)
+  for caption in session.shown_captions {
+    match caption.place {
+      :stands(column) => effects.draw_caption(pen, caption, plan.at(column, 0.0), 34.0, time)
+      :pitch => effects.draw_caption(pen, caption, bowl.middle, 84.0, time)
+      :close_up => {}
+    }
+  }
 }

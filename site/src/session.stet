@@ -1,6 +1,8 @@
 // The match that's on the screen, and the clock that drives it.
 import ./autopilot
+import ./captions { Caption }
 import ./game { Game }
+import ./news
 import ./records
 import ./stadium { ticks_per_second }
 import ./venues { Venue }
@@ -15,6 +17,8 @@ pub type Phase = menu | playing | paused | finished(previous_best: Int?)
 
 pub var phase = Phase.menu
 pub var game = demonstration(:puddle_lane)
+
+pub var shown_captions: List<Caption> = []
 
 // How far it is from the last tick to the next, from 0 to 1.
 pub var blend = 0.0
@@ -31,11 +35,13 @@ fn demonstration(venue: Venue) -> Game {
 
 pub fn show_menu(venue: Venue) {
   @game = demonstration(venue)
+  @shown_captions = []
   @phase = :menu
 }
 
 pub fn kick_off(venue: Venue) {
   @game = Game(venue)
+  @shown_captions = []
   @is_pressed = false
   @phase = :playing
 }
@@ -77,16 +83,21 @@ task keep_time {
 fn tick() {
   match @phase {
     :menu => {
-      @game.step(autopilot.should_press(@game.crowd, 3))
+      advance(autopilot.should_press(@game.crowd, 3))
       if @game.is_over() { show_menu(@game.venue) }
     }
     :playing => {
-      @game.step(@is_pressed)
+      advance(@is_pressed)
       @is_pressed = false
       if @game.is_over() { finish() }
     }
     :paused | :finished(_) => {}
   }
+}
+
+fn advance(is_button_down: Bool) {
+  reported = news.step(edit @game, is_button_down)
+  captions.update(edit @shown_captions, reported, @game.crowd.now)
 }
 
 fn finish() {
