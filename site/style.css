@@ -193,7 +193,7 @@ canvas {
 
 dialog { color: #f3f5fa; background: var(--panel) }
 
-.moves { display: grid; grid-template-columns: auto 1fr; gap: 0.75rem 1rem; margin: 0 }
+.moves { display: grid; grid-template-columns: auto 1fr; gap: 0.75rem 1rem; margin: 1rem 0 }
 .moves dt { color: var(--gold); font-size: 1rem; font-weight: 800 }
 .moves dd { margin: 0 }
 .moves .launch { color: #52ec94 }
@@ -206,12 +206,31 @@ dialog { color: #f3f5fa; background: var(--panel) }
 .full-time footer { justify-content: center }
 #result { color: var(--gold); font-size: 4rem; font-weight: 900; line-height: 1 }
 
+/* With no room beside the stadium, the laps go above it. */
+@media (max-aspect-ratio: 13/10) {
+  .from-above { display: grid; grid-template: auto minmax(0, 1fr) / minmax(0, 1fr) }
+  .from-above canvas { grid-row: 2 }
+  .laps { position: static; grid-row: 1; display: flex; align-items: baseline; gap: 0.75rem; padding: 0.25rem 1rem 0 }
+  .laps p { margin-right: auto }
+  #laps { font-size: 3rem }
+}
+
+@media (max-height: 480px) {
+  .scoreboard { padding-block: 0 }
+  .controls { padding-block: 0.3rem 0.5rem }
+  .tip { font-size: 0.8rem }
+  #stand { height: 2.75rem }
+}
+
 @media (max-width: 720px) {
   .game.in-menu { grid-template: auto auto / minmax(0, 1fr); height: auto }
   .in-menu .stage { order: -1; grid-template-rows: 58vw 96px }
-  .menu { padding: 1rem; overflow: visible }
+  .venues { grid-template-columns: repeat(5, minmax(0, 1fr)); gap: 0.25rem }
+  .venue { grid-template: auto 1fr 1.2em auto / minmax(0, 1fr); justify-items: center; gap: 0.1rem; padding: 0.5rem 0; font-size: 0.75rem; text-align: center }
+  .venue strong { width: min-content; line-height: 1.15 }
+  .menu { gap: 0.75rem; padding: 1rem; overflow: visible }
+  .blurb { min-height: 4.4em }
   .menu h1 em { display: inline; font-size: 1em }
-  .kick-off { position: sticky; bottom: 0.75rem }
   .scoreboard { grid-template-columns: 1fr auto }
   .timeline { grid-area: 2 / 1 / auto / -1 }
   .cheer { width: 22px; height: 22px }

@@ -75,3 +75,15 @@ test "the timeline shows what's coming" {
     (tab.bounding_box(css(".timeline")), tab.bounding_box(test_tabs.role(:img, "Goal at 38′")))
   expect ((goal.x + goal.width / 2.0 - bar.x) / bar.width).is_near(38.0 / 90.0, 0.005)
 }
+
+test "the menu and the match fit a phone" {
+  set_time_limit(120s)
+  tab = playing.open_menu()
+  tab.resize(360, 740)
+  expect not tab.overflows_horizontally(css("html"))
+  tab.click("Kick off")
+  wait(200ms)
+  button = tab.bounding_box("Stand")
+  expect not tab.overflows_horizontally(css("html")) and button.y + button.height <= 740.0
+  expect not tab.bounding_box(css(".laps")).overlaps(tab.bounding_box(css("#overview")))
+}

@@ -111,7 +111,7 @@ fn draw_glow(pen: Pen, first: Int, end: Int, crowd: Crowd, blend: F64) {
   for column in first..end {
     lift = stands.lift(crowd, Seat { column: seats.wrap(column), row: front_row + 1 }, blend)
     center = Point { x: left_of(column) + column_width / 2.0, y: -95.0 }
-    if lift > 0.0 { paint.glow(pen, center, 95.0, "255 185 60", 0.16 * lift) }
+    if lift > 0.0 { paint.glow(pen, center, 95.0, "255 185 60", 0.1 * lift) }
   }
 
   pen.global_composite_operation = :source_over

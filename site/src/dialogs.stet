@@ -15,7 +15,7 @@ pub view Help(on.close) {
     </p>
     <Moves/>
     <p>
-      "A lap counts when one unbroken wave passes all twelve sections. Watch the timeline: goals tire people and send out ripples, and snack breaks slow a wave down."
+      "A lap counts when one unbroken wave passes all twelve sections. There's room for three waves, and each dial shows one's energy. Watch the timeline: goals tire people and send out ripples, and snack breaks slow a wave down."
     </p>
     <footer><button class="primary" on.click={on.close()}>"Got it"</button></footer>
   </dialog.Dialog>
@@ -32,9 +32,7 @@ view Moves() {
       "A wave runs out of energy. Stand as its crest passes over you to top it up. Too early, and your own ripple cuts it off."
     </dd>
     <dt class="rescue">"Rescue"</dt>
-    <dd>
-      "Feed a wave that's nearly spent, even one that a goal started, and it's yours. Up to three fit, and they all score."
-    </dd>
+    <dd>"Feed a wave that's nearly spent, even one that a goal started, and it's yours."</dd>
   </dl>
 }
 
@@ -43,7 +41,7 @@ pub view Paused() {
     <h2>"Paused"</h2>
     <Moves/>
     <footer>
-      <button on.click={session.show_menu(session.game.venue)}>"Leave match"</button>
+      <button on.click={session.show_menu(session.game.venue)}>"Leave"</button>
       <button on.click={session.kick_off(session.game.venue)}>"Start over"</button>
       <button class="primary" autofocus on.click={session.resume()}>"Resume"</button>
     </footer>
@@ -77,5 +75,5 @@ fn verdict(venue: Venue, laps: Int, previous_best: Int?) -> Text {
   best = previous_best else 0
   record = if laps > best { "That's your best here!" } else { "Your best here is {best}." }
   needed = venue.next_star(laps) else return "{record} The whole stadium was yours."
-  "{record} {needed - laps} more would earn another star."
+  "{record} {needed - laps} more would earn the next star."
 }

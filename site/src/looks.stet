@@ -18,6 +18,8 @@ pub data Look {
   wall: Str,
   home: Str,
   away: Str,
+  // The away fans have this section and the next.
+  away_section: Int,
 }
 
 pub fn of(venue: Venue) -> Look {
@@ -31,6 +33,7 @@ pub fn of(venue: Venue) -> Look {
       wall: "#6e4438",
       home: "#c8453e",
       away: "#d9dde3",
+      away_section: 3,
     }
     :harbor_park => Look {
       squareness: 2.4,
@@ -41,6 +44,7 @@ pub fn of(venue: Venue) -> Look {
       wall: "#54405e",
       home: "#1f9e8c",
       away: "#d9667f",
+      away_section: 8,
     }
     :tunnel_road => Look {
       squareness: 4.2,
@@ -51,6 +55,7 @@ pub fn of(venue: Venue) -> Look {
       wall: "#3d4654",
       home: "#a03a62",
       away: "#62a86b",
+      away_section: 8,
     }
     :the_cauldron => Look {
       squareness: 3.4,
@@ -61,16 +66,18 @@ pub fn of(venue: Venue) -> Look {
       wall: "#521d24",
       home: "#d63a2f",
       away: "#d9dde3",
+      away_section: 3,
     }
     :glacier_bowl => Look {
       squareness: 2.6,
       grass: "#79ab94",
       stripe: "#88b8a2",
-      track: "#cfdfe8",
+      track: "#7f9bb0",
       concrete: "#353f4c",
       wall: "#a9bfcf",
       home: "#c2562c",
       away: "#3f9467",
+      away_section: 8,
     }
   }
 }
@@ -78,11 +85,10 @@ pub fn of(venue: Venue) -> Look {
 const coats = ["#69707f", "#8b8f9b", "#565c6b"]
 const skins = ["#e8b995", "#c98f68", "#f0cdb0", "#8f5e3f", "#dba67e", "#66422c"]
 
-// The away fans have the two sections round the right-hand goal.
 pub fn Look.shirt(self, seat: Seat) -> Str {
   quirk = seat.quirk()
   if quirk % 5 < 2 { return coats[quirk % 3] }
-  if 3 <= seat.section() <= 4 { @away } else { @home }
+  if 0 <= seat.section() - @away_section <= 1 { @away } else { @home }
 }
 
 pub fn skin(seat: Seat) -> Str { skins[seat.quirk() / 7 % skins.size] }

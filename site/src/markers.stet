@@ -6,7 +6,7 @@ import ./crowd { Crowd }
 import ./feeding { flagging_energy }
 import ./game { Game }
 import ./looks
-import ./paint { Pen }
+import ./paint { Pen, Point }
 import ./seats { column_count, first_fan_row, last_fan_row, row_count }
 import ./stadium { Cheer, Span, fan_columns, ticks_per_second }
 import ./trail { Trail }
@@ -22,7 +22,7 @@ pub fn draw(pen: Pen, bowl: Bowl, game: Game) {
   now = game.crowd.now
   for snack in game.crowd.stadium.snack_breaks {
     if snack.from <= now < snack.until {
-      paint.label(pen, "{game.venue.snack}!", bowl.at(snack.span.middle(), 10.5), 24.0, "#ffd9ae")
+      paint.label(pen, "{game.venue.snack}!", bowl.at(snack.span.middle(), 7.0), 22.0, "#ffd9ae")
     }
   }
 
@@ -30,9 +30,10 @@ pub fn draw(pen: Pen, bowl: Bowl, game: Game) {
     if 0 < cheer.tick - now <= warning_time { draw_warning(pen, bowl, cheer, cheer.tick - now) }
   }
 
-  for lane, (_, wave) in game.crowd.waves.running(now) {
-    draw_progress(pen, bowl, wave.lead, game.crowd.energy(wave.lead.wave()), lane)
-  }
+  // The dials go on top of all the lines.
+  leads = game.crowd.waves.running(now).map(((_, wave)) => wave.lead)
+  for lane, lead in leads { draw_progress(pen, bowl, lead, game.crowd.energy(lead.wave()), lane) }
+  for lead in leads { draw_dial(pen, bowl.corner(lead.seat.column, -2.8), game.crowd.energy(lead.wave())) }
 }
 
 fn draw_warning(pen: Pen, bowl: Bowl, cheer: Cheer, ticks_to_go: Int) {
@@ -45,19 +46,21 @@ fn draw_warning(pen: Pen, bowl: Bowl, cheer: Cheer, ticks_to_go: Int) {
   paint.label(pen, "{seconds}", bowl.corner(cheer.span.middle(), 7.0), 48.0, "#ffffff")
 }
 
-// A line along the track shows how much of its lap a wave has done, and a dial shows its energy.
+fn energy_color(energy: Int) -> Str { if energy < flagging_energy { looks.danger } else { looks.gold } }
+
+// A line along the track shows how much of its lap a wave has done.
 fn draw_progress(pen: Pen, bowl: Bowl, lead: Trail, energy: Int, lane: Int) {
-  color = if energy < flagging_energy { looks.danger } else { looks.gold }
   done = lead.distance() % column_count
   first = if lead.heading() == :clockwise { lead.seat.column - done } else { lead.seat.column }
-  row = -1.1 - 0.6 * F64(lane % 4)
-  paint.line(pen, bowl.arc(first, done, row), 3.2, color)
+  paint.line(pen, bowl.arc(first, done, -1.1 - 0.6 * F64(lane % 4)), 3.2, energy_color(energy))
+}
 
-  center = bowl.corner(lead.seat.column, row - 1.3)
-  paint.disc(pen, center, 21.0, "#0d1220")
+fn draw_dial(pen: Pen, center: Point, energy: Int) {
+  paint.disc(pen, center, 22.0, "#0d1220")
+  pen.stroke_style = energy_color(energy)
   pen.line_width = 4.5
   pen.begin_path()
-  pen.arc(center.x, center.y, 17.5, -pi / 2.0, -pi / 2.0 + tau * F64(energy) / 100.0)
+  pen.arc(center.x, center.y, 18.0, -pi / 2.0, -pi / 2.0 + tau * F64(energy) / 100.0)
   pen.stroke()
-  paint.label(pen, "{energy}", center, 14.0, color)
+  paint.label(pen, "{energy}", center, 14.0, energy_color(energy))
 }

@@ -15,7 +15,7 @@ test "a match ends after 90 seconds, and its laps are kept as a best" {
 
   // Unfed, the wave had the energy for two laps.
   expect text_of(tab, "#result") == "2 laps"
-  expect text_of(tab, "#verdict") == "That's your best here! 1 more would earn another star."
+  expect text_of(tab, "#verdict") == "That's your best here! 1 more would earn the next star."
   tab.press("space")
   tab.click("Next stadium")
   expect tab.attribute("Harbor Park", "aria-pressed") == "true"
@@ -33,7 +33,7 @@ test "a worse match leaves the best alone, and playing again starts afresh" {
   tab.click("Play again")
   expect text_of(tab, "#clock") == "0′" and text_of(tab, "#goals") == "Home 0–0 Away"
   tab.click("Pause")
-  tab.click("Leave match")
+  tab.click("Leave")
   expect text_of(tab, "#best-tunnel_road") == "12 laps"
   expect tab.count(css(".venue .won")) == 2
 }

@@ -50,7 +50,7 @@ fn draw_covers(pen: Pen, bowl: Bowl, look: Look, crowd: Crowd, column: Column) {
     if cover == current { continue }
     match current {
       :bare => {}
-      :empty => paint.shape(pen, bowl.patch(column, 1, F64(front), F64(row)), look.concrete)
+      :empty => draw_empty(pen, bowl, look, column, front, row)
       :tired(shade) => {
         pen.global_alpha = 0.17 * F64(shade)
         paint.shape(pen, bowl.patch(column, 1, F64(front), F64(row)), looks.tired_blue)
@@ -60,6 +60,15 @@ fn draw_covers(pen: Pen, bowl: Bowl, look: Look, crowd: Crowd, column: Column) {
 
     front = row
     current = cover
+  }
+}
+
+fn draw_empty(pen: Pen, bowl: Bowl, look: Look, column: Column, front: Int, end: Int) {
+  paint.shape(pen, bowl.patch(column, 1, F64(front), F64(end)), look.concrete)
+  pen.fill_style = "rgb(255 255 255 / 0.16)"
+  for row in front..end {
+    at = bowl.at(column, F64(row) + 0.5)
+    pen.fill_rect(at.x - 3.0, at.y - 1.0, 6, 3.5)
   }
 }
 
