@@ -49,7 +49,7 @@ fn ending(crowd: Crowd, id: WaveId, wave: Wave) -> Ending {
   has_met_another = crowd.waves.all.any(
     (other_id, other) => other_id.heading != id.heading
       and seats.offset(wave.front(), other.front()).abs() <= 8
-      and (wave.lead.rose_at - other.lead.rose_at).abs() <= standing_time
+      and (wave.last_joined_at - other.last_joined_at).abs() <= standing_time
   )
   if has_met_another { return :met_another }
   if crowd.energy(id) == 0 { return :faded }

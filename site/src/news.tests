@@ -33,3 +33,10 @@ test "every lap, cheer and snack break is reported once" {
   expect news.count(item => item is :cheered(_)) == venue.stadium().cheers.size
   expect news.count(item => item is :snacks_opened(_)) == venue.stadium().snack_breaks.size
 }
+
+test "a wave isn't given up for lost while the fans can still carry it over the tunnel" {
+  news = news_from(:tunnel_road, 480, [0, 56, each(395..420)])
+  was_fed = news.any(item => item is :pressed(:feed(_)))
+  expect was_fed == news.any(item => item is :lap(_))
+  expect not (was_fed and endings(news).has(:fell_at_tunnel))
+}

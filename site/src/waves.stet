@@ -9,15 +9,16 @@ const shortest_run = 8
 pub data Wave {
   // The trail of the chain that has carried it furthest.
   lead: Trail,
+  last_joined_at: Int,
   // Nobody follows it after this tick, unless it's fed first.
   spent_at: Int,
 }
 
 pub fn Wave.front(self) -> Column { @lead.seat.column }
 
-// A wave may pause for as long as its leaders stay on their feet.
+// A wave that has stalled can still go on for as long as any of its people are on their feet.
 pub fn Wave.is_running(self, now: Int) -> Bool {
-  @lead.distance() >= shortest_run and now - @lead.rose_at <= standing_time
+  @lead.distance() >= shortest_run and now - @last_joined_at < standing_time
 }
 
 pub type Waves { pub readonly all: Map<WaveId, Wave> }
@@ -38,11 +39,12 @@ pub fn Waves.laps(self) -> Int {
 // Notes that someone has just stood up with this trail.
 pub fn Waves.record(edit self, trail: Trail) {
   claim every id, wave in @all {
-    identical(wave.lead, trail) or identical(some(wave), (old @all).get(id))
+    identical(wave.lead, trail) or identical(some(wave.lead), (old @all).get(id)?.lead)
   }
 
-  edit wave =
-    @all.get_or_insert(trail.wave(), Wave { lead: trail, spent_at: trail.origin.spent_at() })
+  fresh = Wave { lead: trail, last_joined_at: trail.rose_at, spent_at: trail.origin.spent_at() }
+  edit wave = @all.get_or_insert(trail.wave(), fresh)
+  wave.last_joined_at = trail.rose_at
   if trail.distance() > wave.lead.distance() { wave.lead = trail }
 }
 
