@@ -6,6 +6,7 @@ import ./menu { Menu }
 import ./overview { Overview }
 import ./scoreboard { LapCounter, Scoreboard }
 import ./session
+import ./sound
 
 // Space is the button wherever the focus is, so that using another control doesn't take it away.
 fn handle_key(event: KeyEvent) {
@@ -35,9 +36,11 @@ view Page() {
         <button class="ghost" on.click={@shows_help = true}>
           <Icon name={icons.circle_question_mark}/>"How to play"
         </button>
+        <SoundButton/>
       </Menu>
     } else {
       <Scoreboard>
+        <SoundButton/>
         <button class="ghost icon" aria-label="Pause" on.click={session.pause()}>
           <Icon name={icons.pause}/>
         </button>
@@ -58,4 +61,15 @@ view Page() {
       :menu | :playing => {}
     }
   </main>
+}
+
+view SoundButton() {
+  <button
+    class="ghost icon"
+    aria-label="Sound"
+    aria-pressed={not sound.is_muted}
+    on.click={sound.toggle()}
+  >
+    <Icon name={if sound.is_muted { icons.volume_x } else { icons.volume_2 }}/>
+  </button>
 }

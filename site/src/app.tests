@@ -87,3 +87,20 @@ test "the menu and the match fit a phone" {
   expect not tab.overflows_horizontally(css("html")) and button.y + button.height <= 740.0
   expect not tab.bounding_box(css(".laps")).overlaps(tab.bounding_box(css("#overview")))
 }
+
+test "muting is remembered, and Space is still the button afterward" {
+  set_time_limit(120s)
+  tab = start()
+  expect tab.attribute("Sound", "aria-pressed") == "true"
+  tab.click("Sound")
+  tab.press("space")
+  wait(300ms)
+  expect text_of(tab, "#cue") == "Resting…"
+  tab.reload()
+  expect tab.attribute("Sound", "aria-pressed") == "false"
+}
+
+test "nothing that a person clicks or types breaks the page" {
+  set_time_limit(240s)
+  playing.open_menu().run_random_steps(40)
+}

@@ -1,9 +1,12 @@
 // The match that's on the screen, and the clock that drives it.
+import math
 import ./autopilot
 import ./captions { Caption }
 import ./game { Game }
 import ./news
 import ./records
+import ./seats { captain }
+import ./sound
 import ./stadium { ticks_per_second }
 import ./venues { Venue }
 
@@ -44,6 +47,7 @@ pub fn kick_off(venue: Venue) {
   @shown_captions = []
   @is_pressed = false
   @phase = :playing
+  sound.wake()
 }
 
 pub fn press() {
@@ -51,7 +55,9 @@ pub fn press() {
 }
 
 pub fn pause() {
-  if @phase == :playing { @phase = :paused }
+  if @phase != :playing { return }
+  @phase = :paused
+  sound.hush()
 }
 
 pub fn resume() {
@@ -98,9 +104,24 @@ fn tick() {
 fn advance(is_button_down: Bool) {
   reported = news.step(edit @game, is_button_down)
   captions.update(edit @shown_captions, reported, @game.crowd.now)
+  if @phase == :playing {
+    for item in reported { sound.report(item) }
+    sound.roar(excitement())
+  }
+}
+
+// Each wave adds to the noise, and far more as it nears the fans, so that a feed can be timed by ear.
+fn excitement() -> F64 {
+  total = math.sum_of(@game.crowd.waves.running(@game.crowd.now), ((_, wave)) => {
+    distance = F64(seats.offset(wave.front(), captain.column).abs())
+    0.1 + 0.7 * max(1.0 - distance / 40.0, 0.0)
+  })
+  min(total, 1.0)
 }
 
 fn finish() {
   @phase = :finished(records.best(@game.venue))
   records.add(@game.venue, @game.laps())
+  sound.hush()
+  sound.whistle()
 }
