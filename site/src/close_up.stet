@@ -8,8 +8,9 @@ import ./game { Game }
 import ./looks { Look }
 import ./markers
 import ./paint { Pen, Point }
-import ./seats { Seat, first_fan_column, first_fan_row, last_fan_column, row_count }
+import ./seats { Row, Seat, first_fan_column, first_fan_row, last_fan_column, row_count }
 import ./session
+import ./sprites { Sprites }
 import ./stadium { Span, fan_columns, standing_time, ticks_per_second }
 import ./stands
 
@@ -22,8 +23,6 @@ const row_height = 31.0
 const board_height = 24.0
 const front_row = first_fan_row
 
-const hair_colors = ["#2b2220", "#5a3a26", "#b5762f", "#1a1a1f", "#83452b"]
-
 pub view CloseUp() {
   <canvas
     id="close-up"
@@ -35,13 +34,31 @@ pub view CloseUp() {
 
 fn animate(canvas: HTMLCanvasElement) {
   pen = canvas.get_context("2d") else return
+  var figures = Sprites(1.0)
   loop {
     (width, height) = paint.fit_to_box(canvas)
     scale = min(width / least_width, height / least_height)
+    if scale != figures.scale { figures = Sprites(scale) }
     pen.set_transform(scale, 0, 0, scale, width / 2.0, height)
-    draw(pen, width / scale, height / scale, session.game, session.blend)
+    draw(pen, edit figures, frame_for(width / scale, height / scale), session.game, session.blend)
     draw_captions(pen, F64(session.game.crowd.now) + session.blend)
     _ = await Window.next_frame()
+  }
+}
+
+// The size of the picture, and the seats that show in it. `end` is just past the last column.
+data Frame { width: F64, height: F64, first: Int, end: Int, back_row: Int }
+
+fn frame_for(width: F64, height: F64) -> Frame {
+  center = fan_columns.middle()
+  to_edge = (width / 2.0 / column_width + 0.5).ceil().to_int_clamped(0, seats.column_count / 2)
+  rows_behind = ((height - board_height) / row_height).to_int_clamped(0, row_count - front_row - 1)
+  Frame {
+    width,
+    height,
+    first: center - to_edge,
+    end: center + to_edge,
+    back_row: front_row + rows_behind,
   }
 }
 
@@ -56,28 +73,16 @@ fn middle_of(span: Span) -> F64 {
 
 fn foot_of(row: Int) -> F64 { 2.0 - board_height - F64(row - front_row) * row_height }
 
-fn draw(pen: Pen, width: F64, height: F64, game: Game, blend: F64) {
-  look = looks.of(game.venue)
-  pen.fill_style = look.concrete
-  pen.fill_rect(-width / 2.0, -height, width, height)
-
-  to_edge = (width / 2.0 / column_width).ceil().to_int_clamped(0, 60)
-  (first, end) = (first_fan_column - to_edge, last_fan_column + to_edge + 1)
-  back_row = (height / row_height).to_int_clamped(0, row_count - front_row - 1) + front_row
-  for row in reverse front_row..back_row + 1 {
-    draw_step(pen, width, row, game.crowd.stadium.has_tunnel)
-    for column in first..end {
-      seat = Seat { column: seats.wrap(column), row }
-
-      // The rows are staggered, so that faces show between the people in front.
-      stagger = if row % 2 == 0 { 4.0 } else { -3.0 }
-      foot = Point { x: left_of(column) + column_width / 2.0 + stagger, y: foot_of(row) }
-      draw_seat(pen, foot, seat, look, game.crowd, blend)
-    }
+fn draw(pen: Pen, edit figures: Sprites, frame: Frame, game: Game, blend: F64) {
+  pen.fill_style = looks.of(game.venue).concrete
+  pen.fill_rect(-frame.width / 2.0, -frame.height, frame.width, frame.height)
+  for row in reverse front_row..frame.back_row + 1 {
+    draw_step(pen, frame.width, row, game.crowd.stadium.has_tunnel)
+    draw_row(pen, edit figures, frame, row, game, blend)
   }
 
-  draw_glow(pen, first, end, game.crowd, blend)
-  draw_board(pen, first, end, game.crowd)
+  draw_glow(pen, frame.first, frame.end, game.crowd, blend)
+  draw_board(pen, frame.first, frame.end, game.crowd)
   for cheer in game.crowd.stadium.cheers {
     ticks_to_go = F64(cheer.tick - game.crowd.now) - blend
     if cheer.cause == :drums and 0.0 < ticks_to_go <= F64(markers.warning_time) {
@@ -88,7 +93,9 @@ fn draw(pen: Pen, width: F64, height: F64, game: Game, blend: F64) {
 
 fn draw_captions(pen: Pen, time: F64) {
   for caption in session.shown_captions {
-    if caption.place == :close_up { effects.draw_caption(pen, caption, Point { x: 0.0, y: -132.0 }, 30.0, time) }
+    if caption.place == :close_up {
+      effects.draw_caption(pen, caption, Point { x: 0.0, y: -132.0 }, 30.0, time)
+    }
   }
 }
 
@@ -102,7 +109,13 @@ fn draw_beat(pen: Pen, x: F64, ticks_to_go: F64) {
   pen.begin_path()
   pen.arc(center.x, center.y, 30.0 + ticks_to_go * 1.1, 0, math.tau)
   pen.stroke()
-  paint.label(pen, (ticks_to_go / F64(ticks_per_second)).ceil().to_fixed(0), center, 24.0, "#ffffff")
+  paint.label(
+    pen,
+    (ticks_to_go / F64(ticks_per_second)).ceil().to_fixed(0),
+    center,
+    24.0,
+    "#ffffff",
+  )
 }
 
 // A wave is as golden here as it is from above.
@@ -135,12 +148,20 @@ fn draw_step(pen: Pen, width: F64, row: Int, has_tunnel: Bool) {
   }
 }
 
-fn draw_seat(pen: Pen, foot: Point, seat: Seat, look: Look, crowd: Crowd, blend: F64) {
-  if not crowd.stadium.has_seat(seat) { return }
-  if crowd.is_standing(seat) or crowd.stadium.is_occupied(seat, crowd.now) {
-    figure.draw(pen, foot, figure_for(seat, look, crowd, blend))
-  } else {
-    paint.block(pen, foot, 22.0, 16.0, "rgb(255 255 255 / 0.12)")
+fn draw_row(pen: Pen, edit figures: Sprites, frame: Frame, row: Row, game: Game, blend: F64) {
+  look = looks.of(game.venue)
+  crowd = game.crowd
+
+  // The rows are staggered, so that faces show between the people in front.
+  stagger = if row % 2 == 0 { 4.0 } else { -3.0 }
+  for column in frame.first..frame.end {
+    seat = Seat { column: seats.wrap(column), row }
+    foot = Point { x: left_of(column) + column_width / 2.0 + stagger, y: foot_of(row) }
+    if crowd.is_standing(seat) or crowd.stadium.is_occupied(seat, crowd.now) {
+      figures.draw(pen, foot, figure_for(seat, look, crowd, blend))
+    } else if crowd.stadium.has_seat(seat) {
+      paint.block(pen, foot, 22.0, 16.0, "rgb(255 255 255 / 0.12)")
+    }
   }
 }
 
@@ -151,15 +172,15 @@ fn figure_for(seat: Seat, look: Look, crowd: Crowd, blend: F64) -> Figure {
     shirt,
     skin: looks.skin(seat),
     headwear,
-    lift: stands.lift(crowd, seat, blend),
-    tiredness: (F64(wait) / 16.0).clamp(0.0, 1.0),
+    lift_step: (stands.lift(crowd, seat, blend) * F64(figure.lift_steps)).ceil().to_int_clamped(),
+    tired_step: wait.ceil_div(4).clamp(0, figure.tired_steps),
   }
 }
 
 fn outfit(seat: Seat, look: Look, crowd: Crowd) -> (Str, Headwear) {
   if seat.is_fan() { return (looks.gold, :bobble_hat) }
   if crowd.stadium.is_old_timer(seat) { return (looks.tweed, :flat_cap) }
-  (look.shirt(seat), :hair(hair_colors[seat.quirk() / 3 % hair_colors.size]))
+  (look.shirt(seat), :hair(looks.hair(seat)))
 }
 
 // The board along the front names each group, and fills with blue to show how much rest they need.

@@ -21,7 +21,7 @@ pub table Tip   | words: Str {
   stand_twice   | "Stand once to tire your neighbors. Stand again when only the old-timers are still blue."
   join_drummers | "Wait for the drummers, and stand on their beat while they're too tired to follow you."
   feed_it       | "It's away! When it comes back, stand as its crest passes over your twelve."
-  carry_it | "It's away! It will stop at the tunnel, so stand once the people right beside you are up."
+  carry_it      | "It's away! It will stop at the tunnel, so stand once the people right beside you are up."
   add_behind    | "There's room for another wave. Just after a feed, launch one behind it."
   add_on_drums  | "Launch another on the drums, but only if it will go the same way."
   full_house    | "That's a full house. Any more would jam, so just keep these fed."

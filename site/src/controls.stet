@@ -30,7 +30,9 @@ pub view Controls() {
     >
       <span id="cue">{@cue.0}</span>
     </button>
-    <p id="said" class="sr-only" aria-live="polite">{session.shown_captions.last()?.words else ""}</p>
+    <p id="said" class="sr-only" aria-live="polite">
+      {session.shown_captions.last()?.words else ""}
+    </p>
     <p class="keys">"Press " <kbd>"Space"</kbd> ", or tap the crowd"</p>
   </footer>
 }

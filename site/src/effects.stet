@@ -1,4 +1,5 @@
-// Draws the captions, confetti and snow. Each is worked out from its age, so there's nothing to store.
+// Draws the captions, confetti and snow. Each is worked out from its age, so there's nothing to
+// store.
 import browser
 import math { tau }
 import ./bowl
@@ -39,7 +40,9 @@ pub fn draw_snow(pen: Pen, time: F64) {
   fallen = if wants_less_motion() { 0.0 } else { time }
   for flake in 0..140 {
     nearness = 0.4 + scatter(flake + 500)
-    x = scatter(flake) * bowl.width * 2.0 - bowl.width / 2.0 + 20.0 * (fallen / 45.0 + F64(flake)).sin()
+    x = scatter(flake) * bowl.width * 2.0
+      - bowl.width / 2.0
+      + 20.0 * (fallen / 45.0 + F64(flake)).sin()
     y = (scatter(flake + 1000) * bowl.height + fallen * nearness).floor_mod(bowl.height)
     paint.disc(pen, Point { x, y }, 2.0 * nearness, "rgb(255 255 255 / 0.7)")
   }

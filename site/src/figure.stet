@@ -3,30 +3,31 @@ import browser
 import ./looks
 import ./paint { Pen, Point }
 
-pub type Headwear = hair(Str) | flat_cap | bobble_hat
+pub type Headwear = hair(Text) | flat_cap | bobble_hat
 
-pub data Figure {
-  shirt: Str,
-  skin: Str,
-  headwear: Headwear,
-  // These two go from 0 to 1.
-  lift: F64,
-  tiredness: F64,
-}
+// A pose comes in a few steps, so that there are only so many figures to draw.
+pub const lift_steps = 8
+pub const tired_steps = 4
+
+pub data Figure { shirt: Text, skin: Text, headwear: Headwear, lift_step: Int, tired_step: Int }
+
+fn Figure.lift(self) -> F64 { F64(@lift_step) / F64(lift_steps) }
+
+fn Figure.tiredness(self) -> F64 { F64(@tired_step) / F64(tired_steps) }
 
 const ink = "#241c24"
 
 pub fn draw(pen: Pen, foot: Point, figure: Figure) {
-  rise = 22.0 * figure.lift - 4.0 * figure.tiredness
-  head = foot.moved(2.5 * figure.tiredness, -29.0 - rise)
-  if figure.lift > 0.0 { draw_arms(pen, foot.moved(0.0, -17.0 - rise), figure) }
+  rise = 22.0 * figure.lift() - 4.0 * figure.tiredness()
+  head = foot.moved(2.5 * figure.tiredness(), -29.0 - rise)
+  if figure.lift() > 0.0 { draw_arms(pen, foot.moved(0.0, -17.0 - rise), figure) }
   paint.block(pen, foot.moved(0.0, 1.0), 26.5, 24.5 + rise, "rgb(10 12 22 / 0.55)")
   paint.block(pen, foot, 24.0, 22.0 + rise, figure.shirt)
   if figure.headwear is :hair(color) { paint.disc(pen, head.moved(0.0, -2.4), 9.2, color) }
   paint.disc(pen, head, 8.2, figure.skin)
   draw_headwear(pen, head, figure.headwear)
-  if figure.tiredness > 0.0 {
-    pen.global_alpha = 0.72 * figure.tiredness
+  if figure.tiredness() > 0.0 {
+    pen.global_alpha = 0.72 * figure.tiredness()
     paint.block(pen, foot, 24.0, 22.0 + rise, looks.tired_blue)
     paint.disc(pen, head, 9.0, "#86a6ff")
     pen.global_alpha = 1
@@ -37,7 +38,7 @@ pub fn draw(pen: Pen, foot: Point, figure: Figure) {
 
 fn draw_arms(pen: Pen, shoulders: Point, figure: Figure) {
   for side in [-1.0, 1.0] {
-    hand = shoulders.moved(side * (15.0 - 2.0 * figure.lift), 8.0 - 38.0 * figure.lift)
+    hand = shoulders.moved(side * (15.0 - 2.0 * figure.lift()), 8.0 - 38.0 * figure.lift())
     paint.line(pen, [shoulders.moved(side * 9.0, 0.0), hand], 5.0, figure.shirt)
     paint.disc(pen, hand, 3.4, figure.skin)
   }
@@ -60,14 +61,14 @@ fn draw_headwear(pen: Pen, head: Point, headwear: Headwear) {
 fn draw_face(pen: Pen, head: Point, figure: Figure) {
   pen.fill_style = ink
   for side in [-3.2, 3.2] {
-    if figure.tiredness > 0.0 {
+    if figure.tiredness() > 0.0 {
       pen.fill_rect(head.x + side - 2.0, head.y + 0.5, 4, 1.2)
     } else {
       pen.fill_rect(head.x + side - 1.0, head.y - 1.2, 2, 2.6)
     }
   }
 
-  if figure.lift > 0.2 {
-    paint.disc(pen, head.moved(0.0, 4.4), 1.0 + 1.8 * figure.lift, "#6b1f26")
+  if figure.lift() > 0.2 {
+    paint.disc(pen, head.moved(0.0, 4.4), 1.0 + 1.8 * figure.lift(), "#6b1f26")
   }
 }

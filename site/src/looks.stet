@@ -84,6 +84,7 @@ pub fn of(venue: Venue) -> Look {
 
 const coats = ["#69707f", "#8b8f9b", "#565c6b"]
 const skins = ["#e8b995", "#c98f68", "#f0cdb0", "#8f5e3f", "#dba67e", "#66422c"]
+const hairs = ["#b5762f", "#5a3a26", "#83452b", "#1a1a1f", "#2b2220", "#1a1a1f"]
 
 pub fn Look.shirt(self, seat: Seat) -> Str {
   quirk = seat.quirk()
@@ -92,3 +93,5 @@ pub fn Look.shirt(self, seat: Seat) -> Str {
 }
 
 pub fn skin(seat: Seat) -> Str { skins[seat.quirk() / 7 % skins.size] }
+
+pub fn hair(seat: Seat) -> Str { hairs[seat.quirk() / 7 % hairs.size] }

@@ -1,4 +1,5 @@
-// The marks on the overview that help the player read it: their block, each wave, and what's coming.
+// The marks on the overview that help the player read it: their block, each wave, and what's
+// coming.
 import browser
 import math { pi, tau }
 import ./bowl { Bowl }
@@ -15,9 +16,20 @@ import ./trail { Trail }
 pub const warning_time = 3 * ticks_per_second
 
 pub fn draw(pen: Pen, bowl: Bowl, game: Game) {
-  block = bowl.patch(fan_columns.first, fan_columns.width, F64(first_fan_row) - 0.2, F64(last_fan_row) + 1.2)
+  block = bowl.patch(
+    fan_columns.first,
+    fan_columns.width,
+    F64(first_fan_row) - 0.2,
+    F64(last_fan_row) + 1.2,
+  )
   paint.line(pen, block, 2.5, looks.gold)
-  paint.label(pen, "YOU", bowl.corner(fan_columns.middle(), F64(last_fan_row) + 2.8), 17.0, looks.gold)
+  paint.label(
+    pen,
+    "YOU",
+    bowl.corner(fan_columns.middle(), F64(last_fan_row) + 2.8),
+    17.0,
+    looks.gold,
+  )
 
   now = game.crowd.now
   for snack in game.crowd.stadium.snack_breaks {
@@ -32,8 +44,13 @@ pub fn draw(pen: Pen, bowl: Bowl, game: Game) {
 
   // The dials go on top of all the lines.
   leads = game.crowd.waves.running(now).map(((_, wave)) => wave.lead)
-  for lane, lead in leads { draw_progress(pen, bowl, lead, game.crowd.energy(lead.wave()), lane) }
-  for lead in leads { draw_dial(pen, bowl.corner(lead.seat.column, -2.8), game.crowd.energy(lead.wave())) }
+  for lane, lead in leads {
+    draw_progress(pen, bowl, lead, game.crowd.energy(lead.wave()), lane)
+  }
+
+  for lead in leads {
+    draw_dial(pen, bowl.corner(lead.seat.column, -2.8), game.crowd.energy(lead.wave()))
+  }
 }
 
 fn draw_warning(pen: Pen, bowl: Bowl, cheer: Cheer, ticks_to_go: Int) {
@@ -46,7 +63,9 @@ fn draw_warning(pen: Pen, bowl: Bowl, cheer: Cheer, ticks_to_go: Int) {
   paint.label(pen, "{seconds}", bowl.corner(cheer.span.middle(), 7.0), 48.0, "#ffffff")
 }
 
-fn energy_color(energy: Int) -> Str { if energy < flagging_energy { looks.danger } else { looks.gold } }
+fn energy_color(energy: Int) -> Str {
+  if energy < flagging_energy { looks.danger } else { looks.gold }
+}
 
 // A line along the track shows how much of its lap a wave has done.
 fn draw_progress(pen: Pen, bowl: Bowl, lead: Trail, energy: Int, lane: Int) {

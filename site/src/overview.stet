@@ -49,9 +49,7 @@ fn animate(canvas: HTMLCanvasElement) {
 fn prepare(game: Game, scale: F64) -> Scenery {
   look = looks.of(game.venue)
   plan = Bowl(look.squareness)
-  canvas = document.create_element("canvas")
-  canvas.width = (bowl.width * scale).ceil()
-  canvas.height = (bowl.height * scale).ceil()
+  canvas = paint.new_canvas(bowl.width * scale, bowl.height * scale)
   if canvas.get_context("2d") is some(pen) {
     pen.scale(scale, scale)
     backdrop.draw(pen, plan, look, game.crowd.stadium)

@@ -17,6 +17,14 @@ pub fn scatter(seed: Int) -> F64 {
   ((F64(seed) * 12.9898).sin_full_range() * 43_758.5453).floor_mod(1.0)
 }
 
+// A canvas that isn't on the page. It has at least one pixel, since an empty one can't be copied.
+pub fn new_canvas(width: F64, height: F64) -> HTMLCanvasElement {
+  canvas = document.create_element("canvas")
+  canvas.width = max(width.ceil(), 1.0)
+  canvas.height = max(height.ceil(), 1.0)
+  canvas
+}
+
 // Gives a canvas as many pixels as it covers on the screen, and returns its width and height.
 pub fn fit_to_box(canvas: HTMLCanvasElement) -> (F64, F64) {
   density = window.device_pixel_ratio.clamp(1.0, 2.0)

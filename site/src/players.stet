@@ -19,7 +19,11 @@ pub fn draw(pen: Pen, look: Look, cheers: [Cheer], time: F64) {
   for team in Team.all {
     side = -attack_direction(team)
     shirt = if team == :home { look.home } else { look.away }
-    draw_player(pen, middle.moved(side * pitch_length * 0.48, (ball.y - middle.y) * 0.14), "#20242e")
+    draw_player(
+      pen,
+      middle.moved(side * pitch_length * 0.48, (ball.y - middle.y) * 0.14),
+      "#20242e",
+    )
     for number, (along, across) in formation {
       post = middle.moved(side * along * pitch_length * 0.4, across * pitch_breadth / 2.0)
       draw_player(pen, chasing(post, ball, time / 50.0 + F64(number) * 2.3 + side), shirt)
@@ -30,7 +34,9 @@ pub fn draw(pen: Pen, look: Look, cheers: [Cheer], time: F64) {
   paint.disc(pen, ball, 3.6, "#ffffff")
 }
 
-fn attack_direction(team: Team) -> F64 { if team == :home { -1.0 } else { 1.0 } }
+fn attack_direction(team: Team) -> F64 {
+  if team == :home { -1.0 } else { 1.0 }
+}
 
 fn ball_at(cheers: [Cheer], time: F64) -> Point {
   var ball = middle.moved(
@@ -43,6 +49,7 @@ fn ball_at(cheers: [Cheer], time: F64) -> Point {
       :near_miss(attackers) => (attackers, 34.0)
       :drums => continue
     }
+
     target = middle.moved(attack_direction(team) * (pitch_length / 2.0 + 8.0), wide_by)
     ball = ball.toward(target, pull_of_shot(time - F64(cheer.tick)))
   }
@@ -52,7 +59,11 @@ fn ball_at(cheers: [Cheer], time: F64) -> Point {
 
 // The ball speeds up toward the goal, lies there for a moment, and is brought back.
 fn pull_of_shot(since: F64) -> F64 {
-  if since < 0.0 { max(1.0 + since / 130.0, 0.0).powi(2) } else { (1.8 - since / 60.0).clamp(0.0, 1.0) }
+  if since < 0.0 {
+    max(1.0 + since / 130.0, 0.0).powi(2)
+  } else {
+    (1.8 - since / 60.0).clamp(0.0, 1.0)
+  }
 }
 
 // Players drift with the play, and close in when the ball is near.

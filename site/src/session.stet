@@ -110,12 +110,14 @@ fn advance(is_button_down: Bool) {
   }
 }
 
-// Each wave adds to the noise, and far more as it nears the fans, so that a feed can be timed by ear.
+// Each wave adds to the noise, and far more as it nears the fans, so that a feed can be timed by
+// ear.
 fn excitement() -> F64 {
   total = math.sum_of(@game.crowd.waves.running(@game.crowd.now), ((_, wave)) => {
     distance = F64(seats.offset(wave.front(), captain.column).abs())
     0.1 + 0.7 * max(1.0 - distance / 40.0, 0.0)
   })
+
   min(total, 1.0)
 }
 

@@ -1,4 +1,5 @@
-// The sounds, which are all synthesized: the roar of the crowd, and a few notes for each piece of news.
+// The sounds, which are all synthesized: the roar of the crowd, and a few notes for each piece of
+// news.
 import browser
 import random
 import storage
@@ -42,7 +43,9 @@ fn white_noise(context: AudioContext) -> AudioBuffer {
 }
 
 // `excitement` goes from 0 for a murmur to 1 for a roar.
-pub fn roar(excitement: F64) { set_roar(if @is_muted { 0.0 } else { 0.04 + 0.4 * excitement }) }
+pub fn roar(excitement: F64) {
+  set_roar(if @is_muted { 0.0 } else { 0.04 + 0.4 * excitement })
+}
 
 pub fn hush() { set_roar(0.0) }
 

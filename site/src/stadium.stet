@@ -21,7 +21,10 @@ pub fn Span.has(self, column: Column) -> Bool { (column - @first).floor_mod(colu
 
 pub fn Span.middle(self) -> Column { seats.wrap(@first + @width / 2) }
 
-pub const fan_columns = Span { first: first_fan_column, width: last_fan_column - first_fan_column + 1 }
+pub const fan_columns = Span {
+  first: first_fan_column,
+  width: last_fan_column - first_fan_column + 1,
+}
 
 pub fn sections(first: Int, count: Int) -> Span {
   Span { first: seats.wrap(first * section_width), width: count * section_width }
