@@ -46,7 +46,7 @@ view Page() {
         </button>
       </Scoreboard>
     }
-    <div class="stage" on.pointerdown={session.press()}>
+    <div class="stage" on.pointerdown={if event.button == 0 { session.press() }}>
       <div class="from-above">
         <Overview/>
         if not @is_in_menu { <LapCounter/> }

@@ -68,7 +68,28 @@ test "the page says what came of each press, and how a wave was lost" {
   expect text_of(tab, "#said") == "Lost at the tunnel" and text_of(tab, "#laps") == "0"
 }
 
+test "in the Cauldron, a press on the drummers' beat launches a wave" {
+  set_time_limit(120s)
+  tab = start("The Cauldron")
+  expect tab.has_text(css(".tip"), "Wait for the drummers")
+  wait_for_cue(tab, "Launch →")
+  expect text_of(tab, "#clock") == "3′"
+  tab.press("space")
+  wait(9s)
+  expect text_of(tab, "#laps") == "1"
+}
+
+test "a right click isn't a press" {
+  set_time_limit(120s)
+  tab = start()
+  tab.right_click("Stand")
+  tab.right_click(css("#overview"))
+  wait(300ms)
+  expect text_of(tab, "#cue") == "Stand"
+}
+
 test "the timeline shows what's coming" {
+  set_time_limit(120s)
   tab = start()
   expect tab.attribute(css(".snack"), "aria-label") == "Pies from 45′ to 60′"
   (bar, goal) =

@@ -25,7 +25,7 @@ pub view Controls() {
       aria-label="Stand"
       aria-describedby="cue"
       autofocus
-      on.pointerdown={session.press()}
+      on.pointerdown={if event.button == 0 { session.press() }}
       on.click={if event.click_count == 0 { session.press() }}
     >
       <span id="cue">{@cue.0}</span>

@@ -1,3 +1,4 @@
+import ./stadium { Cheer, Stadium }
 import ./helpers { launch, pass, press, quiet_stadium, standing_seats }
 
 // Returns a crowd whose wave has just come back within sight of the fans.
@@ -65,4 +66,15 @@ test "standing too early cuts the wave off just short of its lap" {
   // A wave is running on as if nothing had happened, but it's a different one.
   expect standing_seats(crowd).size > 50
   expect crowd.waves.laps() == 0
+}
+
+test "a goal's ripple can be rescued, and its lap counts from where the goal started it" {
+  goal = Cheer { tick: 0, cause: :goal(:home), span: stadium.sections(10, 1), lasts: 100 }
+  var crowd = Crowd(Stadium { cheers: [goal] })
+  while feed_on_offer(crowd)?.timing != :perfect { pass(edit crowd, 1) }
+  feed = feed_on_offer(crowd) else panic("no feed")
+  expect feed.is_rescue
+  press(edit crowd)
+  while crowd.waves.laps() == 0 and crowd.now < 600 { pass(edit crowd, 1) }
+  expect crowd.waves.all.get(feed.wave) is some(wave) and 195 <= wave.front() <= 199
 }

@@ -6,9 +6,12 @@ with test_tabs
 
 fn color_at(tab: BrowserTab, point: Point) -> TestColor {
   box = tab.bounding_box(css("#overview"))
-  scale = min(box.width / bowl.width, box.height / bowl.height)
-  x = ((box.width - bowl.width * scale) / 2.0).floor() + point.x * scale
-  y = ((box.height - bowl.height * scale) / 2.0).floor() + point.y * scale
+
+  // The canvas has a whole number of pixels, though its box may not.
+  (width, height) = (box.width.round(), box.height.round())
+  scale = min(width / bowl.width, height / bowl.height)
+  x = ((width - bowl.width * scale) / 2.0).floor() + point.x * scale
+  y = ((height - bowl.height * scale) / 2.0).floor() + point.y * scale
   tab.color_at(css("#overview"), x, y)
 }
 
@@ -52,4 +55,20 @@ test "the close-up shows the tired side on the same hand as the overview does" {
   expect not is_blue(
     tab.color_at(css("#close-up"), box.width / 2.0 - tired_side * away, box.height - 1.0)
   )
+}
+
+fn is_red(color: TestColor) -> Bool { color.r > 200 and color.g < 130 }
+
+test "a wave's line turns red once it needs rescuing" {
+  set_time_limit(120s)
+  tab = start("Glacier Bowl")
+  tab.resize(1280, 900)
+  on_line = Bowl(looks.of(:glacier_bowl).squareness).corner(171, -1.1)
+  launch(tab)
+
+  // A wave lasts 11 seconds here, so it's down to 35% just after seven.
+  wait(6500ms)
+  expect is_gold(color_at(tab, on_line))
+  wait(1s)
+  expect is_red(color_at(tab, on_line))
 }

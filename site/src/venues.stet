@@ -20,10 +20,10 @@ pub fn Venue.next_star(self, laps: Int) -> Int? { @star_laps.first_where(needed 
 
 pub table blurb(venue: Venue) -> Str {
   :puddle_lane  => "A gentle afternoon. The old-timers on your left need a long rest, so launch while they get their breath back."
-  :harbor_park  => "A goal feast. Each goal sends out ripples that wipe out a wave, but you can rescue one that limps as far as your block."
+  :harbor_park  => "A goal feast. Each goal sends out ripples that can wipe out a wave, but you can rescue one that limps as far as your block."
   :tunnel_road  => "You sit over the players' tunnel. No wave gets across unless you stand for it, on every lap."
   :the_cauldron => "No old-timers here. Only the drummers tire your neighbors, so launch on their beat, and mind which side is playing."
-  :glacier_bowl => "The cold drains a wave in little more than a lap, and half the crowd keeps leaving for cocoa. Time every feed."
+  :glacier_bowl => "The cold drains a wave in little more than a lap, and whole stands keep leaving for cocoa. Time every feed."
 }
 
 const left_of_fans = Span { first: seats.wrap(first_fan_column - 8), width: 8 }
