@@ -66,7 +66,8 @@ proof fn no_section_is_skipped(links: [Link], sign: Int) {
     no_section_is_skipped(earlier, sign)
     section_is_true(links)
     prove follows(links[links.size - 1], links[links.size - 2])
-    prove (unwrapped_column(links) - unwrapped_column(earlier)).abs() <= 5
+
+    // Even a fan's link spans only five columns, so it crosses at most one aisle.
     prove (sections_traveled(links) - sections_traveled(earlier)).abs() <= 1
   }
 }

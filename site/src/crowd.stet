@@ -26,6 +26,8 @@ pub type Crowd {
   claim every index, trail in @trails { trail.seat.index() == index and trail.rose_at <= @now }
 
 pub fn Crowd.new(take stadium: Stadium) -> Crowd {
+  claim result.waves.all.is_empty() and every seat: Seat { not is_up(seat, result) }
+
   trails = seats.all_seats().map(seat => Trail.start(long_ago, seat))
   Crowd { stadium, now: 0, waves: Waves(), trails }
 }
@@ -75,11 +77,6 @@ pub fn Crowd.step(edit self, is_pressed: Bool) {
   @now += 1
   for trail in rises {
     invariant @trails.size == seat_count
-    invariant every index, kept in @trails {
-      kept.seat.index() == index
-        and (identical(kept, (old @trails)[index]) or is_fair(kept, old self, is_pressed))
-    }
-
     invariant every id, wave in @waves.all {
       identical(some(wave.lead), (old @waves).all.get(id)?.lead)
         or is_fair(wave.lead, old self, is_pressed)

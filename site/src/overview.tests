@@ -63,11 +63,14 @@ test "a wave's line turns red once it needs rescuing" {
   set_time_limit(120s)
   tab = start("Glacier Bowl")
   tab.resize(1280, 900)
-  on_line = Bowl(looks.of(:glacier_bowl).squareness).corner(171, -1.1)
+  plan = Bowl(looks.of(:glacier_bowl).squareness)
+  on_line = plan.corner(171, -1.1)
   launch(tab)
 
   // A wave lasts 11 seconds here, so it's down to 35% just after seven.
-  wait(6500ms)
+  wait(3s)
+  expect is_gold(color_at(tab, on_line)) and not is_gold(color_at(tab, plan.corner(63, -1.1)))
+  wait(3500ms)
   expect is_gold(color_at(tab, on_line))
   wait(1s)
   expect is_red(color_at(tab, on_line))
