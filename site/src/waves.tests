@@ -1,6 +1,6 @@
 import ./crowd { Crowd }
 import ./helpers { launch, pass, press, quiet_stadium }
-import ./stadium { Span, Stadium }
+import ./stadium { Cheer, Span, Stadium }
 
 test "two ripples that cover the whole stadium between them aren't a lap" {
   var crowd = Crowd(quiet_stadium)
@@ -28,5 +28,19 @@ test "a wave is paid once for a lap, though 14 rows of people finish it" {
   var crowd = Crowd(quiet_stadium)
   launch(edit crowd)
   pass(edit crowd, 480)
+  expect crowd.waves.laps() == 1
+}
+
+test "a few people who jump up just ahead of a wave don't steal its lap" {
+  var crowd = Crowd(quiet_stadium)
+  launch(edit crowd)
+  pass(edit crowd, 143)
+  front = crowd.waves.running(200)[0].1.front()
+
+  // This is the same match again, but for one column that cheers.
+  cheer = Cheer { tick: 200, cause: :drums, span: Span { first: front, width: 1 }, lasts: 700 }
+  crowd = Crowd(Stadium { ..quiet_stadium, cheers: [cheer] })
+  launch(edit crowd)
+  pass(edit crowd, 380)
   expect crowd.waves.laps() == 1
 }
