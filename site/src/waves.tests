@@ -38,7 +38,7 @@ test "a few people who jump up just ahead of a wave don't steal its lap" {
   front = crowd.waves.running(200)[0].1.front()
 
   // This is the same match again, but for one column that cheers.
-  cheer = Cheer { tick: 200, cause: :drums, span: Span { first: front, width: 1 }, lasts: 700 }
+  cheer = Cheer { tick: 200, cause: :drums, span: Span { first: front + 1, width: 1 }, lasts: 700 }
   crowd = Crowd(Stadium { ..quiet_stadium, cheers: [cheer] })
   launch(edit crowd)
   pass(edit crowd, 380)
