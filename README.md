@@ -57,7 +57,9 @@ Chromium, with no GPU, and the difficulty was set with scripted players.
 ## Choices that the brief left open
 
 - The twelve follow only the button. They don't join a wave by themselves.
-- A press while they're resting puts them off for a third of a second, so hammering scores nothing.
+- A press while they're resting puts them off for a third of a second, and another for half a second.
+  So hammering, at two presses a second or more, scores nothing. A slower blind rhythm can score,
+  since a second stand, a little over a second after the first, is how a wave is launched.
 - A lap is counted from wherever its wave began. Standing just before a wave arrives cuts it off, and
   the ripple that runs on is a new wave with a whole lap still to do.
 - Nobody joins a wave that's out of energy, or that went by more than a section ago.

@@ -7,13 +7,21 @@ import ./venues { Venue, match_minutes }
 
 pub const full_time = match_minutes * ticks_per_second
 
-// Pressing the button at tired fans flusters them for this long, so hammering on it gets nowhere.
+// Pressing the button at tired fans flusters them for this long.
 const fluster_time = 14
 
-pub type Game { pub readonly venue: Venue, pub readonly crowd: Crowd, flustered_until: Int }
+// Doing it again flusters them for just over half a second, so that hammering gets nowhere.
+const long_fluster_time = 21
+
+pub type Game {
+  pub readonly venue: Venue,
+  pub readonly crowd: Crowd,
+  flustered_until: Int,
+  was_last_press_early: Bool,
+}
 
 pub fn Game.new(venue: Venue) -> Game {
-  Game { venue, crowd: Crowd(venue.stadium()), flustered_until: 0 }
+  Game { venue, crowd: Crowd(venue.stadium()), flustered_until: 0, was_last_press_early: false }
 }
 
 pub fn Game.is_over(self) -> Bool { @crowd.now >= full_time }
@@ -38,6 +46,11 @@ pub fn Game.advice(self) -> Advice {
 pub fn Game.step(edit self, is_pressed: Bool) {
   if @is_over() { return }
   are_fans_ready = @wait_for_fans() == 0
-  if is_pressed and not are_fans_ready { @flustered_until = @crowd.now + fluster_time }
+  if is_pressed and not are_fans_ready {
+    @flustered_until = @crowd.now
+      + if @was_last_press_early { long_fluster_time } else { fluster_time }
+  }
+
+  if is_pressed { @was_last_press_early = not are_fans_ready }
   @crowd.step(is_pressed and are_fans_ready)
 }

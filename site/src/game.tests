@@ -17,8 +17,27 @@ test "no stadium makes a lap by itself" {
 }
 
 test "hammering on the button scores nothing" {
-  gap = each(1, 5, 10)
-  expect play(:puddle_lane, crowd => crowd.now % gap == 0).laps() == 0
+  venue = each(Venue.puddle_lane, :harbor_park, :tunnel_road, :the_cauldron, :glacier_bowl)
+  gap = each(1, 5, 10, 14, 16, 20)
+  expect play(venue, crowd => crowd.now % gap == 0).laps() == 0
+}
+
+// At least two presses a second, however uneven.
+type Gap = Int where 1 <= it <= 20
+
+test "uneven hammering brings the fans up once, and they answer again when it stops" (
+  gaps: [Gap; 12],
+) {
+  var game = Game(:puddle_lane)
+  game.step(true)
+  for gap in gaps {
+    for tick in 1..=gap { game.step(tick == gap) }
+  }
+
+  expect game.crowd.trail_of(captain).rose_at == 1
+  for _ in 0..ticks_per_second { game.step(false) }
+  game.step(true)
+  expect game.crowd.time_since_rising(captain) == 0
 }
 
 test "a press just before the fans have rested puts them off for a moment" {
@@ -32,6 +51,14 @@ test "a press just before the fans have rested puts them off for a moment" {
 
   game.step(true)
   expect game.crowd.is_standing(captain)
+}
+
+test "a second early press puts them off for longer, but isn't held against them next time" {
+  var game = Game(:puddle_lane)
+  for tick in 0..41 { game.step(tick is 0 | 30 | 40) }
+  expect game.wait_for_fans() == 20
+  for tick in 41..102 { game.step(tick is 61 | 101) }
+  expect game.wait_for_fans() == 13
 }
 
 test "the match stops at the final whistle" {
