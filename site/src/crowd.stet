@@ -179,6 +179,10 @@ pub fn Crowd.follow(self, seat: Seat, standing: [Seat]) -> Trail? {
 
   leader = try standing.max_by(other => @trail_of(other).distance())
   trail = @trail_of(leader).handed_on(seat, @now + 1)
+
+  // People who come back from a snack can keep a wave's tail going until those around them have
+  // rested. If those joined in again, it would swirl on the spot and throw off copies of itself.
+  if trail.is_same_pass(@trail_of(seat)) { return none }
   if @waves.can_join(trail, @now) { trail } else { none }
 }
 

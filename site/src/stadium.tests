@@ -1,6 +1,8 @@
 import ./crowd { Crowd }
 import ./feeding
 import ./helpers { launch, pass, press, quiet_stadium, standing_seats }
+import ./seats { seat_count }
+import ./venues { Venue }
 
 fn with_cheer(tick: Int, span: Span, lasts: Int) -> Crowd {
   Crowd(Stadium { ..quiet_stadium, cheers: [Cheer { tick, cause: :goal(:home), span, lasts }] })
@@ -95,4 +97,19 @@ test "only the fans can carry a wave over the tunnel" {
   launch(edit crowd)
   while crowd.now < 500 { crowd.step(feeding.feed_on_offer(crowd)?.timing == :perfect) }
   expect crowd.waves.laps() == 1 and not standing_seats(crowd).is_empty()
+}
+
+test "people who come back from a snack don't make a wave swirl" {
+  var crowd = Crowd(Venue.glacier_bowl.stadium()), times_risen = List.filled(seat_count, 0)
+  pass(edit crowd, each(1064, 1094, 1140))
+  press(edit crowd)
+  while not standing_seats(crowd).is_empty() and crowd.stadium.cheer_at(crowd.now) is none {
+    for seat in standing_seats(crowd) {
+      if crowd.time_since_rising(seat) == 0 { times_risen[seat.index()] += 1 }
+    }
+
+    pass(edit crowd, 1)
+  }
+
+  expect times_risen.max() == 1
 }

@@ -57,6 +57,11 @@ pub fn Trail.heading(self) -> Heading {
 
 pub fn Trail.wave(self) -> WaveId { WaveId { origin: @origin, heading: @heading() } }
 
+// Whether these two trails, which end at the same seat, are of one wave on one visit to it.
+pub fn Trail.is_same_pass(self, other: Trail) -> Bool {
+  @origin == other.origin and (@travel - other.travel).abs() < column_count / 2
+}
+
 pub fn Trail.laps(self) -> Int {
   // For each lap, this one chain has passed all twelve sections in order.
   claim result * section_count <= sections_passed(@links, @heading().sign)
