@@ -87,6 +87,7 @@ pub fn Crowd.step(edit self, is_pressed: Bool) {
   }
 
   if feed is some(given) { @give(given) }
+  @waves.note_meetings(@now)
 }
 
 fn Crowd.give(edit self, feed: Feed) {

@@ -1,3 +1,5 @@
+import random
+import ./autopilot
 import ./crowd { Crowd }
 import ./seats { Seat }
 import ./stadium { Span, Stadium }
@@ -20,4 +22,9 @@ pub fn launch(edit crowd: Crowd) {
 
 pub fn standing_seats(crowd: Crowd) -> List<Seat> {
   seats.all_seats().filter(seat => crowd.is_standing(seat))
+}
+
+// Plays well enough to keep waves going, and also presses at random, about once in `odds` ticks.
+pub fn presses_wildly(crowd: Crowd, edit rng: random.Rng, odds: Int) -> Bool {
+  rng.below(odds) == 0 or autopilot.should_press(crowd, 3)
 }

@@ -6,12 +6,17 @@ import ./trail { Heading, Trail, WaveId }
 // A stir that has gone fewer columns than this isn't shown as a wave.
 const shortest_run = 8
 
+// Two waves have met once their fronts are this many columns apart, or fewer.
+const meeting_distance = 4
+
 pub data Wave {
   // The trail of the chain that has carried it furthest.
   lead: Trail,
   last_joined_at: Int,
   // Nobody follows it after this tick, unless it's fed first.
   spent_at: Int,
+  // When it first met a wave that was going the other way.
+  met_at: Int? = none,
 }
 
 pub fn Wave.front(self) -> Column { @lead.seat.column }
@@ -19,6 +24,19 @@ pub fn Wave.front(self) -> Column { @lead.seat.column }
 // A wave that has stalled can still go on for as long as any of its people are on their feet.
 pub fn Wave.is_running(self, now: Int) -> Bool {
   @lead.distance() >= shortest_run and now - @last_joined_at < standing_time
+}
+
+fn Wave.meets(self, other: Wave, now: Int) -> Bool {
+  @is_running(now)
+    and other.is_running(now)
+    and @lead.heading() != other.lead.heading()
+    and seats.offset(@front(), other.front()).abs() <= meeting_distance
+}
+
+// Waves that meet almost always die out against each other's tired people. But those who are just
+// back from a snack could carry one past the other, so both end when their fronts have sat down.
+fn Wave.is_wiped_out(self, now: Int) -> Bool {
+  @met_at is some(tick) and now >= tick + standing_time
 }
 
 pub type Waves { pub readonly all: Map<WaveId, Wave> }
@@ -54,9 +72,19 @@ pub fn Waves.time_left(self, id: WaveId, now: Int) -> Int {
   max(spent_at - now, 0)
 }
 
-// Nobody joins a wave that's out of energy, or one that has long gone by. Without the second rule,
+pub fn Waves.note_meetings(edit self, now: Int) {
+  running = @running(now)
+  for (id, wave) in running {
+    if wave.met_at is none and running.any(((_, other)) => wave.meets(other, now)) {
+      @all[id] = Wave { ..wave, met_at: now }
+    }
+  }
+}
+
+// Nobody joins a wave that's wiped out, out of energy or long gone by. Without the last rule,
 // people who came back from a snack just behind a wave could turn it round on itself.
 pub fn Waves.can_join(self, trail: Trail, now: Int) -> Bool {
+  if @all.get(trail.wave()) is some(wave) and wave.is_wiped_out(now) { return false }
   furthest = @all.get(trail.wave())?.lead.distance() else 0
   @time_left(trail.wave(), now) > 0 and trail.distance() >= furthest - section_width
 }

@@ -1,6 +1,8 @@
+import random
 import ./crowd { Crowd }
-import ./helpers { launch, pass, press, quiet_stadium }
-import ./stadium { Cheer, Span, Stadium }
+import ./helpers { launch, pass, press, presses_wildly, quiet_stadium, standing_seats }
+import ./stadium { Cheer, SnackBreak, Span, Stadium }
+import ./venues { Venue }
 
 test "two ripples that cover the whole stadium between them aren't a lap" {
   var crowd = Crowd(quiet_stadium)
@@ -43,4 +45,63 @@ test "a few people who jump up just ahead of a wave don't steal its lap" {
   launch(edit crowd)
   pass(edit crowd, 380)
   expect crowd.waves.laps() == 1
+}
+
+// If either ripple of one press got past the other, it would lift people who had stood already.
+fn expect_ripples_wipe_out(stadium: Stadium, pressed_at: Int) {
+  var crowd = Crowd(stadium), times_risen = List.filled(seats.seat_count, 0)
+  pass(edit crowd, pressed_at)
+  press(edit crowd)
+  for _ in 0..320 {
+    for seat in standing_seats(crowd) {
+      if crowd.time_since_rising(seat) == 0 { times_risen[seat.index()] += 1 }
+    }
+
+    pass(edit crowd, 1)
+  }
+
+  expect times_risen.max() == 1 and standing_seats(crowd).is_empty()
+
+  // They did meet, since every column stood.
+  expect times_risen.chunks(seats.row_count).all(column => column.has(1))
+}
+
+test "ripples wipe each other out in a snack break, as people leave, stay away or come back" {
+  (from, until) =
+    each((130, 900), (160, 900), (-100, 900), (-100, 130), (-100, 150), (-100, 170), (-100, 190))
+  snack = SnackBreak { from, until, span: stadium.sections(5, 3), rows_left: each(2, 3, 5) }
+  expect_ripples_wipe_out(Stadium { snack_breaks: [snack] }, 0)
+}
+
+test "a ripple can't slip past another by way of people who are just back from a snack" {
+  (venue, pressed_at) =
+    each((Venue.glacier_bowl, 2105), (Venue.the_cauldron, 2219), (Venue.the_cauldron, 2270))
+  expect_ripples_wipe_out(Stadium { ..venue.stadium(), cheers: [] }, pressed_at)
+}
+
+// The waves that are within three columns of one that's coming the other way.
+fn head_on(crowd: Crowd) -> List<(WaveId, Wave)> {
+  running = crowd.waves.running(crowd.now)
+  running.filter(((id, wave)) => running.any(((other_id, other)) => {
+    other_id.heading != id.heading and seats.offset(wave.front(), other.front()).abs() <= 3
+  }))
+}
+
+test "in every real match, waves that meet are both gone within 0.6 seconds" {
+  set_time_limit(120s)
+  venue = each(Venue.puddle_lane, :harbor_park, :tunnel_road, :the_cauldron, :glacier_bowl)
+  odds = each(20, 40, 80)
+  var crowd = Crowd(venue.stadium()), rng = random.new(odds), met_at = Map<WaveId, Int>()
+  everyone = seats.all_seats()
+  while crowd.now < 3600 {
+    crowd.step(presses_wildly(crowd, edit rng, odds))
+    for (id, _) in head_on(crowd) { _ = met_at.get_or_insert(id, crowd.now) }
+    for seat in everyone {
+      if crowd.is_standing(seat) and met_at.get(crowd.trail_of(seat).wave()) is some(tick) {
+        expect crowd.now - tick < 24
+      }
+    }
+  }
+
+  expect met_at.size >= 6
 }
