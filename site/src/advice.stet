@@ -16,8 +16,10 @@ pub type Advice =
 // A wave that's this many columns away, or fewer, is nearly here.
 const warning_distance = 26
 
-// A ripple takes this long to clear the fans' columns, so a side has to stay tired until then.
+// A ripple takes this long to clear the fans' columns, so a side has to stay tired until then. It
+// takes longer if the people in them are winded.
 const time_to_clear = 22
+const winded_time_to_clear = 28
 
 // People who will have rested by this time still catch the fans on their feet.
 const time_to_catch = 6
@@ -49,8 +51,20 @@ pub fn readiness(crowd: Crowd, side: Heading) -> Readiness {
   waits = seats_beside_fans(side)
     .filter(seat => crowd.stadium.is_occupied(seat, crowd.now))
     .map(seat => crowd.rest_left(seat))
-  if waits.all(wait => wait >= time_to_clear) { return :tired }
+  needed = if is_anyone_winded_by_fans(crowd) { winded_time_to_clear } else { time_to_clear }
+  if waits.all(wait => wait >= needed) { return :tired }
   if waits.all(wait => wait <= time_to_catch) { :rested } else { :stirring }
+}
+
+fn is_anyone_winded_by_fans(crowd: Crowd) -> Bool {
+  for column in first_fan_column..=last_fan_column {
+    for row in 0..row_count {
+      seat = Seat { column, row }
+      if not seat.is_fan() and crowd.is_winded(seat) { return true }
+    }
+  }
+
+  false
 }
 
 // The strip of seats, from the front row to the back, that a wave has to cross to leave on this

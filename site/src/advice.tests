@@ -1,10 +1,12 @@
-import ./helpers { launch, pass, press, quiet_stadium }
+import random
+import ./helpers { launch, pass, press, presses_wildly, quiet_stadium }
 import ./stadium { Cheer, Span, Stadium }
+import ./venues { Venue }
 
 const drumming = Cheer { tick: 0, cause: :drums, span: Span { first: 11, width: 12 }, lasts: 0 }
 
 // Presses the button on a copy of the crowd, and says which ways a new wave got away.
-fn headings_after_press(crowd: Crowd) -> List<Heading> {
+fn headings_after_press(crowd: Crowd, columns: Int = 16) -> List<Heading> {
   var trial = copy crowd
   press(edit trial)
   pass(edit trial, 70)
@@ -12,7 +14,7 @@ fn headings_after_press(crowd: Crowd) -> List<Heading> {
     heading => trial.waves.all.any(
       (id, wave) => id.origin.tick == crowd.now
         and id.heading == heading
-        and wave.lead.distance() > 15
+        and wave.lead.distance() >= columns
     )
   )
 }
@@ -36,6 +38,55 @@ test "whenever it says launch, one wave leaves, and it says so for long enough t
   }
 
   expect ticks >= least_ticks
+}
+
+// In a real match, a wave can run into another soon after it leaves. So this asks that it gets far
+// enough to be marked as a wave, which is 8 columns, and that nothing gets so far the other way.
+fn expect_true_launch(crowd: Crowd) {
+  if advise(crowd) is :launch(heading) {
+    expect headings_after_press(crowd, columns: 8) == [heading]
+  }
+}
+
+test "it doesn't say launch when a slow ripple would outlast the tired side" {
+  harbor_presses: List<Int> = [0, 43, 395, 438, 614, 657, 795, 861, 1024, 1139]
+  (venue, presses, last_press) = each(
+    (Venue.the_cauldron, List.filled(1, 2511), 2574),
+    (Venue.harbor_park, harbor_presses, 1560),
+    (Venue.harbor_park, List<Int>(), 907),
+  )
+  var crowd = Crowd(venue.stadium()), launches = 0
+  while crowd.now < last_press - 20 { crowd.step(presses.has(crowd.now)) }
+  expect_true_launch(crowd)
+  while crowd.now < last_press {
+    pass(edit crowd, 1)
+    expect_true_launch(crowd)
+    if advise(crowd) is :launch(_) { launches += 1 }
+  }
+
+  expect launches >= 8 and headings_after_press(crowd).size == 2
+}
+
+test "in every real match, a launch works at the first and the last moment that it's offered" {
+  set_time_limit(120s)
+  venue = each(Venue.puddle_lane, :harbor_park, :tunnel_road, :the_cauldron, :glacier_bowl)
+  var crowd = Crowd(venue.stadium()), rng = random.new(each(1, 2)), chances = 0
+  var last_offer: Crowd? = none
+  while crowd.now < 3600 {
+    if advise(crowd) is :launch(_) {
+      if last_offer is none { expect_true_launch(crowd) }
+      last_offer = crowd
+    } else if last_offer.take() is some(earlier) {
+      expect_true_launch(earlier)
+      chances += 1
+    }
+
+    // A press would cut the offer short, so few are taken up.
+    is_pressed = presses_wildly(crowd, edit rng, 100)
+    crowd.step(is_pressed and (last_offer is none or rng.below(50) == 0))
+  }
+
+  expect chances >= 3
 }
 
 test "in a rested crowd, the button only makes ripples" {

@@ -45,6 +45,8 @@ pub fn Crowd.rest_left(self, seat: Seat) -> Int {
 
 pub fn Crowd.is_rested(self, seat: Seat) -> Bool { @rest_left(seat) <= 0 }
 
+pub fn Crowd.is_winded(self, seat: Seat) -> Bool { @time_since_rising(seat) < winded_time }
+
 pub fn Crowd.standing_neighbors(self, seat: Seat) -> List<Seat> {
   claim result.size == seat.neighbors().count(other => is_up(other, self))
 
@@ -195,7 +197,7 @@ fn Crowd.pull_of(self, standing: [Seat]) -> Int {
 // How much pull it takes to get this person up. This is what sets the speed of a wave.
 fn Crowd.hesitation(self, seat: Seat, energy: Int) -> Int {
   shyness = seat.quirk() * 8 / 100
-  weariness = if @time_since_rising(seat) < winded_time { 8 } else { 0 }
+  weariness = if @is_winded(seat) { 8 } else { 0 }
   boredom = (100 - energy) * 6 / 100
   10 + shyness + weariness + boredom
 }
