@@ -1,6 +1,7 @@
 // The crowd, and the rule for when each person in it stands.
 import ./fairness { has_enough_neighbors, is_fair, is_linked, is_ready, is_up }
 import ./feeding { Feed }
+import ./scoring { furthest, keeps_progress }
 import ./seats { Column, Seat, can_see, column_count, reach, row_count, seat_count }
 import ./stadium { Stadium, standing_time }
 import ./trail { Origin, Trail, WaveId }
@@ -24,6 +25,9 @@ pub type Crowd {
 }
   claim @trails.size == seat_count
   claim every index, trail in @trails { trail.seat.index() == index and trail.rose_at <= @now }
+  // However far someone has carried a wave, it's on record, so no lap goes unpaid.
+  claim every trail in @trails { trail.travel.abs() <= furthest(@waves, trail.wave()) }
+  claim every method { keeps_progress(old @waves, @waves) }
 
 pub fn Crowd.new(take stadium: Stadium) -> Crowd {
   claim result.waves.all.is_empty() and every seat: Seat { not is_up(seat, result) }

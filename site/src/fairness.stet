@@ -38,12 +38,14 @@ pub spec fn is_up(seat: Seat, crowd: Crowd) -> Bool {
   crowd.now < crowd.trail_of(seat).rose_at + standing_time
 }
 
-// Their chain is the chain of a neighbor who really is standing, with one more link.
+// Their chain is the chain of a neighbor who really is standing, with one more link. It keeps its
+// origin, so it can't be put on record again as a new wave.
 pub spec fn is_linked(rise: Trail, crowd: Crowd) -> Bool {
   if rise.links.size < 2 { return false }
   leader = rise.links[rise.links.size - 2].seat
   link = Link { seat: rise.seat, tick: rise.rose_at, travel: rise.travel }
   can_see(rise.seat, leader)
     and is_up(leader, crowd)
+    and rise.origin == crowd.trail_of(leader).origin
     and rise.links == crowd.trail_of(leader).links + [link]
 }

@@ -29,6 +29,7 @@ pub type Trail {
 }
   claim is_unbroken(@links)
   claim @links[@links.size - 1] == Link { seat: @seat, tick: @rose_at, travel: @travel }
+  claim @links[0].tick == @origin.tick + 1 and @origin.tick < @rose_at
 
 pub fn Trail.start(origin: Origin, seat: Seat) -> Trail {
   rose_at = origin.tick + 1

@@ -1,4 +1,5 @@
 // The record of how far each wave has got, from which the score comes.
+import ./scoring { furthest, keeps_progress, laps_run }
 import ./seats { Column, column_count, section_width }
 import ./stadium { standing_time }
 import ./trail { Heading, Trail, WaveId }
@@ -42,14 +43,15 @@ fn Wave.is_wiped_out(self, now: Int) -> Bool {
 pub type Waves { pub readonly all: Map<WaveId, Wave> }
   // So no chain is on record twice.
   claim every id, wave in @all { wave.lead.wave() == id }
+  claim every method { keeps_progress(old self, self) }
 
 pub fn Waves.new() -> Waves { Waves { all: Map() } }
 
 pub fn Waves.laps(self) -> Int {
-  claim result == @all.values().sum(wave => wave.lead.travel.abs() / column_count)
+  claim result == laps_run(self)
 
   // However many ripples there are, they don't add up to a lap.
-  claim (result == 0) == every _, wave in @all { wave.lead.distance() < column_count }
+  claim (result == 0) == every _, wave in @all { wave.lead.travel.abs() < column_count }
 
   @all.values().sum(wave => wave.lead.laps())
 }
@@ -59,6 +61,8 @@ pub fn Waves.record(edit self, trail: Trail) {
   claim every id, wave in @all {
     identical(wave.lead, trail) or identical(some(wave.lead), (old @all).get(id)?.lead)
   }
+
+  claim furthest(self, trail.wave()) >= trail.travel.abs()
 
   fresh = Wave { lead: trail, last_joined_at: trail.rose_at, spent_at: trail.origin.spent_at() }
   edit wave = @all.get_or_insert(trail.wave(), fresh)
@@ -73,20 +77,29 @@ pub fn Waves.time_left(self, id: WaveId, now: Int) -> Int {
 }
 
 pub fn Waves.note_meetings(edit self, now: Int) {
+  claim every id: WaveId { identical(@all.get(id)?.lead, (old @all).get(id)?.lead) }
+
   running = @running(now)
   for (id, wave) in running {
-    if wave.met_at is none and running.any(((_, other)) => wave.meets(other, now)) {
-      @all[id] = Wave { ..wave, met_at: now }
+    invariant keeps_progress(old self, self)
+    invariant every other: WaveId {
+      identical(@all.get(other)?.lead, (old @all).get(other)?.lead)
     }
+
+    if running.any(((_, other)) => wave.meets(other, now)) { @note_meeting(id, now) }
   }
+}
+
+fn Waves.note_meeting(edit self, id: WaveId, now: Int) {
+  if edit @all.get(id) is some(wave) { wave.met_at = min(wave.met_at else now, now) }
 }
 
 // Nobody joins a wave that's wiped out, out of energy or long gone by. Without the last rule,
 // people who came back from a snack just behind a wave could turn it round on itself.
 pub fn Waves.can_join(self, trail: Trail, now: Int) -> Bool {
   if @all.get(trail.wave()) is some(wave) and wave.is_wiped_out(now) { return false }
-  furthest = @all.get(trail.wave())?.lead.distance() else 0
-  @time_left(trail.wave(), now) > 0 and trail.distance() >= furthest - section_width
+  front = @all.get(trail.wave())?.lead.distance() else 0
+  @time_left(trail.wave(), now) > 0 and trail.distance() >= front - section_width
 }
 
 pub fn Waves.last_until(edit self, id: WaveId, spent_at: Int) {
