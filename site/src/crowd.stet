@@ -1,7 +1,7 @@
 // The crowd, and the rule for when each person in it stands.
 import ./fairness { has_enough_neighbors, is_fair, is_linked, is_ready, is_up }
 import ./feeding { Feed }
-import ./scoring { furthest, keeps_progress }
+import ./scoring { are_meetings_noted, furthest, has_met_by, keeps_progress }
 import ./seats { Column, Seat, can_see, column_count, reach, row_count, seat_count }
 import ./stadium { Stadium, standing_time }
 import ./trail { Origin, Trail, WaveId }
@@ -27,6 +27,8 @@ pub type Crowd {
   claim every index, trail in @trails { trail.seat.index() == index and trail.rose_at <= @now }
   // However far someone has carried a wave, it's on record, so no lap goes unpaid.
   claim every trail in @trails { trail.travel.abs() <= furthest(@waves, trail.wave()) }
+  claim every _, wave in @waves.all { wave.lead.rose_at <= @now }
+  claim are_meetings_noted(@waves, @now)
   claim every method { keeps_progress(old @waves, @waves) }
 
 pub fn Crowd.new(take stadium: Stadium) -> Crowd {
@@ -92,8 +94,8 @@ pub fn Crowd.step(edit self, is_pressed: Bool) {
     @waves.record(trail)
   }
 
-  if feed is some(given) { @give(given) }
   @waves.note_meetings(@now)
+  if feed is some(given) { @give(given) }
 }
 
 fn Crowd.give(edit self, feed: Feed) {
@@ -163,6 +165,8 @@ fn Crowd.join_neighbors(self, seat: Seat) -> Trail? {
     rise.seat == seat and rise.rose_at == @now + 1 and is_linked(rise, self)
   }
 
+  claim if result is some(rise) { not has_met_by(@waves, rise.wave(), @now - standing_time) }
+
   claim if result is not none { has_enough_neighbors(seat, self) }
 
   standing = @standing_neighbors(seat)
@@ -183,6 +187,8 @@ pub fn Crowd.follow(self, seat: Seat, standing: [Seat]) -> Trail? {
   claim if result is some(rise) {
     rise.seat == seat and rise.rose_at == @now + 1 and is_linked(rise, self)
   }
+
+  claim if result is some(rise) { not has_met_by(@waves, rise.wave(), @now - standing_time) }
 
   leader = try standing.max_by(other => @trail_of(other).distance())
   trail = @trail_of(leader).handed_on(seat, @now + 1)

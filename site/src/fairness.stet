@@ -1,6 +1,7 @@
 // What has to be true whenever someone stands up. The crowd's code is proved against this.
 import ./chain { Link }
 import ./crowd { Crowd }
+import ./scoring { has_met_by }
 import ./seats { Seat, can_see }
 import ./stadium { standing_time }
 import ./trail { Trail }
@@ -9,6 +10,7 @@ import ./trail { Trail }
 pub spec fn is_fair(rise: Trail, crowd: Crowd, is_pressed: Bool) -> Bool {
   rise.rose_at == crowd.now + 1
     and is_ready(rise.seat, crowd)
+    and not has_met_by(crowd.waves, rise.wave(), crowd.now - standing_time)
     and (is_called(rise.seat, crowd, is_pressed) or has_enough_neighbors(rise.seat, crowd))
     and if rise.links.size == 1 {
       is_called(rise.seat, crowd, is_pressed)

@@ -1,6 +1,7 @@
 // What the score is, and how the record of the waves may change. This is only used in proofs.
-import ./seats { column_count }
-import ./trail { WaveId }
+import ./seats { column_count, offset }
+import ./stadium { standing_time }
+import ./trail { Trail, WaveId }
 import ./waves { Waves }
 
 // Each wave counts once, for the whole laps of the one chain that has carried it furthest.
@@ -12,8 +13,33 @@ pub spec fn furthest(waves: Waves, id: WaveId) -> Int {
   if waves.all.get(id) is some(wave) { wave.lead.travel.abs() } else { 0 }
 }
 
-// No wave is forgotten or set back, which would take its laps away or let it earn them again.
+// The fronts of two waves are on their feet, facing opposite ways, and at most four columns apart.
+// A stir that hasn't yet gone eight columns isn't a wave.
+pub spec fn are_head_on(a: Trail, b: Trail, now: Int) -> Bool {
+  ((a.travel >= 8 and b.travel <= -8) or (a.travel <= -8 and b.travel >= 8))
+    and now < a.rose_at + standing_time
+    and now < b.rose_at + standing_time
+    and offset(a.seat.column, b.seat.column).abs() <= 4
+}
+
+pub spec fn has_met_by(waves: Waves, id: WaveId, tick: Int) -> Bool {
+  waves.all.get(id)?.met_at is some(met_at) and met_at <= tick
+}
+
+pub spec fn are_meetings_noted(waves: Waves, now: Int) -> Bool {
+  every id, wave in waves.all {
+    every _, other in waves.all {
+      if are_head_on(wave.lead, other.lead, now) { has_met_by(waves, id, now) }
+    }
+  }
+}
+
+// No wave is forgotten or set back, which would take its laps away or let it earn them again. Nor
+// is a meeting forgotten, which would bring a wave back to life.
 pub spec fn keeps_progress(before: Waves, after: Waves) -> Bool {
   laps_run(after) >= laps_run(before)
     and every id: WaveId { furthest(after, id) >= furthest(before, id) }
+    and every id, wave in before.all {
+      if wave.met_at is some(tick) { has_met_by(after, id, tick) }
+    }
 }

@@ -1,5 +1,5 @@
 // The record of how far each wave has got, from which the score comes.
-import ./scoring { furthest, keeps_progress, laps_run }
+import ./scoring { are_head_on, are_meetings_noted, furthest, has_met_by, keeps_progress, laps_run }
 import ./seats { Column, column_count, section_width }
 import ./stadium { standing_time }
 import ./trail { Heading, Trail, WaveId }
@@ -43,6 +43,7 @@ fn Wave.is_wiped_out(self, now: Int) -> Bool {
 pub type Waves { pub readonly all: Map<WaveId, Wave> }
   // So no chain is on record twice.
   claim every id, wave in @all { wave.lead.wave() == id }
+  claim every _, wave in @all { wave.lead.rose_at <= wave.last_joined_at }
   claim every method { keeps_progress(old self, self) }
 
 pub fn Waves.new() -> Waves { Waves { all: Map() } }
@@ -66,7 +67,7 @@ pub fn Waves.record(edit self, trail: Trail) {
 
   fresh = Wave { lead: trail, last_joined_at: trail.rose_at, spent_at: trail.origin.spent_at() }
   edit wave = @all.get_or_insert(trail.wave(), fresh)
-  wave.last_joined_at = trail.rose_at
+  wave.last_joined_at = max(wave.last_joined_at, trail.rose_at)
   if trail.distance() > wave.lead.distance() { wave.lead = trail }
 }
 
@@ -77,13 +78,20 @@ pub fn Waves.time_left(self, id: WaveId, now: Int) -> Int {
 }
 
 pub fn Waves.note_meetings(edit self, now: Int) {
+  claim are_meetings_noted(self, now)
   claim every id: WaveId { identical(@all.get(id)?.lead, (old @all).get(id)?.lead) }
 
   running = @running(now)
-  for (id, wave) in running {
+  for at, (id, wave) in running {
     invariant keeps_progress(old self, self)
     invariant every other: WaveId {
       identical(@all.get(other)?.lead, (old @all).get(other)?.lead)
+    }
+
+    invariant every (done_id, done) in running[..at] {
+      every (_, other) in running {
+        if are_head_on(done.lead, other.lead, now) { has_met_by(self, done_id, now) }
+      }
     }
 
     if running.any(((_, other)) => wave.meets(other, now)) { @note_meeting(id, now) }
@@ -111,6 +119,12 @@ pub fn Waves.last_until(edit self, id: WaveId, spent_at: Int) {
 }
 
 pub fn Waves.running(self, now: Int) -> List<(WaveId, Wave)> {
+  claim every id, wave in @all {
+    if wave.is_running(now) { result.has((id, wave)) }
+  }
+
+  claim every (id, wave) in result { identical(@all.get(id), some(wave)) }
+
   var running = List<(WaveId, Wave)>()
   for id, wave in @all {
     if wave.is_running(now) { running.push((id, wave)) }
