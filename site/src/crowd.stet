@@ -1,9 +1,11 @@
 // The crowd, and the rule for when each person in it stands.
-import ./fairness { has_enough_neighbors, is_fair, is_linked, is_ready, is_up }
+import ./fairness {
+  fans_rose, has_enough_neighbors, is_fair, is_fair_tick, is_linked, is_ready, is_up,
+}
 import ./feeding { Feed }
 import ./scoring { are_meetings_noted, furthest, has_met_by, keeps_progress }
-import ./seats { Column, Seat, can_see, column_count, reach, row_count, seat_count }
-import ./stadium { Stadium, standing_time }
+import ./seats { Column, Seat, can_see, captain, column_count, reach, row_count, seat_count }
+import ./stadium { Stadium, Tick, standing_time }
 import ./trail { Origin, Trail, WaveId }
 import ./waves { Waves }
 
@@ -18,21 +20,27 @@ const long_ago = Origin { tick: -1000, lasts: 0 }
 
 pub type Crowd {
   pub readonly stadium: Stadium,
-  pub readonly now: Int,
+  pub readonly now: Tick,
   pub readonly waves: Waves,
   // For each seat, the trail from when its occupant last stood up.
   trails: List<Trail>,
 }
   claim @trails.size == seat_count
-  claim every index, trail in @trails { trail.seat.index() == index and trail.rose_at <= @now }
+  claim every index, trail in @trails {
+    trail.seat.index() == index and long_ago.tick < trail.rose_at <= @now
+  }
   // However far someone has carried a wave, it's on record, so no lap goes unpaid.
   claim every trail in @trails { trail.travel.abs() <= furthest(@waves, trail.wave()) }
   claim every _, wave in @waves.all { wave.lead.rose_at <= @now }
   claim are_meetings_noted(@waves, @now)
+  claim every trail in @trails {
+    if trail.seat.is_fan() { trail.rose_at == @trails[captain.index()].rose_at }
+  }
   claim every method { keeps_progress(old @waves, @waves) }
 
 pub fn Crowd.new(take stadium: Stadium) -> Crowd {
-  claim result.waves.all.is_empty() and every seat: Seat { not is_up(seat, result) }
+  claim result.now == 0 and result.waves.all.is_empty()
+  claim every seat: Seat { not is_up(seat, result) }
 
   trails = seats.all_seats().map(seat => Trail.start(long_ago, seat))
   Crowd { stadium, now: 0, waves: Waves(), trails }
@@ -66,25 +74,20 @@ pub fn Crowd.energy(self, wave: WaveId) -> Int {
 
 // Moves on by one tick. Everyone decides by what they see now, and then they all rise together.
 pub fn Crowd.step(edit self, is_pressed: Bool) {
-  claim @now == old @now + 1 and identical(@stadium, old @stadium)
-
-  // Nobody stands unless they're rested and prompted.
-  claim every seat: Seat {
-    identical(@trail_of(seat), (old self).trail_of(seat))
-      or is_fair(@trail_of(seat), old self, is_pressed)
-  }
-
-  // A wave only gets further when someone really stands.
-  claim every id, wave in @waves.all {
-    identical(some(wave.lead), (old @waves).all.get(id)?.lead)
-      or is_fair(wave.lead, old self, is_pressed)
-  }
+  claim is_fair_tick(old self, self, is_pressed)
+  claim fans_rose(self, is_pressed and is_ready(captain, old self))
 
   rises = @find_rises(is_pressed)
   feed = if is_pressed { feeding.feed_on_offer(self) } else { none }
   @now += 1
-  for trail in rises {
-    invariant @trails.size == seat_count
+  for at, trail in rises {
+    invariant @trails.size == seat_count and keeps_progress(old @waves, @waves)
+    invariant every index, held in @trails {
+      held.seat.index() == index
+        and (identical(held, old @trails[index]) or is_fair(held, old self, is_pressed))
+    }
+
+    invariant every done in rises[..at] { @trails[done.seat.index()].rose_at == @now }
     invariant every id, wave in @waves.all {
       identical(some(wave.lead), (old @waves).all.get(id)?.lead)
         or is_fair(wave.lead, old self, is_pressed)
@@ -92,6 +95,16 @@ pub fn Crowd.step(edit self, is_pressed: Bool) {
 
     @trails[trail.seat.index()] = trail
     @waves.record(trail)
+  }
+
+  spec fans_rose_at = if is_pressed and is_ready(captain, old self) {
+    @now
+  } else {
+    old @trail_of(captain).rose_at
+  }
+
+  prove every seat: Seat {
+    if seat.is_fan() { @trails[seat.index()].rose_at == fans_rose_at }
   }
 
   @waves.note_meetings(@now)
@@ -105,20 +118,34 @@ fn Crowd.give(edit self, feed: Feed) {
 
 fn Crowd.find_rises(self, is_pressed: Bool) -> List<Trail> {
   claim every rise in result { is_fair(rise, self, is_pressed) }
+  claim if is_pressed { @has_ready_fans(result, seat_count) }
 
   has_standers = List.filled_by(column_count, column => @has_standers(column))
   is_prompted = is_pressed or @stadium.cheer_at(@now) is not none
   var rises = List<Trail>()
   for column in 0..column_count {
+    invariant if is_pressed { @has_ready_fans(rises, column * row_count) }
+
     // Most of the crowd is nowhere near a wave, so it saves time to skip them.
     if not is_prompted and not is_within_reach(column, has_standers) { continue }
 
     for row in 0..row_count {
+      invariant if is_pressed { @has_ready_fans(rises, column * row_count + row) }
+
       if @decide(Seat { column, row }, is_pressed) is some(trail) { rises.push(trail) }
     }
   }
 
   rises
+}
+
+// Every fan who's ready is among the rises, out of the first `seats_done` seats.
+spec fn Crowd.has_ready_fans(self, rises: [Trail], seats_done: Int) -> Bool {
+  every seat: Seat {
+    if seat.index() < seats_done and seat.is_fan() and is_ready(seat, self) {
+      rises.any(rise => rise.seat == seat)
+    }
+  }
 }
 
 fn is_within_reach(column: Column, is_marked: [Bool]) -> Bool {

@@ -1,22 +1,42 @@
 // What has to be true whenever someone stands up. The crowd's code is proved against this.
 import ./chain { Link }
 import ./crowd { Crowd }
-import ./scoring { has_met_by }
+import ./scoring { has_met_by, keeps_progress }
 import ./seats { Seat, can_see }
 import ./stadium { standing_time }
 import ./trail { Trail }
+
+// One tick of a match. Every layer from the crowd up to the page's own step is held to this.
+pub spec fn is_fair_tick(before: Crowd, after: Crowd, is_pressed: Bool) -> Bool {
+  after.now == before.now + 1
+    and identical(after.stadium, before.stadium)
+    and keeps_progress(before.waves, after.waves)
+    // Nobody stands unless they're rested and prompted.
+    and every seat: Seat {
+      identical(after.trail_of(seat), before.trail_of(seat))
+        or is_fair(after.trail_of(seat), before, is_pressed)
+    }
+    // A wave only gets further when someone really stands.
+    and every id, wave in after.waves.all {
+      identical(some(wave.lead), before.waves.all.get(id)?.lead)
+        or is_fair(wave.lead, before, is_pressed)
+    }
+}
+
+// Either all twelve have just got up, or none of them has.
+pub spec fn fans_rose(crowd: Crowd, did_rise: Bool) -> Bool {
+  every seat: Seat {
+    if seat.is_fan() { (crowd.trail_of(seat).rose_at == crowd.now) == did_rise }
+  }
+}
 
 // `crowd` is as it was on the tick before this person got up.
 pub spec fn is_fair(rise: Trail, crowd: Crowd, is_pressed: Bool) -> Bool {
   rise.rose_at == crowd.now + 1
     and is_ready(rise.seat, crowd)
     and not has_met_by(crowd.waves, rise.wave(), crowd.now - standing_time)
-    and (is_called(rise.seat, crowd, is_pressed) or has_enough_neighbors(rise.seat, crowd))
-    and if rise.links.size == 1 {
-      is_called(rise.seat, crowd, is_pressed)
-    } else {
-      is_linked(rise, crowd)
-    }
+    and is_prompted(rise.seat, crowd, is_pressed)
+    and if rise.links.size == 1 { is_called(rise, crowd) } else { is_linked(rise, crowd) }
 }
 
 // They're in their seat, and have been sitting for at least as long as they need.
@@ -26,10 +46,22 @@ pub spec fn is_ready(seat: Seat, crowd: Crowd) -> Bool {
     and crowd.now >= sat_down_at + crowd.stadium.rest_for(seat)
 }
 
-// Only the button and the match can start a new chain.
-spec fn is_called(seat: Seat, crowd: Crowd, is_pressed: Bool) -> Bool {
-  (is_pressed and seat.is_fan())
+// The twelve stand for the button, and for nothing else.
+spec fn is_prompted(seat: Seat, crowd: Crowd, is_pressed: Bool) -> Bool {
+  if seat.is_fan() { return is_pressed }
+  has_enough_neighbors(seat, crowd)
     or any cheer in crowd.stadium.cheers { cheer.tick == crowd.now and cheer.span.has(seat.column) }
+}
+
+// Only the button and the match can start a new chain. Everyone whom one of them lifts has the same
+// origin, so that they make one wave each way and not many.
+spec fn is_called(rise: Trail, crowd: Crowd) -> Bool {
+  if rise.seat.is_fan() { return rise.origin.lasts == crowd.stadium.stamina }
+  any cheer in crowd.stadium.cheers {
+    cheer.tick == crowd.now
+      and cheer.span.has(rise.seat.column)
+      and rise.origin.lasts == cheer.lasts
+  }
 }
 
 pub spec fn has_enough_neighbors(seat: Seat, crowd: Crowd) -> Bool {

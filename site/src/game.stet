@@ -1,6 +1,8 @@
 // One match, from kickoff to the final whistle.
 import ./advice { Advice }
 import ./crowd { Crowd }
+import ./fairness { fans_rose, is_fair_tick }
+import ./scoring { laps_run }
 import ./seats { captain }
 import ./stadium { Team, ticks_per_second }
 import ./venues { Venue, match_minutes }
@@ -19,14 +21,22 @@ pub type Game {
   flustered_until: Int,
   was_last_press_early: Bool,
 }
+  claim 0 <= @crowd.now <= full_time and @flustered_until >= 0
+  claim every method { laps_run(@crowd.waves) >= laps_run(old @crowd.waves) }
 
 pub fn Game.new(venue: Venue) -> Game {
+  claim result.venue == venue and result.crowd.now == 0 and laps_run(result.crowd.waves) == 0
+
   Game { venue, crowd: Crowd(venue.stadium()), flustered_until: 0, was_last_press_early: false }
 }
 
 pub fn Game.is_over(self) -> Bool { @crowd.now >= full_time }
 
-pub fn Game.laps(self) -> Int { @crowd.waves.laps() }
+pub fn Game.laps(self) -> Int {
+  claim result == laps_run(@crowd.waves)
+
+  @crowd.waves.laps()
+}
 
 pub fn Game.minute(self) -> Int { @crowd.now / ticks_per_second }
 
@@ -40,10 +50,23 @@ pub fn Game.wait_for_fans(self) -> Int {
 }
 
 pub fn Game.advice(self) -> Advice {
+  claim (result is :resting) == (@wait_for_fans() > 0)
+
   if @wait_for_fans() > 0 { :resting } else { advice.advise(@crowd) }
 }
 
+// Nothing changes after the final whistle. Until then the crowd keeps its rules, and the twelve get
+// up just when the button is pressed while it doesn't say that they're resting.
+pub spec fn is_played_fairly(before: Game, after: Game, is_pressed: Bool) -> Bool {
+  if before.crowd.now >= full_time { return identical(after, before) }
+  after.venue == before.venue
+    and is_fair_tick(before.crowd, after.crowd, is_pressed)
+    and fans_rose(after.crowd, is_pressed and before.wait_for_fans() == 0)
+}
+
 pub fn Game.step(edit self, is_pressed: Bool) {
+  claim is_played_fairly(old self, self, is_pressed)
+
   if @is_over() { return }
   are_fans_ready = @wait_for_fans() == 0
   if is_pressed and not are_fans_ready {

@@ -1,7 +1,7 @@
 // Works out what just happened, for the captions and the sounds. Nothing here affects the crowd.
 import ./advice { Advice }
 import ./crowd { Crowd }
-import ./game { Game }
+import ./game { Game, is_played_fairly }
 import ./seats { Column }
 import ./stadium { Cheer, SnackBreak, standing_time }
 import ./trail { WaveId }
@@ -18,6 +18,8 @@ pub type News =
 
 // Moves the game on by one tick, and reports on it.
 pub fn step(edit game: Game, is_pressed: Bool) -> List<News> {
+  claim is_played_fairly(old game, game, is_pressed)
+
   if game.is_over() { return [] }
   var news = from_the_match(game.crowd)
   if is_pressed { news.push(:pressed(game.advice())) }

@@ -12,6 +12,7 @@ pub const old_timers_rest = 92
 // People take up to this long to set off for a snack, and the same to come back.
 pub const straggle_time = 60
 
+pub type Tick = Int where it >= 0
 pub type Stamina = Int where it > 0
 
 // A run of columns, which goes clockwise from the first.
@@ -39,10 +40,10 @@ pub data Cheer { tick: Int, cause: Cause, span: Span, lasts: Int }
 // Most of a span goes for a snack. Everyone in the first `rows_left` rows stays, with a few behind.
 pub data SnackBreak { from: Int, until: Int, span: Span, rows_left: Int }
 
-pub fn SnackBreak.empties(self, seat: Seat, tick: Int) -> Bool {
+pub fn SnackBreak.empties(self, seat: Seat, tick: Tick) -> Bool {
   if not @span.has(seat.column) or seat.is_fan() { return false }
   quirk = seat.quirk()
-  seat.row >= @rows_left + quirk % 3 and @from <= tick - quirk * straggle_time / 100 < @until
+  seat.row - quirk % 3 >= @rows_left and @from <= tick - quirk * straggle_time / 100 < @until
 }
 
 pub data Stadium {
@@ -60,7 +61,10 @@ pub fn Stadium.has_seat(self, seat: Seat) -> Bool {
   not (@has_tunnel and fan_columns.has(seat.column)) or seat.is_fan()
 }
 
-pub fn Stadium.is_occupied(self, seat: Seat, tick: Int) -> Bool {
+pub fn Stadium.is_occupied(self, seat: Seat, tick: Tick) -> Bool {
+  // The twelve never leave.
+  claim if seat.is_fan() { result }
+
   @has_seat(seat) and not @snack_breaks.any(snack => snack.empties(seat, tick))
 }
 
