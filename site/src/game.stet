@@ -77,3 +77,35 @@ pub fn Game.step(edit self, is_pressed: Bool) {
   if is_pressed { @was_last_press_early = not are_fans_ready }
   @crowd.step(is_pressed and are_fans_ready)
 }
+
+// The ticks from one press to the next, at two presses a second or more.
+pub type HammeringGap = Int where 1 <= it <= ticks_per_second / 2
+
+// The page doesn't call this. It's here for its claim: whenever hammering starts, and however long
+// it goes on, it brings the twelve up once at most.
+pub fn count_hammered_rises(take game: Game, gaps: [HammeringGap]) -> Int {
+  claim result <= 1
+
+  var rises = 0
+  for gap in gaps {
+    invariant rises == 0 or (rises == 1 and game.outwaits_hammering(0))
+
+    for idle in 0..gap {
+      invariant rises == 0
+        or (rises == 1 and game.outwaits_hammering(if idle == gap { 0 } else { idle }))
+
+      if game.is_over() { return rises }
+      game.step(idle == gap - 1)
+      if game.crowd.time_since_rising(captain) == 0 { rises += 1 }
+    }
+  }
+
+  rises
+}
+
+// It's `idle` ticks since the last press. Either the fans' rest will outlast the next two, or the
+// next will be a second early one.
+spec fn Game.outwaits_hammering(self, idle: Int) -> Bool {
+  @crowd.rest_left(captain) + idle > ticks_per_second
+    or (@was_last_press_early and @wait_for_fans() + idle >= ticks_per_second / 2)
+}

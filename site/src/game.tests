@@ -22,6 +22,16 @@ test "hammering on the button scores nothing" {
   expect play(venue, crowd => crowd.now % gap == 0).laps() == 0
 }
 
+test "hammering from kickoff scores nothing, whichever tick it starts on" {
+  venue = each(Venue.puddle_lane, :harbor_park, :tunnel_road, :the_cauldron, :glacier_bowl)
+  start = each(0..20)
+  expect play(venue, crowd => crowd.now % 20 == start).laps() == 0
+}
+
+test "the count of hammered rises includes the one that's allowed" {
+  expect count_hammered_rises(Game(:puddle_lane), List.filled(10, 20)) == 1
+}
+
 // At least two presses a second, however uneven.
 type Gap = Int where 1 <= it <= 20
 
