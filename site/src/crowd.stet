@@ -50,7 +50,11 @@ pub fn Crowd.trail_of(self, seat: Seat) -> read Trail { @trails[seat.index()] }
 
 pub fn Crowd.time_since_rising(self, seat: Seat) -> Int { @now - @trail_of(seat).rose_at }
 
-pub fn Crowd.is_standing(self, seat: Seat) -> Bool { @time_since_rising(seat) < standing_time }
+pub fn Crowd.is_standing(self, seat: Seat) -> Bool {
+  claim result == is_up(seat, self)
+
+  @time_since_rising(seat) < standing_time
+}
 
 // How long it will be until this person can stand again. It's 0 or less once they can.
 pub fn Crowd.rest_left(self, seat: Seat) -> Int {

@@ -26,6 +26,10 @@ pub const captain = Seat { column: first_fan_column, row: first_fan_row }
 // Where this seat comes in a list of all the seats.
 pub fn Seat.index(self) -> Int { @column * row_count + @row }
 
+pub proof fn no_two_seats_share_an_index(a: Seat, b: Seat) {
+  claim 0 <= a.index() < seat_count and (a.index() == b.index()) == (a == b)
+}
+
 pub fn Seat.section(self) -> Int { @column / section_width }
 
 pub fn Seat.is_fan(self) -> Bool {
@@ -46,6 +50,8 @@ pub fn wrap(column: Int) -> Column { column.floor_mod(column_count) }
 // How many columns `to` is clockwise of `from`, by the shorter way. It's negative for
 // anticlockwise.
 pub fn offset(from: Column, to: Column) -> Int {
+  claim (from + result).floor_mod(column_count) == to and result.abs() <= column_count / 2
+
   ahead = to - from
   if ahead > column_count / 2 { return ahead - column_count }
   if ahead <= -column_count / 2 { return ahead + column_count }
@@ -67,11 +73,18 @@ pub spec fn can_see(seat: Seat, other: Seat) -> Bool {
 
 pub fn Seat.neighbors(self) -> List<Seat> {
   claim every other in result { can_see(self, other) }
+  claim has_no_repeats(result)
 
   if @is_fan() {
     seats_around(first_fan_column, last_fan_column, first_fan_row, last_fan_row)
   } else {
     seats_around(@column, @column, @row, @row)
+  }
+}
+
+spec fn has_no_repeats(seats: [Seat]) -> Bool {
+  every later in 0..seats.size {
+    every earlier in 0..later { seats[earlier] != seats[later] }
   }
 }
 

@@ -18,7 +18,13 @@ pub type Stamina = Int where it > 0
 // A run of columns, which goes clockwise from the first.
 pub data Span { first: Column, width: Int }
 
-pub fn Span.has(self, column: Column) -> Bool { (column - @first).floor_mod(column_count) < @width }
+pub fn Span.has(self, column: Column) -> Bool {
+  claim result
+    == (@first <= column < @first + @width
+      or (column < @first and column + column_count < @first + @width))
+
+  (column - @first).floor_mod(column_count) < @width
+}
 
 pub fn Span.middle(self) -> Column { seats.wrap(@first + @width / 2) }
 
@@ -78,7 +84,8 @@ pub fn Stadium.is_old_timer(self, seat: Seat) -> Bool {
 
 // How long the person in this seat has to sit before they'll stand again.
 pub fn Stadium.rest_for(self, seat: Seat) -> Int {
-  claim result >= usual_rest
+  // Everyone needs at least 0.6 seconds.
+  claim result >= usual_rest and result * 10 >= 6 * ticks_per_second
 
   if seat.is_fan() { return fans_rest }
   if @is_old_timer(seat) { old_timers_rest } else { usual_rest }
