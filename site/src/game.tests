@@ -23,6 +23,7 @@ test "hammering on the button scores nothing" {
 }
 
 test "hammering from kickoff scores nothing, whichever tick it starts on" {
+  set_time_limit(120s)
   venue = each(Venue.puddle_lane, :harbor_park, :tunnel_road, :the_cauldron, :glacier_bowl)
   start = each(0..20)
   expect play(venue, crowd => crowd.now % 20 == start).laps() == 0

@@ -1,6 +1,8 @@
 // The best score in each stadium, which is kept in the browser.
 import json { Json }
 import storage
+import ./best_laps
+import ./game { Game }
 import ./venues { Venue }
 
 // The keys are the venues' names.
@@ -11,6 +13,6 @@ live saved = storage.slot("records", Records {})
 
 pub fn best(venue: Venue) -> Int? { @saved.value.best_laps.get(venue.name) }
 
-pub fn add(venue: Venue, laps: Int) {
-  @saved.change(it => it.best_laps[venue.name] = max(it.best_laps.get(venue.name) else 0, laps))
+pub fn add(game: Game) {
+  @saved.change(it => best_laps.note_result(edit it.best_laps, game))
 }

@@ -123,7 +123,7 @@ fn excitement() -> F64 {
 
 fn finish() {
   @phase = :finished(records.best(@game.venue))
-  records.add(@game.venue, @game.laps())
+  records.add(@game)
   sound.hush()
   sound.whistle()
 }

@@ -69,6 +69,41 @@ test "the demonstration's laps aren't the player's, and nor is a tap in the menu
   expect tab.stored(:local, "records") is none
 }
 
+test "a demonstration that runs to full time sets no record" {
+  set_time_limit(240s)
+  tab = open_menu()
+  wait(90s)
+  expect tab.is_visible("Kick off") and tab.stored(:local, "records") is none
+}
+
+test "a match that's given up sets no record, and its laps don't carry over" {
+  set_time_limit(120s)
+  tab = start()
+  launch(tab)
+  wait(11s)
+  expect text_of(tab, "#laps") == "1"
+  tab.click("Pause")
+  if each(true, false) {
+    tab.click("Start over")
+  } else {
+    tab.click("Leave")
+    tab.click("Kick off")
+  }
+
+  wait(300ms)
+  expect text_of(tab, "#laps") == "0" and tab.stored(:local, "records") is none
+}
+
+test "a press that hasn't reached the fans yet isn't carried into the next match" {
+  set_time_limit(120s)
+  tab = start()
+  tab.press("space")
+  tab.press("escape")
+  tab.click("Start over")
+  wait(300ms)
+  expect text_of(tab, "#cue") == "Stand"
+}
+
 test "the rules can be read from the menu, even if the saved records are damaged" {
   set_time_limit(120s)
   tab = open_menu()
