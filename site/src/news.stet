@@ -53,7 +53,7 @@ fn ending(crowd: Crowd, id: WaveId, wave: Wave) -> Ending {
       and seats.offset(wave.front(), other.front()).abs() <= 8
       and (wave.last_joined_at - other.last_joined_at).abs() <= standing_time
   )
-  if has_met_another { return :met_another }
+  if wave.met_at is not none or has_met_another { return :met_another }
   if crowd.energy(id) == 0 { return :faded }
 
   ahead = seats.Seat { column: seats.wrap(wave.front() + id.heading.sign), row: 0 }

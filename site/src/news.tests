@@ -40,3 +40,8 @@ test "a wave isn't given up for lost while the fans can still carry it over the 
   expect was_fed == news.any(item => item is :lap(_))
   expect not (was_fed and endings(news).has(:fell_at_tunnel))
 }
+
+test "waves that slid past each other in a snack break are still reported as having met" {
+  earlier = endings(news_from(:glacier_bowl, 2095, [])).size
+  expect endings(news_from(:glacier_bowl, 2355, [2095]))[earlier..] == [:met_another, :met_another]
+}
