@@ -25,31 +25,59 @@ Chromium for its tests.
 
 ### Proved
 
+These hold for any presses. The rules for a tick are in `is_fair_tick`, in fairness.stet, and are
+proved of `Crowd.step`, of `Game.step`, and of `news.step`, which the page calls.
+
 - **Nobody stands unless they're rested and prompted.** Whoever gets up is in their seat, and has sat
-  for their whole rest, which is at least 0.6 seconds. Either three of their neighbors are standing,
-  or the match has a cheer for their seat at that moment, or they're one of the twelve and the
-  button was pressed. (`Crowd.step`, against fairness.stet.) That the list of a seat's neighbors
-  has nobody twice is only tested, for every seat.
+  for their whole rest, which is at least 0.6 seconds. Unless they're one of the twelve, three
+  different neighbors are standing, or the match has a cheer for their seat at that moment.
+- **The twelve stand for the button, and for nothing else.** They get up together, on just those
+  ticks when it's pressed while they aren't resting. Nothing changes after the final whistle.
+- **Hammering brings them up once at most,** however long it goes on, at two presses a second or
+  more. (`count_hammered_rises`.)
 - **A lap is one connected wave that has passed every section in order.** Each lap belongs to one
   chain of people, which only the button or the match can start. Everyone else in it got up while
   the one before them was standing and in sight. That chain has passed all twelve sections in order,
-  once for each of its laps. (`Crowd.step` and `Trail.laps`, against chain.stet.) In sight means up
-  to two seats away, and for the twelve, up to two seats from their block.
+  once for each of its laps. (`Trail.laps`, against chain.stet.) In sight means up to two seats
+  away, and for the twelve, up to two seats from their block.
 - **Separate ripples never add up to a lap.** The score is the sum of each wave's own whole laps, so
-  it's 0 until one chain has gone all the way round. (`Waves.laps`.)
+  it's 0 until one chain has gone all the way round. (`Game.laps`, against scoring.stet.)
+- **The score never falls, and a wave's lap is paid once.** A press or a cheer starts at most one
+  wave each way, and a chain can't become another press's or cheer's. A wave is paid for the
+  furthest that any of its chains has come, which is never forgotten.
+- **Waves that meet wipe each other out.** Once two waves' fronts are on their feet within four
+  columns of each other, going opposite ways, nobody joins either from 0.3 seconds later, even if
+  it's fed. That's for waves which have gone eight columns, and a front is the end of a wave's
+  furthest chain.
+- **A best score is the most laps of a finished match.** It never falls, and a match changes no
+  other stadium's. (`best_laps.note_result`.)
+
+### Where the proofs stop
+
+- They don't cover session.stet, the views or the browser's storage. So it's only tested that a key
+  or a tap becomes one press, that the autopilot never plays for you or sets a record, and that the
+  score is shown and stored as it was worked out.
+- They take the code's word for who the twelve are, who's away for a snack, and when the twelve are
+  put off by an early press. Tests check those.
+- They're about calls that return. Some sums and indexes are checked at run time, and would panic.
 
 ### Only tested
 
-The proofs say when people can't stand and when a lap can't count. That they do, when they should,
-is tested.
+Apart from the twelve, the proofs say when people can't stand. That they do, when they should, is
+tested.
 
-- Waves travel, and those that meet wipe each other out. One that's launched beside tired people
-  lasts, and when the button says "Launch", one wave leaves in the direction shown.
+- Waves travel, and one that's launched beside tired people lasts. In snack breaks and in wild play
+  in all five matches, waves that meet die out. A wave doesn't swirl as people come back.
+- When the button says "Launch", one wave leaves in the direction shown, and gets at least eight
+  columns. The button goes by a rule of thumb, which is tried at both ends of each chance in wild
+  play in all five matches.
+- Hammering from kickoff scores nothing in any stadium. Begun later, its one stand may launch or
+  feed a wave, as any single press may.
 - Energy, feeding, rescues, cheers, snack breaks and the tunnel work as described here.
-- No stadium makes a lap by itself, and each one's three stars can be won. A referee who sees only
-  who is standing also checks the first two rules, over a minute of wild play in each stadium.
-- The page passes presses on and shows the score, the clock and the records. Its tests also read
-  some pixels of both pictures.
+- No stadium makes a lap by itself, and each one's three stars can be won.
+- A referee who sees only who is standing watches a minute of wild play in each stadium. It finds a
+  reason for every rise, and a circuit of its own for every lap that's paid.
+- The page shows the clock and the records. Its tests also read some pixels of both pictures.
 
 The sounds run in the tests, but nobody has listened to them. The page has only been tried in
 Chromium, with no GPU, and the difficulty was set with scripted players.
@@ -57,12 +85,14 @@ Chromium, with no GPU, and the difficulty was set with scripted players.
 ## Choices that the brief left open
 
 - The twelve follow only the button. They don't join a wave by themselves.
-- A press while they're resting puts them off for a third of a second, and another for half a second.
-  So hammering, at two presses a second or more, scores nothing. A slower blind rhythm can score,
-  since a second stand, a little over a second after the first, is how a wave is launched.
+- A press while they're resting puts them off for a third of a second, and another for half a second,
+  so hammering scores nothing. Hammering means two presses a second or more. A slower blind rhythm
+  can score, since two stands a little over a second apart are how a wave is launched.
 - A lap is counted from wherever its wave began. Standing just before a wave arrives cuts it off, and
   the ripple that runs on is a new wave with a whole lap still to do.
-- Nobody joins a wave that's out of energy, or that went by more than a section ago.
+- Nobody joins a wave that's out of energy, or that went by more than a section ago. Nor does
+  anyone stand twice running for one pass of a wave.
+- All the ripples that one cheer sends the same way count as one wave, so they're wiped out together.
 - People who stood recently are slower to get up, so waves space themselves out.
 - A stadium's match is the same every time, so that scores can be compared. Only a finished match
   sets a record.
@@ -73,8 +103,8 @@ It's all in site/src.
 
 | Part | Files |
 |-|-|
-| The rules | seats, stadium, crowd, trail, waves, feeding, game, venues |
-| What the proofs hold them to | fairness, chain |
+| The rules | seats, stadium, crowd, trail, waves, feeding, game, venues, best_laps |
+| What the proofs hold them to | fairness, chain, scoring |
 | Reading the game | advice, coach, news, captions, autopilot |
 | State | session, records, sound |
 | Views | app, menu, scoreboard, controls, dialogs |
