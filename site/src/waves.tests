@@ -105,3 +105,17 @@ test "in every real match, waves that meet are both gone within 0.6 seconds" {
 
   expect met_at.size >= 6
 }
+
+test "a goal's ripple isn't wiped out by a meeting that another of its ripples has" {
+  goal = Cheer { tick: 110, cause: :goal(:home), span: stadium.sections(2, 4), lasts: 200 }
+  var crowd = Crowd(Stadium { cheers: [goal] })
+
+  // One of the press's ripples is halfway through those sections at the goal, so it leaves a block
+  // of rested people on each side. The other runs into the far block's clockwise ripple.
+  press(edit crowd)
+  pass(edit crowd, 210)
+
+  // The near block's clockwise ripple has met nothing.
+  expect standing_seats(crowd).count(seat => 90 < seat.column < 130) > 50
+  expect crowd.waves.running(crowd.now).count(((id, _)) => id.heading == :clockwise) == 1
+}
