@@ -119,3 +119,49 @@ test "a goal's ripple isn't wiped out by a meeting that another of its ripples h
   expect standing_seats(crowd).count(seat => 90 < seat.column < 130) > 50
   expect crowd.waves.running(crowd.now).count(((id, _)) => id.heading == :clockwise) == 1
 }
+
+// The front of a wave stands for all of it, in a meeting and on its dial. Nobody joins from more
+// than a section behind, and six more columns allow for chains that began a little apart.
+fn expect_each_wave_in_one_place(crowd: Crowd) {
+  for seat in standing_seats(crowd) {
+    trail = crowd.trail_of(seat)
+    if trail.rose_at < crowd.now or trail.distance() < shortest_run { continue }
+    wave = crowd.waves.all.get(trail.wave()) else panic("it isn't on record")
+    expect seats.offset(seat.column, wave.front()).abs() <= section_width + 6
+  }
+}
+
+// One press's ripples are somewhere in the stands for all of this time.
+type CheerTick = Int where 0 <= it <= 180
+type CheerWidth = Int where 1 <= it <= column_count
+
+test "a wave is in one place, however a cheer falls across tired people" (
+  tick: CheerTick,
+  first: Column,
+  width: CheerWidth,
+) {
+  set_time_limit(120s)
+  goal = Cheer { tick, cause: :goal(:home), span: Span { first, width }, lasts: 200 }
+  var crowd = Crowd(Stadium { ..quiet_stadium, cheers: [goal] })
+  press(edit crowd)
+  pass(edit crowd, tick)
+  for _ in 0..60 {
+    pass(edit crowd, 1)
+    expect_each_wave_in_one_place(crowd)
+  }
+}
+
+test "in every real match, a wave is in one place after a goal that catches another passing" {
+  set_time_limit(120s)
+  venue = each(Venue.puddle_lane, :harbor_park, :tunnel_road, :the_cauldron, :glacier_bowl)
+  head_start = each(60, 90, 120, 150)
+  for goal in venue.stadium().cheers.filter(cheer => cheer.lasts > 0) {
+    var crowd = Crowd(Stadium { ..venue.stadium(), cheers: [Cheer { ..goal, tick: head_start }] })
+    press(edit crowd)
+    pass(edit crowd, head_start)
+    for _ in 0..60 {
+      pass(edit crowd, 1)
+      expect_each_wave_in_one_place(crowd)
+    }
+  }
+}
