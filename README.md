@@ -42,9 +42,9 @@ proved of `Crowd.step`, of `Game.step`, and of `news.step`, which the page calls
   away, and for the twelve, up to two seats from their block.
 - **Separate ripples never add up to a lap.** The score is the sum of each wave's own whole laps, so
   it's 0 until one chain has gone all the way round. (`Game.laps`, against scoring.stet.)
-- **The score never falls, and a wave's lap is paid once.** A press or a cheer starts at most one
-  wave each way, and a chain can't become another press's or cheer's. A wave is paid for the
-  furthest that any of its chains has come, which is never forgotten.
+- **The score never falls, and a wave's lap is paid once.** A press starts at most one wave each
+  way, as does each unbroken block of a cheer, and a chain can't become another's. A wave is paid for
+  the furthest that any of its chains has come, which is never forgotten.
 - **Waves that meet wipe each other out.** Once two waves' fronts are on their feet within four
   columns of each other, going opposite ways, nobody joins either from 0.3 seconds later, even if
   it's fed. That's for waves which have gone eight columns, and a front is the end of a wave's
@@ -68,6 +68,7 @@ tested.
 
 - Waves travel, and one that's launched beside tired people lasts. In snack breaks and in wild play
   in all five matches, waves that meet die out. A wave doesn't swirl as people come back.
+- A wave is in one place: nobody joins it far from its front, however a cheer falls.
 - When the button says "Launch", one wave leaves in the direction shown, and gets at least eight
   columns. The button goes by a rule of thumb, which is tried at both ends of each chance in wild
   play in all five matches.
@@ -92,7 +93,7 @@ Chromium, with no GPU, and the difficulty was set with scripted players.
   the ripple that runs on is a new wave with a whole lap still to do.
 - Nobody joins a wave that's out of energy, or that went by more than a section ago. Nor does
   anyone stand twice running for one pass of a wave.
-- All the ripples that one cheer sends the same way count as one wave, so they're wiped out together.
+- Columns where everyone is tired cut a cheer into blocks, and each block sends out its own ripples.
 - People who stood recently are slower to get up, so waves space themselves out.
 - A stadium's match is the same every time, so that scores can be compared. Only a finished match
   sets a record.

@@ -1,11 +1,11 @@
 // The crowd, and the rule for when each person in it stands.
 import ./fairness {
-  fans_rose, has_enough_neighbors, is_fair, is_fair_tick, is_linked, is_ready, is_up,
+  fans_rose, gaps_before, has_enough_neighbors, is_fair, is_fair_tick, is_linked, is_ready, is_up,
 }
 import ./feeding { Feed }
 import ./scoring { are_meetings_noted, furthest, has_met_by, keeps_progress }
 import ./seats { Column, Seat, can_see, captain, column_count, reach, row_count, seat_count }
-import ./stadium { Stadium, Tick, standing_time }
+import ./stadium { Span, Stadium, Tick, standing_time }
 import ./trail { Origin, Trail, WaveId }
 import ./waves { Waves }
 
@@ -175,7 +175,7 @@ fn Crowd.decide(self, seat: Seat, is_pressed: Bool) -> Trail? {
   // The button never fails a fan who's ready.
   claim if is_pressed and seat.is_fan() and is_ready(seat, self) { result is not none }
 
-  if not @is_rested(seat) or not @stadium.is_occupied(seat, @now) { return none }
+  if not @can_rise(seat) { return none }
 
   // The fans keep their eyes on the player, whatever anyone else is doing.
   if seat.is_fan() {
@@ -209,7 +209,33 @@ fn Crowd.join_neighbors(self, seat: Seat) -> Trail? {
 fn Crowd.join_cheer(self, seat: Seat) -> Trail? {
   cheer = try @stadium.cheer_at(@now)
   if not cheer.span.has(seat.column) { return none }
-  Trail.start(Origin { tick: @now, lasts: cheer.lasts }, seat)
+  block = @block_of(seat.column, cheer.span)
+  Trail.start(Origin { tick: @now, lasts: cheer.lasts, block }, seat)
+}
+
+// Which block of a cheer this column is in. The number goes up at each column where nobody can
+// stand.
+fn Crowd.block_of(self, column: Column, span: Span) -> Int {
+  claim result == gaps_before(column, span, self)
+
+  var gaps = 0
+  for step in 0..seats.wrap(column - span.first) {
+    if not @can_anyone_rise(seats.wrap(span.first + step)) { gaps += 1 }
+  }
+
+  gaps
+}
+
+fn Crowd.can_anyone_rise(self, column: Column) -> Bool {
+  for row in 0..row_count {
+    if @can_rise(Seat { column, row }) { return true }
+  }
+
+  false
+}
+
+fn Crowd.can_rise(self, seat: Seat) -> Bool {
+  @is_rested(seat) and @stadium.is_occupied(seat, @now)
 }
 
 // People join whichever wave has come furthest, so that a passing ripple can't steal its lap.

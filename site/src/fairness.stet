@@ -2,8 +2,8 @@
 import ./chain { Link }
 import ./crowd { Crowd }
 import ./scoring { has_met_by, keeps_progress }
-import ./seats { Seat, can_see }
-import ./stadium { standing_time }
+import ./seats { Column, Seat, can_see, row_count }
+import ./stadium { Span, standing_time }
 import ./trail { Trail }
 
 // One tick of a match. Every layer from the crowd up to the page's own step is held to this.
@@ -53,15 +53,30 @@ spec fn is_prompted(seat: Seat, crowd: Crowd, is_pressed: Bool) -> Bool {
     or any cheer in crowd.stadium.cheers { cheer.tick == crowd.now and cheer.span.has(seat.column) }
 }
 
-// Only the button and the match can start a new chain. Everyone whom one of them lifts has the same
-// origin, so that they make one wave each way and not many.
+// Only the button and the match can start a new chain. Everyone in a block that one of them lifts
+// has the same origin, so that they make one wave each way and not many.
 spec fn is_called(rise: Trail, crowd: Crowd) -> Bool {
-  if rise.seat.is_fan() { return rise.origin.lasts == crowd.stadium.stamina }
+  if rise.seat.is_fan() {
+    return rise.origin.lasts == crowd.stadium.stamina and rise.origin.block == 0
+  }
+
   any cheer in crowd.stadium.cheers {
     cheer.tick == crowd.now
       and cheer.span.has(rise.seat.column)
       and rise.origin.lasts == cheer.lasts
+      and rise.origin.block == gaps_before(rise.seat.column, cheer.span, crowd)
   }
+}
+
+// Two columns of a span are in the same block unless there's a gap between them, where nobody is
+// ready to stand.
+pub spec fn gaps_before(column: Column, span: Span, crowd: Crowd) -> Int {
+  range_list(0, seats.wrap(column - span.first))
+    .count(step => is_gap(seats.wrap(span.first + step), crowd))
+}
+
+spec fn is_gap(column: Column, crowd: Crowd) -> Bool {
+  every row in 0..row_count { not is_ready(Seat { column, row }, crowd) }
 }
 
 pub spec fn has_enough_neighbors(seat: Seat, crowd: Crowd) -> Bool {

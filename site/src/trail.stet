@@ -11,7 +11,8 @@ pub table Heading | sign: Int {
 }
 
 // The moment when some people stood without following anyone, and how long their energy will last.
-pub data Origin { tick: Int, lasts: Int }
+// Tired people can cut a cheer into several blocks, each of which is an origin of its own.
+pub data Origin { tick: Int, lasts: Int, block: Int = 0 }
 
 pub fn Origin.spent_at(self) -> Int { @tick + @lasts }
 
