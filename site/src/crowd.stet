@@ -94,7 +94,8 @@ pub fn Crowd.step(edit self, is_pressed: Bool) {
     invariant every done in rises[..at] { @trails[done.seat.index()].rose_at == @now }
     invariant every id, wave in @waves.all {
       identical(some(wave.lead), (old @waves).all.get(id)?.lead)
-        or is_fair(wave.lead, old self, is_pressed)
+        or (is_fair(wave.lead, old self, is_pressed)
+          and @trails[wave.lead.seat.index()].rose_at == @now)
     }
 
     @trails[trail.seat.index()] = trail

@@ -19,7 +19,8 @@ pub spec fn is_fair_tick(before: Crowd, after: Crowd, is_pressed: Bool) -> Bool 
     // A wave only gets further when someone really stands.
     and every id, wave in after.waves.all {
       identical(some(wave.lead), before.waves.all.get(id)?.lead)
-        or is_fair(wave.lead, before, is_pressed)
+        or (is_fair(wave.lead, before, is_pressed)
+          and after.trail_of(wave.lead.seat).rose_at == after.now)
     }
 }
 
