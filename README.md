@@ -48,7 +48,7 @@ proved of `Crowd.step`, of `Game.step`, and of `news.step`, which the page calls
 - **Waves that meet wipe each other out.** Once two waves' fronts are on their feet within four
   columns of each other, going opposite ways, nobody joins either from 0.3 seconds later, even if
   it's fed. That's for waves which have gone eight columns, and a front is the end of a wave's
-  furthest chain.
+  furthest chain. No wave is put down as having met another unless their fronts were that close.
 - **A best score is the most laps of a finished match.** It never falls, and a match changes no
   other stadium's. (`best_laps.note_result`.)
 

@@ -98,6 +98,8 @@ pub fn Crowd.step(edit self, is_pressed: Bool) {
           and @trails[wave.lead.seat.index()].rose_at == @now)
     }
 
+    invariant every id, wave in @waves.all { wave.met_at == (old @waves).all.get(id)?.met_at }
+
     @trails[trail.seat.index()] = trail
     @waves.record(trail)
   }
@@ -112,13 +114,13 @@ pub fn Crowd.step(edit self, is_pressed: Bool) {
     if seat.is_fan() { @trails[seat.index()].rose_at == fans_rose_at }
   }
 
+  if feed is some(given) { give(edit @waves, given, @stadium.stamina, @now) }
   @waves.note_meetings(@now)
-  if feed is some(given) { @give(given) }
 }
 
-fn Crowd.give(edit self, feed: Feed) {
-  boosted = @waves.time_left(feed.wave, @now) + @stadium.stamina * feed.timing.boost / 100
-  @waves.last_until(feed.wave, @now + min(boosted, @stadium.stamina))
+fn give(edit waves: Waves, feed: Feed, stamina: Int, now: Tick) {
+  boosted = waves.time_left(feed.wave, now) + stamina * feed.timing.boost / 100
+  waves.last_until(feed.wave, now + min(boosted, stamina))
 }
 
 fn Crowd.find_rises(self, is_pressed: Bool) -> List<Trail> {

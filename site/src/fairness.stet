@@ -1,7 +1,7 @@
 // What has to be true whenever someone stands up. The crowd's code is proved against this.
 import ./chain { Link }
 import ./crowd { Crowd }
-import ./scoring { has_met_by, keeps_progress }
+import ./scoring { are_meetings_real, has_met_by, keeps_progress }
 import ./seats { Column, Seat, can_see, row_count }
 import ./stadium { Span, standing_time }
 import ./trail { Trail }
@@ -11,6 +11,7 @@ pub spec fn is_fair_tick(before: Crowd, after: Crowd, is_pressed: Bool) -> Bool 
   after.now == before.now + 1
     and identical(after.stadium, before.stadium)
     and keeps_progress(before.waves, after.waves)
+    and are_meetings_real(before.waves, after.waves, after.now)
     // Nobody stands unless they're rested and prompted.
     and every seat: Seat {
       identical(after.trail_of(seat), before.trail_of(seat))

@@ -13,13 +13,16 @@ pub spec fn furthest(waves: Waves, id: WaveId) -> Int {
   if waves.all.get(id) is some(wave) { wave.lead.travel.abs() } else { 0 }
 }
 
-// The fronts of two waves are on their feet, facing opposite ways, and at most four columns apart.
-// A stir that hasn't yet gone eight columns isn't a wave.
-pub spec fn are_head_on(a: Trail, b: Trail, now: Int) -> Bool {
+// The fronts of two waves are facing opposite ways, and at most four columns apart. A stir that
+// hasn't yet gone eight columns isn't a wave.
+spec fn are_face_to_face(a: Trail, b: Trail) -> Bool {
   ((a.travel >= 8 and b.travel <= -8) or (a.travel <= -8 and b.travel >= 8))
-    and now < a.rose_at + standing_time
-    and now < b.rose_at + standing_time
     and offset(a.seat.column, b.seat.column).abs() <= 4
+}
+
+// Both fronts are on their feet, too.
+pub spec fn are_head_on(a: Trail, b: Trail, now: Int) -> Bool {
+  are_face_to_face(a, b) and now < a.rose_at + standing_time and now < b.rose_at + standing_time
 }
 
 pub spec fn has_met_by(waves: Waves, id: WaveId, tick: Int) -> Bool {
@@ -30,6 +33,15 @@ pub spec fn are_meetings_noted(waves: Waves, now: Int) -> Bool {
   every id, wave in waves.all {
     every _, other in waves.all {
       if are_head_on(wave.lead, other.lead, now) { has_met_by(waves, id, now) }
+    }
+  }
+}
+
+// A meeting is only noted for a wave that's face to face with another, which isn't over yet.
+pub spec fn are_meetings_real(before: Waves, after: Waves, now: Int) -> Bool {
+  every id, wave in after.all {
+    wave.met_at == before.all.get(id)?.met_at or any _, other in after.all {
+      are_face_to_face(wave.lead, other.lead) and now < other.last_joined_at + standing_time
     }
   }
 }

@@ -1,5 +1,8 @@
 // The record of how far each wave has got, from which the score comes.
-import ./scoring { are_head_on, are_meetings_noted, furthest, has_met_by, keeps_progress, laps_run }
+import ./scoring {
+  are_head_on, are_meetings_noted, are_meetings_real, furthest, has_met_by, keeps_progress,
+  laps_run,
+}
 import ./seats { Column, column_count, section_width }
 import ./stadium { standing_time }
 import ./trail { Heading, Trail, WaveId }
@@ -78,12 +81,16 @@ pub fn Waves.time_left(self, id: WaveId, now: Int) -> Int {
 }
 
 pub fn Waves.note_meetings(edit self, now: Int) {
-  claim are_meetings_noted(self, now)
+  claim are_meetings_noted(self, now) and are_meetings_real(old self, self, now)
   claim every id: WaveId { identical(@all.get(id)?.lead, (old @all).get(id)?.lead) }
 
   running = @running(now)
   for at, (id, wave) in running {
-    invariant keeps_progress(old self, self)
+    invariant keeps_progress(old self, self) and are_meetings_real(old self, self, now)
+    invariant every other: WaveId {
+      @all.get(other)?.last_joined_at == (old @all).get(other)?.last_joined_at
+    }
+
     invariant every other: WaveId {
       identical(@all.get(other)?.lead, (old @all).get(other)?.lead)
     }
@@ -113,6 +120,7 @@ pub fn Waves.can_join(self, trail: Trail, now: Int) -> Bool {
 pub fn Waves.last_until(edit self, id: WaveId, spent_at: Int) {
   claim every other: WaveId {
     identical(@all.get(other)?.lead, (old @all).get(other)?.lead)
+      and @all.get(other)?.met_at == (old @all).get(other)?.met_at
   }
 
   if edit @all.get(id) is some(wave) { wave.spent_at = spent_at }
