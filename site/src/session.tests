@@ -114,3 +114,14 @@ test "the rules can be read from the menu, even if the saved records are damaged
   tab.click("Got it")
   expect tab.count(role(:dialog)) == 0 and tab.count(css(".venue")) == 5
 }
+
+test "holding Escape down leaves the match paused" {
+  set_time_limit(120s)
+  tab = start()
+  tab.key_down("escape")
+  wait(500ms)
+  tab.key_repeat("escape")
+  tab.key_up("escape")
+  wait(2s)
+  expect tab.is_visible(role(:dialog, "Paused")) and text_of(tab, "#clock") == "0′"
+}
