@@ -125,3 +125,27 @@ test "holding Escape down leaves the match paused" {
   wait(2s)
   expect tab.is_visible(role(:dialog, "Paused")) and text_of(tab, "#clock") == "0′"
 }
+
+test "a key that's held down does nothing after it first goes down" {
+  set_time_limit(240s)
+  key = each("escape", "p", "space", "enter")
+  tab = start()
+  when_paused = each("never", "before", "after")
+  if when_paused == "before" { tab.click("Pause") }
+  tab.key_down(key)
+  wait(200ms)
+  if when_paused == "after" and tab.count(role(:dialog)) == 0 { tab.click("Pause") }
+
+  dialogs = tab.count(role(:dialog))
+  for _ in 0..3 {
+    tab.key_repeat(key)
+    wait(200ms)
+    expect tab.count(role(:dialog)) == dialogs and text_of(tab, "#said") == ""
+  }
+
+  // Space works a button as it comes up, but only the button that it went down on.
+  tab.key_up(key)
+  wait(200ms)
+  expect tab.count(role(:dialog))
+    == if key == "space" and when_paused == "before" { 0 } else { dialogs }
+}
