@@ -13,7 +13,7 @@ fn handle_key(event: KeyEvent) {
   if session.phase != :playing or event.ctrl or event.meta or event.alt { return }
   match event.key {
     " " => if not event.repeat { session.press() }
-    "Escape" | "p" | "P" => session.pause()
+    "Escape" | "p" | "P" => if not event.repeat { session.pause() }
     else => return
   }
 

@@ -37,7 +37,12 @@ view Moves() {
 }
 
 pub view Paused() {
-  <dialog.Dialog aria-label="Paused" on.close={session.resume()}>
+  // A key that's still down from before the pause mustn't end it.
+  <dialog.Dialog
+    aria-label="Paused"
+    on.close={session.resume()}
+    on.keydown={if event.repeat and event.key is "Escape" | " " { event.prevent_default() }}
+  >
     <h2>"Paused"</h2>
     <Moves/>
     <footer>
