@@ -1,4 +1,4 @@
-import test_tabs { css, role, wait }
+import test_tabs { becomes_true, css, role, wait }
 import ./playing { launch, open_menu, start, text_of }
 
 with test_tabs
@@ -148,4 +148,20 @@ test "a key that's held down does nothing after it first goes down" {
   wait(200ms)
   expect tab.count(role(:dialog))
     == if key == "space" and when_paused == "before" { 0 } else { dialogs }
+}
+
+test "a last try at the button doesn't dismiss the result" {
+  set_time_limit(240s)
+  tab = start()
+  tab.resize(360, 640)
+  wait(89s)
+  expect becomes_true(2s, () => tab.count(css("#result")) == 1)
+  wait(200ms)
+
+  // This is where the twelve are in the close-up, which the result now covers.
+  (result, crowd) = (tab.bounding_box(css("dialog")), tab.bounding_box(css("#close-up")))
+  tab.point_at(css("dialog"), crowd.width / 2.0 - result.x, crowd.y + 70.0 - result.y)
+  tab.pointer_down()
+  tab.pointer_up()
+  expect text_of(tab, "#result") == "0 laps"
 }
