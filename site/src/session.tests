@@ -158,10 +158,22 @@ test "a last try at the button doesn't dismiss the result" {
   expect becomes_true(2s, () => tab.count(css("#result")) == 1)
   wait(200ms)
 
-  // This is where the twelve are in the close-up, which the result now covers.
-  (result, crowd) = (tab.bounding_box(css("dialog")), tab.bounding_box(css("#close-up")))
-  tab.point_at(css("dialog"), crowd.width / 2.0 - result.x, crowd.y + 70.0 - result.y)
-  tab.pointer_down()
-  tab.pointer_up()
-  expect text_of(tab, "#result") == "0 laps"
+  // The result covers the crowd, so a tap can land on any of its buttons.
+  result = tab.bounding_box(css("dialog"))
+  for button in tab.bounding_boxes(css("dialog button")) {
+    (x, y) = (button.x + button.width / 2.0, button.y + button.height / 2.0)
+    tab.point_at(css("dialog"), x - result.x, y - result.y)
+    tab.pointer_down()
+    tab.pointer_up()
+    expect text_of(tab, "#result") == "0 laps"
+  }
+
+  for key in ["space", "enter"] {
+    tab.press(key)
+    expect text_of(tab, "#result") == "0 laps"
+  }
+
+  wait(1s)
+  tab.click("Play again")
+  expect text_of(tab, "#clock") == "0′"
 }
