@@ -54,6 +54,14 @@ pub view Paused() {
 }
 
 pub view FullTime(venue: Venue, laps: Int, previous_best: Int?) {
+  // The buttons appear over the crowd, so they wait until any last tap on it has come.
+  var is_too_soon = true
+
+  task outwait_last_tap {
+    await sleep(750ms)
+    @is_too_soon = false
+  }
+
   <dialog.AlertDialog class="full-time" aria-label="Full time" on.close={session.show_menu(venue)}>
     // The heading takes the focus, so that one last press of Space doesn't dismiss the result.
     <h2 tabindex="-1" autofocus>"Full time at {venue.title}"</h2>
@@ -61,11 +69,11 @@ pub view FullTime(venue: Venue, laps: Int, previous_best: Int?) {
     <Stars count={venue.stars(laps)}/>
     <p id="verdict">{verdict(venue, laps, previous_best)}</p>
     <footer>
-      <button on.click={session.show_menu(venue)}>"Stadiums"</button>
+      <button disabled={@is_too_soon} on.click={session.show_menu(venue)}>"Stadiums"</button>
       if Venue.all.get(Int(venue) + 1) is some(next) {
-        <button on.click={session.show_menu(next)}>"Next stadium"</button>
+        <button disabled={@is_too_soon} on.click={session.show_menu(next)}>"Next stadium"</button>
       }
-      <button class="primary" on.click={session.kick_off(venue)}>
+      <button class="primary" disabled={@is_too_soon} on.click={session.kick_off(venue)}>
         <Icon name={icons.rotate_ccw}/>"Play again"
       </button>
     </footer>

@@ -16,6 +16,7 @@ test "a match ends after 90 seconds, and its laps are kept as a best" {
   // Unfed, the wave had the energy for two laps.
   expect text_of(tab, "#result") == "2 laps"
   expect text_of(tab, "#verdict") == "That's your best here! 1 more would earn the next star."
+  wait(1s)
   tab.press("space")
   tab.click("Next stadium")
   expect tab.attribute("Harbor Park", "aria-pressed") == "true"
