@@ -75,3 +75,19 @@ test "a wave's line turns red once it needs rescuing" {
   wait(1s)
   expect is_red(color_at(tab, on_line))
 }
+
+// Whether a canvas has as many pixels to the inch across as down, to within a pixel or two.
+fn is_in_proportion(tab: BrowserTab, selector: Str) -> Bool {
+  box = tab.bounding_box(css(selector))
+  width = tab.attribute(css(selector), "width")?.to_float() else panic("no width")
+  height = tab.attribute(css(selector), "height")?.to_float() else panic("no height")
+  (width / height / (box.width / box.height)).is_near(1.0, 0.02)
+}
+
+test "the stadium isn't stretched on a 5K screen" {
+  set_time_limit(120s)
+  tab = start()
+  tab.resize(2560, 700, pixel_ratio: 2.0)
+  wait(100ms)
+  expect is_in_proportion(tab, "#overview")
+}
