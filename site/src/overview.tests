@@ -91,3 +91,17 @@ test "the stadium isn't stretched on a 5K screen" {
   wait(100ms)
   expect is_in_proportion(tab, "#overview")
 }
+
+test "both pictures keep their proportions in a window of any shape" {
+  set_time_limit(240s)
+  tab = start()
+  tab.press("escape")
+  windows = [
+    (390, 844, 3.0), (1366, 768, 1.0), (3440, 600, 1.25), (5120, 600, 1.0), (400, 2800, 2.0),
+  ]
+  for (width, height, pixel_ratio) in windows {
+    tab.resize(width, height, pixel_ratio: pixel_ratio)
+    wait(200ms)
+    expect is_in_proportion(tab, "#overview") and is_in_proportion(tab, "#close-up")
+  }
+}
