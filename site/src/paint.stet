@@ -25,11 +25,16 @@ pub fn new_canvas(width: F64, height: F64) -> HTMLCanvasElement {
   canvas
 }
 
-// Gives a canvas as many pixels as it covers on the screen, and returns its width and height.
+const longest_side = 4096
+
+// Gives a canvas as many pixels as it covers on the screen, and returns its width and height. A very
+// large one gets fewer, by the same share each way.
 pub fn fit_to_box(canvas: HTMLCanvasElement) -> (F64, F64) {
-  density = window.device_pixel_ratio.clamp(1.0, 2.0)
-  width = (F64(canvas.client_width) * density).to_int_clamped(1, 4096)
-  height = (F64(canvas.client_height) * density).to_int_clamped(1, 4096)
+  (across, down) = (F64(canvas.client_width), F64(canvas.client_height))
+  most_density = F64(longest_side) / max(max(across, down), 1.0)
+  density = min(window.device_pixel_ratio.clamp(1.0, 2.0), most_density)
+  width = (across * density).to_int_clamped(1, longest_side)
+  height = (down * density).to_int_clamped(1, longest_side)
 
   // Setting either size wipes the canvas, even if it's the same as before.
   if canvas.width != width { canvas.width = width }
