@@ -105,3 +105,17 @@ test "both pictures keep their proportions in a window of any shape" {
     expect is_in_proportion(tab, "#overview") and is_in_proportion(tab, "#close-up")
   }
 }
+
+// How tall the stadium is drawn. Below about 110 pixels, a wave can't be followed round it.
+fn stadium_height(tab: BrowserTab) -> F64 {
+  box = tab.bounding_box(css("#overview"))
+  min(box.height, box.width * bowl.height / bowl.width)
+}
+
+test "the stadium can be seen on a small phone that's on its side" {
+  set_time_limit(120s)
+  tab = start()
+  tab.resize(640, 360)
+  wait(200ms)
+  expect stadium_height(tab) >= 110.0
+}
