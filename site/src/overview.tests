@@ -119,3 +119,21 @@ test "the stadium can be seen on a small phone that's on its side" {
   wait(200ms)
   expect stadium_height(tab) >= 110.0
 }
+
+test "the stadium and the button are in sight in every window from a small phone's up" {
+  set_time_limit(240s)
+
+  // This one has the longest name and the most on its timeline.
+  tab = start("The Cauldron")
+  tab.press("escape")
+  for width in [320, 390, 480, 568, 640, 720, 721, 900] {
+    for height in [320, 375, 480, 481, 568, 620, 621, 740] {
+      if max(width, height) < 568 { continue }
+      tab.resize(width, height)
+      wait(100ms)
+      button = tab.bounding_box(css("#stand"))
+      expect (width, height, stadium_height(tab) >= 110.0) == (width, height, true)
+      expect button.y + button.height <= F64(height) and not tab.overflows_horizontally(css("html"))
+    }
+  }
+}
