@@ -231,12 +231,19 @@ dialog { color: #f3f5fa; background: var(--panel) }
   .menu { gap: 0.75rem; padding: 1rem; overflow: visible }
   .blurb { min-height: 4.4em }
   .menu h1 em { display: inline; font-size: 1em }
+  .scoreboard { grid-template-columns: auto 1fr auto; column-gap: 1rem }
+  .cheer { width: 22px; height: 22px }
+  .controls { grid-template-columns: 1fr 11rem; column-gap: 1rem }
+  .tip { align-content: center; min-height: 3.9em }
+  .keys { display: none }
+}
+
+/* A narrow window stacks the scoreboard and the controls, unless it's too short to spare the room. */
+@media (max-width: 479px), (max-width: 720px) and (min-height: 621px) {
   .scoreboard { grid-template-columns: 1fr auto }
   .timeline { grid-area: 2 / 1 / auto / -1 }
-  .cheer { width: 22px; height: 22px }
   .controls { grid-template-columns: 1fr }
-  .tip { justify-self: center; align-content: center; min-height: 3.9em; text-align: center }
-  .keys { display: none }
+  .tip { justify-self: center; text-align: center }
   #stand { height: 4.5rem; border-radius: 2.25rem }
 }
 
