@@ -97,6 +97,12 @@ test "the timeline shows what's coming" {
   expect ((goal.x + goal.width / 2.0 - bar.x) / bar.width).is_near(38.0 / 90.0, 0.005)
 }
 
+test "the timeline is read out in the order that it's drawn" {
+  set_time_limit(120s)
+  places = start("The Cauldron").bounding_boxes(css(".cheer")).map(box => box.x.to_int_clamped())
+  expect places.size == 10 and places == places.sorted()
+}
+
 test "the menu and the match fit a phone" {
   set_time_limit(120s)
   tab = playing.open_menu()
