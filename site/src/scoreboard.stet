@@ -54,7 +54,7 @@ view Timeline(venue: Venue) {
         <Icon name={icons.coffee}/>
       </div>
     }
-    for cheer in @plan.cheers key cheer.tick {
+    for cheer in @plan.cheers.sorted_by(it => it.tick) key cheer.tick {
       <div
         class="cheer"
         class.drums={cheer.cause == :drums}
