@@ -27,8 +27,8 @@ pub fn new_canvas(width: F64, height: F64) -> HTMLCanvasElement {
 
 const longest_side = 4096
 
-// Gives a canvas as many pixels as it covers on the screen, and returns its width and height. A very
-// large one gets fewer, by the same share each way.
+// Gives a canvas as many pixels as it covers on the screen, and returns its width and height. A
+// very large one gets fewer, by the same share each way.
 pub fn fit_to_box(canvas: HTMLCanvasElement) -> (F64, F64) {
   (across, down) = (F64(canvas.client_width), F64(canvas.client_height))
   most_density = F64(longest_side) / max(max(across, down), 1.0)
