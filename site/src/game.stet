@@ -2,6 +2,7 @@
 import ./advice { Advice }
 import ./crowd { Crowd }
 import ./fairness { fans_rose, is_fair_tick }
+import ./news
 import ./scoring { laps_run }
 import ./seats { captain }
 import ./stadium { Team, ticks_per_second }
@@ -82,7 +83,7 @@ pub fn Game.step(edit self, is_pressed: Bool) {
 pub type HammeringGap = Int where 1 <= it <= ticks_per_second / 2
 
 // The page doesn't call this. It's here for its claim: whenever hammering starts, and however long
-// it goes on, it brings the twelve up once at most.
+// it goes on, it brings the twelve up once at most. It takes the same step that the page does.
 pub fn count_hammered_rises(take game: Game, gaps: [HammeringGap]) -> Int {
   claim result <= 1
 
@@ -95,7 +96,7 @@ pub fn count_hammered_rises(take game: Game, gaps: [HammeringGap]) -> Int {
         or (rises == 1 and game.outwaits_hammering(if idle == gap { 0 } else { idle }))
 
       if game.is_over() { return rises }
-      game.step(idle == gap - 1)
+      _ = news.step(edit game, idle == gap - 1)
       if game.crowd.time_since_rising(captain) == 0 { rises += 1 }
     }
   }
