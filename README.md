@@ -21,6 +21,21 @@ Chromium for its tests.
     stet test           # runs the tests
     stet release        # writes the site to site/dist
 
+## Questions for the owner
+
+The brief doesn't settle these, so they're left as they were built.
+
+- **Should a blind rhythm score?** Two stands a little over a second apart launch a wave, so steady
+  presses that are slower than hammering do well without a look at the crowd. One every 0.55 seconds
+  gets 14 laps at Puddle Lane, where one wave that's always fed gets 11. The best rhythms found win
+  three stars there (every 43 ticks) and at Glacier Bowl (every 84). The alternative is to make
+  needless stands cost something, such as a longer rest, and then to set the stars again.
+- **Is The Cauldron's cue long enough?** A press launches from about 0.2 seconds before the first
+  beat to 0.4 after it. But the button only says "Launch" after a beat, for 0.2 to 0.4 seconds, which
+  is about a person's reaction time. The alternative is to say it just ahead of the beat too.
+- **Should the button offer to feed a wave that has just met another?** It does, in about one feed
+  in a thousand, and the wave is wiped out all the same. The alternative is a cue of its own.
+
 ## The rules that it keeps
 
 ### Proved
@@ -57,8 +72,8 @@ proved of `Crowd.step`, of `Game.step`, and of `news.step`, which the page calls
 - They don't cover session.stet, the views or the browser's storage. So it's only tested that a key
   or a tap becomes one press, that the autopilot never plays for you or sets a record, and that the
   score is shown and stored as it was worked out.
-- They take the code's word for who the twelve are, who's away for a snack, and when the twelve are
-  put off by an early press. Tests check those.
+- They take the code's word for who the twelve are, who's away for a snack, who needs more than the
+  shortest rest, and when the twelve are put off by an early press. Tests check those.
 - They're about calls that return. Some sums and indexes are checked at run time, and would panic.
 
 ### Only tested
@@ -79,6 +94,8 @@ tested.
 - A referee who sees only who is standing watches a minute of wild play in each stadium. It finds a
   reason for every rise, and a circuit of its own for every lap that's paid.
 - The page shows the clock and the records. Its tests also read some pixels of both pictures.
+- A held key acts once, and a last tap or key at the whistle doesn't dismiss the result.
+- The stadium and the button are in sight from a small phone up, and neither picture is stretched.
 
 The sounds run in the tests, but nobody has listened to them. The page has only been tried in
 Chromium, with no GPU, and the difficulty was set with scripted players.
@@ -87,8 +104,7 @@ Chromium, with no GPU, and the difficulty was set with scripted players.
 
 - The twelve follow only the button. They don't join a wave by themselves.
 - A press while they're resting puts them off for a third of a second, and another for half a second,
-  so hammering scores nothing. Hammering means two presses a second or more. A slower blind rhythm
-  can score, since two stands a little over a second apart are how a wave is launched.
+  so hammering is worth one press at most. Hammering means two presses a second or more.
 - A lap is counted from wherever its wave began. Standing just before a wave arrives cuts it off, and
   the ripple that runs on is a new wave with a whole lap still to do.
 - Nobody joins a wave that's out of energy, or that went by more than a section ago. Nor does
@@ -97,6 +113,7 @@ Chromium, with no GPU, and the difficulty was set with scripted players.
 - People who stood recently are slower to get up, so waves space themselves out.
 - A stadium's match is the same every time, so that scores can be compared. Only a finished match
   sets a record.
+- The result's buttons are off for three quarters of a second after the whistle.
 
 ## The code
 
