@@ -21,20 +21,25 @@ Chromium for its tests.
     stet test           # runs the tests
     stet release        # writes the site to site/dist
 
-## Questions for the owner
+## Boring the crowd
 
-The brief doesn't settle these, so they're left as they were built.
+- A stand is idle if it feeds no wave, as ripples, launches and "Too late" stands are. A press while
+  the twelve are resting isn't a stand.
+- The first two idle stands in a row are free. The third, and each after it, bores the crowd: every
+  wave that has a dial loses a quarter of a full load of energy, down to none. What the stand itself
+  starts begins full.
+- Any feed ends the row, and a stand that comes 5 seconds of match time or more after the last begins
+  a new one. Each match begins with no row.
+- The button carries a warning while an idle stand would cost a wave something. When one does, a
+  caption says "The crowd's getting bored".
+- Neither the coach's tips nor the autopilot lead to a third idle stand.
 
-- **Should a blind rhythm score?** Two stands a little over a second apart launch a wave, so steady
-  presses that are slower than hammering do well without a look at the crowd. One every 0.55 seconds
-  gets 14 laps at Puddle Lane, where one wave that's always fed gets 11. The best rhythms found win
-  three stars there (every 43 ticks) and at Glacier Bowl (every 84). The alternative is to make
-  needless stands cost something, such as a longer rest, and then to set the stars again.
-- **Is The Cauldron's cue long enough?** A press launches from about 0.2 seconds before the first
-  beat to 0.4 after it. But the button only says "Launch" after a beat, for 0.2 to 0.4 seconds, which
-  is about a person's reaction time. The alternative is to say it just ahead of the beat too.
-- **Should the button offer to feed a wave that has just met another?** It does, in about one feed
-  in a thousand, and the wave is wiped out all the same. The alternative is a cue of its own.
+## What the button says
+
+- "Too late", once the wave that the twelve would join has met another. A stand then feeds nothing.
+- At The Cauldron, "Launch" for the 6 ticks before a drum beat and on the beat, wherever a press would
+  launch, as well as after it. There are 40 ticks in a second. Resting, a feed and a wave that's coming
+  all come first.
 
 ## The rules that it keeps
 
