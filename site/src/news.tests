@@ -1,4 +1,6 @@
 import ./autopilot
+import ./captions { Caption }
+import ./coach
 import ./venues { Venue }
 
 fn news_from(venue: Venue, ticks: Int, presses: [Int]) -> List<News> {
@@ -44,4 +46,43 @@ test "a wave isn't given up for lost while the fans can still carry it over the 
 test "waves that slid past each other in a snack break are still reported as having met" {
   earlier = endings(news_from(:glacier_bowl, 2095, [])).size
   expect endings(news_from(:glacier_bowl, 2355, [2095]))[earlier..] == [:met_another, :met_another]
+}
+
+// The ticks before `end` on which the button has these words.
+fn ticks_saying(words: Str, venue: Venue, presses: [Int], end: Int) -> List<Int> {
+  var game = Game(venue), ticks = List<Int>()
+  for tick in 0..end {
+    if coach.cue(game.advice()).0 == words { ticks.push(tick) }
+    game.step(presses.has(tick))
+  }
+
+  ticks
+}
+
+fn from_to(first: Int, last: Int) -> List<Int> { List.filled_by(last - first + 1, i => first + i) }
+
+// Plays as far as the last press, and returns the game with the captions that came up on that tick.
+fn after_presses(venue: Venue, presses: [Int]) -> (Game, List<Text>) {
+  last = presses.last() else panic("no press")
+  var game = Game(venue), shown = List<Caption>()
+  for tick in 0..last { game.step(presses.has(tick)) }
+  captions.update(edit shown, step(edit game, true), game.crowd.now)
+  (game, shown.map(caption => caption.words))
+}
+
+fn final_laps(take game: Game) -> Int {
+  while not game.is_over() { game.step(false) }
+  game.laps()
+}
+
+test "the button says it's too late once a wave has met a goal's ripple by the fans" {
+  expect ticks_saying("Feed it!", :harbor_park, [1340, 1396], 1800) == from_to(1739, 1743)
+  expect ticks_saying("Too late", :harbor_park, [1340, 1396], 1800) == from_to(1744, 1755)
+}
+
+test "a stand that's too late brings the twelve up, and gets no praise" {
+  (game, said) = after_presses(:harbor_park, [1340, 1396, 1750])
+  expect game.crowd.time_since_rising(seats.captain) == 0
+  expect said.is_empty()
+  expect final_laps(game) == 1
 }
