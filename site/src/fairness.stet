@@ -1,10 +1,10 @@
 // What has to be true whenever someone stands up. The crowd's code is proved against this.
 import ./chain { Link }
 import ./crowd { Crowd }
-import ./scoring { are_meetings_real, has_met_by, keeps_progress }
+import ./scoring { are_meetings_real, energy_left, has_met, has_met_by, keeps_progress }
 import ./seats { Column, Seat, can_see, row_count }
 import ./stadium { Span, standing_time }
-import ./trail { Trail }
+import ./trail { Trail, WaveId }
 
 // One tick of a match. Every layer from the crowd up to the page's own step is held to this.
 pub spec fn is_fair_tick(before: Crowd, after: Crowd, is_pressed: Bool) -> Bool {
@@ -12,6 +12,12 @@ pub spec fn is_fair_tick(before: Crowd, after: Crowd, is_pressed: Bool) -> Bool 
     and identical(after.stadium, before.stadium)
     and keeps_progress(before.waves, after.waves)
     and are_meetings_real(before.waves, after.waves, after.now)
+    // Nothing feeds a wave that has met another.
+    and every id: WaveId {
+      if has_met(before.waves, id) {
+        energy_left(after.waves, id, after.now) <= energy_left(before.waves, id, after.now)
+      }
+    }
     // Nobody stands unless they're rested and prompted.
     and every seat: Seat {
       identical(after.trail_of(seat), before.trail_of(seat))

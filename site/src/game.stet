@@ -3,7 +3,7 @@ import ./advice { Advice }
 import ./crowd { Crowd }
 import ./fairness { fans_rose, is_fair_tick }
 import ./news
-import ./scoring { laps_run }
+import ./scoring { has_met, laps_run }
 import ./seats { captain }
 import ./stadium { Team, ticks_per_second }
 import ./venues { Venue, match_minutes }
@@ -52,6 +52,9 @@ pub fn Game.wait_for_fans(self) -> Int {
 
 pub fn Game.advice(self) -> Advice {
   claim (result is :resting) == (@wait_for_fans() > 0)
+
+  // The button never invites a feed for a wave that has met another.
+  claim if result is :feed(feed) { not has_met(@crowd.waves, feed.wave) }
 
   if @wait_for_fans() > 0 { :resting } else { advice.advise(@crowd) }
 }

@@ -25,6 +25,8 @@ pub spec fn are_head_on(a: Trail, b: Trail, now: Int) -> Bool {
   are_face_to_face(a, b) and now < a.rose_at + standing_time and now < b.rose_at + standing_time
 }
 
+pub spec fn has_met(waves: Waves, id: WaveId) -> Bool { waves.all.get(id)?.met_at is not none }
+
 pub spec fn has_met_by(waves: Waves, id: WaveId, tick: Int) -> Bool {
   waves.all.get(id)?.met_at is some(met_at) and met_at <= tick
 }
@@ -44,6 +46,12 @@ pub spec fn are_meetings_real(before: Waves, after: Waves, now: Int) -> Bool {
       are_face_to_face(wave.lead, other.lead) and now < other.last_joined_at + standing_time
     }
   }
+}
+
+// For how many ticks after `now` a wave's energy would last.
+pub spec fn energy_left(waves: Waves, id: WaveId, now: Int) -> Int {
+  spent_at = if waves.all.get(id) is some(wave) { wave.spent_at } else { id.origin.spent_at() }
+  max(spent_at - now, 0)
 }
 
 // No wave is forgotten or set back, which would take its laps away or let it earn them again. Nor
