@@ -7,6 +7,8 @@ import ./trail { Heading }
 pub type Advice =
   | resting
   | feed(Feed)
+  // The wave that the fans would join has met another.
+  | too_late
   // Standing now would send a ripple into a wave that's nearly here.
   | wave_coming
   | launch(Heading)
@@ -27,6 +29,7 @@ const time_to_catch = 6
 pub fn advise(crowd: Crowd) -> Advice {
   if not crowd.is_rested(captain) { return :resting }
   if feeding.feed_on_offer(crowd) is some(feed) { return :feed(feed) }
+  if feeding.wave_to_join(crowd) is not none { return :too_late }
   if is_wave_coming(crowd) { return :wave_coming }
 
   match (readiness(crowd, :anticlockwise), readiness(crowd, :clockwise)) {

@@ -8,6 +8,6 @@ pub fn should_press(crowd: Crowd, wanted: Int) -> Bool {
     :feed(feed) => feed.timing == :perfect
     :launch(heading) => 0 <= crowd.waves.surplus(heading, crowd.now) < wanted
     :ripple => crowd.waves.running(crowd.now).is_empty() and crowd.stadium.old_timers is not none
-    :resting | :wave_coming | :neighbors_tired => false
+    :resting | :too_late | :wave_coming | :neighbors_tired => false
   }
 }

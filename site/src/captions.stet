@@ -65,7 +65,7 @@ fn press_words(advice: Advice) -> (Str, Str)? {
     :feed(feed) => (feed_words(feed), if feed.timing == :scrappy { "#ffffff" } else { looks.gold })
     :wave_coming => ("Too early!", looks.danger)
     :launch(_) => ("Launched!", "#52ec94")
-    :ripple | :neighbors_tired => none
+    :too_late | :ripple | :neighbors_tired => none
   }
 }
 

@@ -9,6 +9,7 @@ pub fn cue(advice: Advice) -> (Str, Tone) {
   match advice {
     :resting => ("Resting…", :waiting)
     :feed(feed) => (if feed.is_rescue { "Rescue it!" } else { "Feed it!" }, :feed)
+    :too_late => ("Too late", :waiting)
     :wave_coming => ("Wait for it…", :warning)
     :launch(:clockwise) => ("Launch →", :launch)
     :launch(:anticlockwise) => ("← Launch", :launch)

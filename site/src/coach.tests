@@ -12,3 +12,7 @@ test "the tip for a first wave allows for the tunnel" {
   pass(edit crowd, 30)
   expect tip(crowd) == if has_tunnel { :carry_it } else { :feed_it }
 }
+
+test "too late has the same dull color as the other cues that say not to press" {
+  expect cue(:too_late) == ("Too late", cue(:resting).1)
+}

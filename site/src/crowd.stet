@@ -3,7 +3,7 @@ import ./fairness {
   fans_rose, gaps_before, has_enough_neighbors, is_fair, is_fair_tick, is_linked, is_ready, is_up,
 }
 import ./feeding { Feed }
-import ./scoring { are_meetings_noted, furthest, has_met_by, keeps_progress }
+import ./scoring { are_meetings_noted, furthest, has_met_by, keeps_energy, keeps_progress }
 import ./seats { Column, Seat, can_see, captain, column_count, reach, row_count, seat_count }
 import ./stadium { Span, Stadium, Tick, standing_time }
 import ./trail { Origin, Trail, WaveId }
@@ -86,6 +86,7 @@ pub fn Crowd.step(edit self, is_pressed: Bool) {
   @now += 1
   for at, trail in rises {
     invariant @trails.size == seat_count and keeps_progress(old @waves, @waves)
+    invariant keeps_energy(old @waves, @waves)
     invariant every index, held in @trails {
       held.seat.index() == index
         and (identical(held, old @trails[index]) or is_fair(held, old self, is_pressed))

@@ -1,5 +1,6 @@
 // Standing as a wave passes gives it fresh energy, and better timing gives it more.
 import ./crowd { Crowd }
+import ./scoring { has_met }
 import ./seats { Seat, captain }
 import ./stadium { standing_time }
 import ./trail { WaveId }
@@ -16,14 +17,22 @@ pub const flagging_energy = 35
 
 pub data Feed { wave: WaveId, timing: Timing, is_rescue: Bool }
 
-// What the button would do for a wave right now. It's none if there's no wave to join.
-pub fn feed_on_offer(crowd: Crowd) -> Feed? {
+// The wave that the fans would join if they stood right now.
+pub fn wave_to_join(crowd: Crowd) -> WaveId? {
   if not crowd.is_rested(captain) { return none }
-  standing = crowd.standing_neighbors(captain)
-  wave = (try crowd.follow(captain, standing)).wave()
+  (try crowd.follow(captain, crowd.standing_neighbors(captain))).wave()
+}
+
+// What the button would do for a wave right now. It's none if there's no wave to join, or if that
+// wave has met another, since no energy could save it then.
+pub fn feed_on_offer(crowd: Crowd) -> Feed? {
+  claim if result is some(feed) { not has_met(crowd.waves, feed.wave) }
+
+  wave = try wave_to_join(crowd)
+  if crowd.waves.all.get(wave)?.met_at is not none { return none }
   Feed {
     wave,
-    timing: timing_among(crowd, standing),
+    timing: timing_among(crowd, crowd.standing_neighbors(captain)),
     is_rescue: crowd.energy(wave) < flagging_energy,
   }
 }

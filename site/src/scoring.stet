@@ -48,10 +48,17 @@ pub spec fn are_meetings_real(before: Waves, after: Waves, now: Int) -> Bool {
   }
 }
 
+pub spec fn runs_out_at(waves: Waves, id: WaveId) -> Int {
+  if waves.all.get(id) is some(wave) { wave.spent_at } else { id.origin.tick + id.origin.lasts }
+}
+
+pub spec fn keeps_energy(before: Waves, after: Waves) -> Bool {
+  every id: WaveId { runs_out_at(after, id) == runs_out_at(before, id) }
+}
+
 // For how many ticks after `now` a wave's energy would last.
 pub spec fn energy_left(waves: Waves, id: WaveId, now: Int) -> Int {
-  spent_at = if waves.all.get(id) is some(wave) { wave.spent_at } else { id.origin.spent_at() }
-  max(spent_at - now, 0)
+  max(runs_out_at(waves, id) - now, 0)
 }
 
 // No wave is forgotten or set back, which would take its laps away or let it earn them again. Nor

@@ -71,7 +71,7 @@ fn press_notes(advice: Advice) -> List<F64> {
     :feed(feed) if feed.timing == :perfect or feed.is_rescue => [523.0, 659.0, 784.0]
     :feed(_) => [523.0, 659.0]
     :launch(_) => [392.0, 523.0, 784.0]
-    :ripple | :neighbors_tired | :wave_coming => [392.0]
+    :ripple | :neighbors_tired | :wave_coming | :too_late => [392.0]
     :resting => [131.0]
   }
 }

@@ -1,7 +1,7 @@
 // The record of how far each wave has got, from which the score comes.
 import ./scoring {
-  are_head_on, are_meetings_noted, are_meetings_real, furthest, has_met_by, keeps_progress,
-  laps_run,
+  are_head_on, are_meetings_noted, are_meetings_real, furthest, has_met_by, keeps_energy,
+  keeps_progress, laps_run, runs_out_at,
 }
 import ./seats { Column, column_count, section_width }
 import ./stadium { standing_time }
@@ -82,11 +82,13 @@ pub fn Waves.time_left(self, id: WaveId, now: Int) -> Int {
 
 pub fn Waves.note_meetings(edit self, now: Int) {
   claim are_meetings_noted(self, now) and are_meetings_real(old self, self, now)
+  claim keeps_energy(old self, self)
   claim every id: WaveId { identical(@all.get(id)?.lead, (old @all).get(id)?.lead) }
 
   running = @running(now)
   for at, (id, wave) in running {
     invariant keeps_progress(old self, self) and are_meetings_real(old self, self, now)
+    invariant keeps_energy(old self, self)
     invariant every other: WaveId {
       @all.get(other)?.last_joined_at == (old @all).get(other)?.last_joined_at
     }
@@ -121,6 +123,11 @@ pub fn Waves.last_until(edit self, id: WaveId, spent_at: Int) {
   claim every other: WaveId {
     identical(@all.get(other)?.lead, (old @all).get(other)?.lead)
       and @all.get(other)?.met_at == (old @all).get(other)?.met_at
+  }
+
+  claim every other: WaveId {
+    runs_out_at(self, other)
+      == if other == id and @all.has(id) { spent_at } else { runs_out_at(old self, other) }
   }
 
   if edit @all.get(id) is some(wave) { wave.spent_at = spent_at }
