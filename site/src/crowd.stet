@@ -1,4 +1,5 @@
 // The crowd, and the rule for when each person in it stands.
+import ./boredom
 import ./fairness {
   fans_rose, gaps_before, has_enough_neighbors, is_fair, is_fair_tick, is_linked, is_ready, is_up,
 }
@@ -22,6 +23,8 @@ pub type Crowd {
   pub readonly stadium: Stadium,
   pub readonly now: Tick,
   pub readonly waves: Waves,
+  // How many idle stands the fans had made in a row, as of their last stand.
+  pub readonly idle_stands: Int,
   // For each seat, the trail from when its occupant last stood up.
   trails: List<Trail>,
 }
@@ -43,7 +46,7 @@ pub fn Crowd.new(take stadium: Stadium) -> Crowd {
   claim every seat: Seat { not is_up(seat, result) }
 
   trails = seats.all_seats().map(seat => Trail.start(long_ago, seat))
-  Crowd { stadium, now: 0, waves: Waves(), trails }
+  Crowd { stadium, now: 0, waves: Waves(), idle_stands: 0, trails }
 }
 
 pub fn Crowd.trail_of(self, seat: Seat) -> read Trail { @trails[seat.index()] }
@@ -83,6 +86,14 @@ pub fn Crowd.step(edit self, is_pressed: Bool) {
 
   rises = @find_rises(is_pressed)
   feed = if is_pressed { feeding.feed_on_offer(self) } else { none }
+  if feed is not none {
+    @idle_stands = 0
+  } else if is_pressed and @is_rested(captain) {
+    is_boring = not boredom.can_afford(self, 1)
+    @idle_stands = boredom.row_so_far(self) + 1
+    if is_boring { @waves.drain(boredom.cost(@stadium), @now) }
+  }
+
   @now += 1
   for at, trail in rises {
     invariant @trails.size == seat_count and keeps_progress(old @waves, @waves)
@@ -269,6 +280,6 @@ fn Crowd.pull_of(self, standing: [Seat]) -> Int {
 fn Crowd.hesitation(self, seat: Seat, energy: Int) -> Int {
   shyness = seat.quirk() * 8 / 100
   weariness = if @is_winded(seat) { 8 } else { 0 }
-  boredom = (100 - energy) * 6 / 100
-  10 + shyness + weariness + boredom
+  apathy = (100 - energy) * 6 / 100
+  10 + shyness + weariness + apathy
 }

@@ -133,6 +133,13 @@ pub fn Waves.last_until(edit self, id: WaveId, spent_at: Int) {
   if edit @all.get(id) is some(wave) { wave.spent_at = spent_at }
 }
 
+// Takes this many ticks of energy from every running wave, or all that it has left.
+pub fn Waves.drain(edit self, ticks: Int, now: Int) {
+  for _, edit wave in @all {
+    if wave.is_running(now) { wave.spent_at -= ticks }
+  }
+}
+
 pub fn Waves.running(self, now: Int) -> List<(WaveId, Wave)> {
   claim every id, wave in @all {
     if wave.is_running(now) { result.has((id, wave)) }

@@ -1,0 +1,86 @@
+import ./feeding
+import ./game { Game }
+import ./helpers { launch, pass, press, quiet_stadium }
+import ./stadium { Cheer }
+import ./venues { Venue }
+
+fn play_until(end: Int, presses: [Int]) -> Game {
+  var game = Game(:puddle_lane)
+  while game.crowd.now < end { game.step(presses.has(game.crowd.now)) }
+  game
+}
+
+// What the dials show at Puddle Lane, oldest wave first.
+fn dials_at(tick: Int, presses: [Int]) -> List<Int> {
+  crowd = play_until(tick, presses).crowd
+  crowd.waves.running(tick).map(((id, _)) => crowd.energy(id))
+}
+
+test "an ordinary launch costs nothing" {
+  expect dials_at(56, [0, 56]) == [93, 93] and dials_at(57, [0, 56]) == [93, 93]
+  expect play_until(game.full_time, [0, 56]).laps() == 2
+}
+
+test "a third idle stand costs a quarter of a load, unless it's five seconds after the second" {
+  expect dials_at(255, [0, 56, 255]) == [76] and dials_at(256, [0, 56, 255]) == [50]
+  expect dials_at(256, [0, 56, 256]) == [75] and dials_at(257, [0, 56, 256]) == [75]
+}
+
+test "each later idle stand costs every running wave, but what it starts begins full" {
+  presses = [0, 56, 180, 250]
+  expect dials_at(180, presses).last() == 85 and dials_at(181, presses).last() == 60
+  expect dials_at(250, presses) == [51, 92, 92] and dials_at(251, presses) == [26, 67, 67]
+  expect play_until(game.full_time, presses).laps() == 3
+
+  crowd = play_until(181, presses).crowd
+  expect crowd.energy(crowd.trail_of(captain).wave()) == 100
+}
+
+test "a press while the twelve are resting neither adds to a row nor keeps it going" {
+  expect dials_at(57, [0, 10, 56]) == [93, 93]
+  expect dials_at(257, [0, 56, 90, 256]) == [75]
+}
+
+// Presses, and says whether any wave lost more than a tick's worth of energy.
+fn press_costs(edit crowd: Crowd) -> Bool {
+  expect crowd.is_rested(captain)
+  before = copy crowd.waves
+  press(edit crowd)
+  before.all.any((id, _) => crowd.waves.time_left(id, crowd.now) < before.time_left(id, crowd.now))
+}
+
+test "even a scrappy feed ends the row, and two more idle stands are then free" {
+  // The goal's ripple reaches the fans soon after their launch.
+  goal = Cheer { tick: 130, cause: :goal(:home), span: stadium.sections(11, 1), lasts: 400 }
+  var crowd = Crowd(Stadium { ..quiet_stadium, cheers: [goal] })
+  launch(edit crowd)
+  while feeding.feed_on_offer(crowd) is none { pass(edit crowd, 1) }
+  expect crowd.now < 56 + 200 and feeding.feed_on_offer(crowd)?.timing == :scrappy
+  expect not press_costs(edit crowd)
+  for is_third in [false, false, true] {
+    pass(edit crowd, 60)
+    expect feeding.feed_on_offer(crowd) is none and not crowd.waves.running(crowd.now).is_empty()
+    expect press_costs(edit crowd) == is_third
+  }
+}
+
+fn laps_for_rhythm(venue: Venue, gap: Int) -> Int {
+  var game = Game(venue)
+  while not game.is_over() { game.step(game.crowd.now % gap == 0) }
+  game.laps()
+}
+
+// These once scored 14, 19, 15, 17 and 9.
+test laps_for_rhythm {
+  :puddle_lane, 22  => 0
+  :puddle_lane, 43  => 0
+  :puddle_lane, 80  => 0
+  :harbor_park, 43  => 0
+  :glacier_bowl, 84 => 0
+}
+
+test "no steady rhythm from kickoff wins a star, at any gap under five seconds" {
+  set_time_limit(120s)
+  venue = each(Venue.puddle_lane, :harbor_park, :tunnel_road, :the_cauldron, :glacier_bowl)
+  expect venue.stars(laps_for_rhythm(venue, each(1..200))) == 0
+}
