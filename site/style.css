@@ -125,7 +125,9 @@ canvas {
 
 #stand {
   display: grid;
-  place-items: center;
+  place-content: center;
+  justify-items: center;
+  gap: 0;
   height: 3.6rem;
   border-radius: 1.8rem;
   color: var(--night);
@@ -137,6 +139,8 @@ canvas {
   user-select: none;
 }
 
+#cue { line-height: 1.1 }
+#warning { color: inherit; font-size: clamp(0.7rem, 1.5vw, 0.85rem); font-weight: 700; line-height: 1.1 }
 #stand:active { translate: 0 3px }
 #stand.tone-plain { --face: #eef1f8 }
 #stand.tone-waiting { --face: #2c3d73; color: #c3d1ff }
@@ -245,6 +249,7 @@ dialog { color: #f3f5fa; background: var(--panel) }
   .controls { grid-template-columns: 1fr }
   .tip { justify-self: center; text-align: center }
   #stand { height: 4.5rem; border-radius: 2.25rem }
+  #warning { font-size: 0.85rem }
 }
 
 @media (prefers-reduced-motion: reduce) {

@@ -21,5 +21,11 @@ pub fn can_afford(crowd: Crowd, stands: Int) -> Bool {
   row_so_far(crowd) <= free_idle_stands - stands
 }
 
+// Whether an idle stand right now would cost any wave something.
+pub fn is_at_risk(crowd: Crowd) -> Bool {
+  not can_afford(crowd, 1)
+    and crowd.waves.running(crowd.now).any(((id, _)) => crowd.waves.time_left(id, crowd.now) > 0)
+}
+
 // What a running wave loses when the crowd is bored, in ticks of energy.
 pub fn cost(stadium: Stadium) -> Int { stadium.stamina / 4 }

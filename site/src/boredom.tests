@@ -1,6 +1,9 @@
+import random
+import ./coach
 import ./feeding
 import ./game { Game }
-import ./helpers { launch, pass, press, quiet_stadium }
+import ./helpers { launch, pass, press, presses_wildly, quiet_stadium }
+import ./news
 import ./stadium { Cheer }
 import ./venues { Venue }
 
@@ -83,4 +86,44 @@ test "no steady rhythm from kickoff wins a star, at any gap under five seconds" 
   set_time_limit(120s)
   venue = each(Venue.puddle_lane, :harbor_park, :tunnel_road, :the_cauldron, :glacier_bowl)
   expect venue.stars(laps_for_rhythm(venue, each(1..200))) == 0
+}
+
+// The rule as README.md gives it, kept apart from the crowd's own count.
+data Model { row: Int = 0, last_stand: Int? = none }
+
+fn Model.next_in_row(self, now: Int) -> Int {
+  if @last_stand is some(tick) and now - tick < 200 { @row + 1 } else { 1 }
+}
+
+test "in wild play, the energy, the warning and the caption all follow a plain count of stands" {
+  set_time_limit(120s)
+  venue = each(Venue.puddle_lane, :harbor_park, :tunnel_road, :the_cauldron, :glacier_bowl)
+  odds = each(50, 150)
+  quarter = venue.stadium().stamina / 4
+  var game = Game(venue), rng = random.new(odds), model = Model {}, times_bored = 0
+  while not game.is_over() {
+    (now, before, offered) = (game.crowd.now, copy game.crowd.waves, game.advice())
+    dials = before.running(now).map(((id, _)) => id)
+    would_cost = model.next_in_row(now) >= 3 and dials.any(id => before.time_left(id, now) > 0)
+    expect (coach.warning(game.crowd) != "") == would_cost
+
+    reported = news.step(edit game, presses_wildly(game.crowd, edit rng, odds))
+    did_stand = game.crowd.time_since_rising(captain) == 0
+    fed = if did_stand and offered is :feed(feed) { some(feed.wave) } else { none }
+    if did_stand {
+      model = Model { row: if fed is none { model.next_in_row(now) } else { 0 }, last_stand: now }
+    }
+
+    is_bored = did_stand and model.row >= 3
+    expect reported.has(:crowd_bored) == (is_bored and would_cost)
+    if is_bored { times_bored += 1 }
+    for id, _ in before.all {
+      loss = if is_bored and dials.has(id) { quarter } else { 0 }
+      expected = max(before.time_left(id, now + 1) - loss, 0)
+      left = game.crowd.waves.time_left(id, now + 1)
+      expect if fed == id { left > expected } else { left == expected }
+    }
+  }
+
+  expect times_bored >= 3
 }

@@ -8,7 +8,8 @@ import ./stadium { Cause, ticks_per_second }
 
 pub const lifetime = ticks_per_second * 3 / 2
 
-pub type Place = close_up | stands(Column) | pitch
+// One stand can both launch a wave and bore the crowd, so the crowd's mood has a place of its own.
+pub type Place = close_up | mood | stands(Column) | pitch
 
 pub data Caption { words: Text, color: Text, place: Place, tick: Int, has_confetti: Bool = false }
 
@@ -34,6 +35,12 @@ fn caption_for(item: News, tick: Int) -> Caption? {
     :pressed(advice) => {
       (words, color) = try press_words(advice)
       Caption { words, color, place: :close_up, tick }
+    }
+    :crowd_bored => Caption {
+      words: "The crowd's getting bored",
+      color: looks.danger,
+      place: :mood,
+      tick,
     }
     :lap(column) => Caption {
       words: "+1 lap",

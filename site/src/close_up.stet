@@ -93,8 +93,10 @@ fn draw(pen: Pen, edit figures: Sprites, frame: Frame, game: Game, blend: F64) {
 
 fn draw_captions(pen: Pen, time: F64) {
   for caption in session.shown_captions {
-    if caption.place == :close_up {
-      effects.draw_caption(pen, caption, Point { x: 0.0, y: -132.0 }, 30.0, time)
+    match caption.place {
+      :close_up => effects.draw_caption(pen, caption, Point { x: 0.0, y: -132.0 }, 30.0, time)
+      :mood => effects.draw_caption(pen, caption, Point { x: 0.0, y: -94.0 }, 26.0, time)
+      :stands(_) | :pitch => {}
     }
   }
 }

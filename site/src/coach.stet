@@ -1,5 +1,6 @@
 // The words on the button, and the tip beside it.
 import ./advice { Advice }
+import ./boredom
 import ./crowd { Crowd }
 import ./trail { Heading }
 
@@ -16,6 +17,11 @@ pub fn cue(advice: Advice) -> (Str, Tone) {
     :ripple => ("Stand", :plain)
     :neighbors_tired => ("Not yet", :waiting)
   }
+}
+
+// This goes under the cue, and is usually empty.
+pub fn warning(crowd: Crowd) -> Str {
+  if boredom.is_at_risk(crowd) { "Idle stands now cost energy" } else { "" }
 }
 
 pub table Tip   | words: Str {

@@ -4,6 +4,7 @@ import ./session
 
 pub view Controls() {
   live cue = coach.cue(session.game.advice())
+  live warning = coach.warning(session.game.crowd)
   live current_tip = coach.tip(session.game.crowd)
   var shown_tip = @current_tip
 
@@ -23,16 +24,22 @@ pub view Controls() {
       id="stand"
       class="plain tone-{@cue.1.name}"
       aria-label="Stand"
-      aria-describedby="cue"
+      aria-describedby="cue warning"
       autofocus
       on.pointerdown={if event.button == 0 { session.press() }}
       on.click={if event.click_count == 0 { session.press() }}
     >
       <span id="cue">{@cue.0}</span>
+      <small id="warning">{@warning}</small>
     </button>
     <p id="said" class="sr-only" aria-live="polite">
-      {session.shown_captions.last()?.words else ""}
+      {session.shown_captions.last_where(caption => caption.place != :mood)?.words else ""}
+      // Other news doesn't replace this, and a new key has it read out again.
+      if session.shown_captions.first_where(caption => caption.place == :mood) is some(mood) {
+        <span key={mood.tick}>" {mood.words}"</span>
+      }
     </p>
+    <p id="warned" class="sr-only" aria-live="polite">{@warning}</p>
     <p class="keys">"Press " <kbd>"Space"</kbd> ", or tap the crowd"</p>
   </footer>
 }

@@ -34,6 +34,9 @@ view Moves() {
     <dt class="rescue">"Rescue"</dt>
     <dd>"Feed a wave that's nearly spent, even one that a goal started, and it's yours."</dd>
   </dl>
+  <p>
+    "A stand that feeds no wave is idle: the third in a row, and each after it, bores the crowd and costs every wave a quarter of a full load, until you feed one or sit for 5 seconds."
+  </p>
 }
 
 pub view Paused() {

@@ -1,5 +1,6 @@
 // Works out what just happened, for the captions and the sounds. Nothing here affects the crowd.
 import ./advice { Advice }
+import ./boredom
 import ./crowd { Crowd }
 import ./game { Game, is_played_fairly }
 import ./seats { Column }
@@ -11,6 +12,8 @@ pub type Ending = met_another | faded | fell_at_tunnel | met_tired_people
 
 pub type News =
   | pressed(Advice)
+  // The stand cost a wave some energy.
+  | crowd_bored
   | lap(Column)
   | wave_ended(Ending, Column)
   | cheered(Cheer)
@@ -22,7 +25,12 @@ pub fn step(edit game: Game, is_pressed: Bool) -> List<News> {
 
   if game.is_over() { return [] }
   var news = from_the_match(game.crowd)
-  if is_pressed { news.push(:pressed(game.advice())) }
+  if is_pressed {
+    offered = game.advice()
+    news.push(:pressed(offered))
+    is_idle = offered is not :resting | :feed(_)
+    if is_idle and boredom.is_at_risk(game.crowd) { news.push(:crowd_bored) }
+  }
 
   before = game.crowd.waves.running(game.crowd.now)
   game.step(is_pressed)

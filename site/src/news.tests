@@ -86,3 +86,29 @@ test "a stand that's too late brings the twelve up, and gets no praise" {
   expect said.is_empty()
   expect final_laps(game) == 1
 }
+
+test "the warning shows from the second idle stand until its row is over" {
+  var game = Game(:puddle_lane), ticks = List<Int>()
+  for tick in 0..400 {
+    if coach.warning(game.crowd) != "" { ticks.push(tick) }
+    game.step(tick is 0 | 56)
+  }
+
+  expect ticks == from_to(57, 255)
+}
+
+test "a stand that bores the crowd gets a caption, beside any of its own" {
+  expect after_presses(:puddle_lane, [0, 56, 255]).1 == ["The crowd's getting bored"]
+  expect after_presses(:puddle_lane, [0, 56, 256]).1.is_empty()
+  expect after_presses(:puddle_lane, [0, 56, 90]).1 == ["Still resting!"]
+  expect after_presses(:puddle_lane, [0, 56, 180, 250]).1
+    == ["Launched!", "The crowd's getting bored"]
+}
+
+test "with no wave to lose anything, there's no warning and no caption" {
+  // The ripples of the first two stands are all gone by the third.
+  var game = Game(:the_cauldron)
+  for tick in 0..280 { game.step(tick is 0 | 100) }
+  expect not boredom.can_afford(game.crowd, 1) and game.crowd.waves.running(280).is_empty()
+  expect coach.warning(game.crowd) == "" and not step(edit game, true).has(:crowd_bored)
+}

@@ -69,7 +69,7 @@ fn draw(pen: Pen, plan: Bowl, game: Game, blend: F64) {
     match caption.place {
       :stands(column) => effects.draw_caption(pen, caption, plan.at(column, 0.0), 34.0, time)
       :pitch => effects.draw_caption(pen, caption, bowl.middle, 84.0, time)
-      :close_up => {}
+      :close_up | :mood => {}
     }
   }
 }

@@ -57,6 +57,7 @@ fn set_roar(volume: F64) {
 pub fn report(item: News) {
   match item {
     :pressed(advice) => play(press_notes(advice))
+    :crowd_bored => {}
     :lap(_) => play([1047.0, 1319.0])
     :wave_ended(_, _) => play([196.0, 147.0])
     :cheered(cheer) => play(cheer_notes(cheer.cause), :square)

@@ -1,0 +1,77 @@
+import test_tabs { css, wait }
+import ./playing { launch, open_menu, start, text_of }
+
+with test_tabs
+
+const warning = "Idle stands now cost energy"
+
+test "the page warns of a third idle stand, and tells a screen reader of each that costs" {
+  set_time_limit(120s)
+  tab = start()
+  expect text_of(tab, "#warning") == ""
+  launch(tab)
+  wait(3100ms)
+  expect text_of(tab, "#cue") == "Stand" and text_of(tab, "#warning") == warning
+  expect text_of(tab, "#warned") == warning
+
+  // The first two ripples end just as the third stand is made.
+  tab.press("space")
+  wait(500ms)
+  expect text_of(tab, "#said") == "Wiped out The crowd's getting bored"
+  wait(1200ms)
+  expect text_of(tab, "#said") == ""
+  tab.press("space")
+  wait(200ms)
+  expect text_of(tab, "#said") == "Launched! The crowd's getting bored"
+  wait(5s)
+  expect text_of(tab, "#warning") == "" and text_of(tab, "#warned") == ""
+}
+
+test "a row outlasts a pause, but not its match" {
+  set_time_limit(120s)
+  tab = start()
+  launch(tab)
+  wait(1s)
+  tab.click("Pause")
+  wait(6s)
+  tab.click("Resume")
+  wait(200ms)
+  expect text_of(tab, "#warning") == warning
+
+  tab.click("Pause")
+  tab.click("Start over")
+  tab.press("space")
+  wait(1s)
+  expect text_of(tab, "#warning") == "" and text_of(tab, "#said") == ""
+}
+
+test "the warning fits under the cue, and doesn't move the button" {
+  set_time_limit(240s)
+  (width, height) = each((320, 568), (480, 620), (568, 320), (721, 480), (1280, 800))
+  tab = start()
+  tab.resize(width, height)
+  tab.press("space")
+  wait(1400ms)
+  before = tab.bounding_box(css("#stand"))
+  tab.press("space")
+  wait(200ms)
+  expect text_of(tab, "#warning") == warning
+  button = tab.bounding_box(css("#stand"))
+  expect (button.x, button.y, button.width, button.height)
+    == (before.x, before.y, before.width, before.height)
+
+  (cue, words) = (tab.bounding_box(css("#cue")), tab.bounding_box(css("#warning")))
+  expect button.y <= cue.y and cue.y + cue.height <= words.y + 0.1
+  expect words.y + words.height <= button.y + button.height and words.width + 16.0 <= button.width
+}
+
+test "the rules and the pause both say what bores the crowd" {
+  set_time_limit(120s)
+  tab = open_menu()
+  tab.click("How to play")
+  expect tab.has_text(css("dialog"), "the third in a row, and each after it, bores the crowd")
+  tab.click("Got it")
+  tab.click("Kick off")
+  tab.click("Pause")
+  expect tab.has_text(css("dialog"), "the third in a row, and each after it, bores the crowd")
+}
