@@ -1,13 +1,18 @@
 // A steady player, who shows the game off behind the menu. It knows no more than the button shows.
 import ./advice
+import ./boredom
 import ./crowd { Crowd }
 
 // It tries to keep `wanted` waves going.
 pub fn should_press(crowd: Crowd, wanted: Int) -> Bool {
   match advice.advise(crowd) {
     :feed(feed) => feed.timing == :perfect
-    :launch(heading) => 0 <= crowd.waves.surplus(heading, crowd.now) < wanted
-    :ripple => crowd.waves.running(crowd.now).is_empty() and crowd.stadium.old_timers is not none
+    :launch(heading) =>
+      boredom.can_afford(crowd, 1) and 0 <= crowd.waves.surplus(heading, crowd.now) < wanted
+    // A ripple is only worth making if the launch after it is free too.
+    :ripple => boredom.can_afford(crowd, 2)
+      and crowd.waves.running(crowd.now).is_empty()
+      and crowd.stadium.old_timers is not none
     :resting | :too_late | :wave_coming | :neighbors_tired => false
   }
 }

@@ -24,17 +24,32 @@ pub fn warning(crowd: Crowd) -> Str {
   if boredom.is_at_risk(crowd) { "Idle stands now cost energy" } else { "" }
 }
 
-pub table Tip   | words: Str {
-  stand_twice   | "Stand once to tire your neighbors. Stand again when only the old-timers are still blue."
-  join_drummers | "Wait for the drummers, and stand on their beat while they're too tired to follow you."
-  feed_it       | "It's away! When it comes back, stand as its crest passes over your twelve."
-  carry_it      | "It's away! It will stop at the tunnel, so stand once the people right beside you are up."
-  add_behind    | "There's room for another wave. Just after a feed, launch one behind it."
-  add_on_drums  | "Launch another on the drums, but only if it will go the same way."
-  full_house    | "That's a full house. Any more would jam, so just keep these fed."
+// `idle_stands` is how many a tip asks for.
+pub table Tip   | idle_stands: Int | words: Str {
+  stand_twice   | 2                | "Stand once to tire your neighbors. Stand again when only the old-timers are still blue."
+  stand_again   | 1                | "Now stand again when only the old-timers are still blue, and a single wave will get away."
+  join_drummers | 1                | "Wait for the drummers, and stand on their beat while they're too tired to follow you."
+  feed_it       | 0                | "It's away! When it comes back, stand as its crest passes over your twelve."
+  carry_it      | 0                | "It's away! It will stop at the tunnel, so stand once the people right beside you are up."
+  add_behind    | 1                | "There's room for another wave. Just after a feed, launch one behind it."
+  add_on_drums  | 1                | "Launch another on the drums, but only if it will go the same way."
+  full_house    | 0                | "That's a full house. Any more would jam, so just keep these fed."
+  sit_tight     | 0                | "Now sit tight for a few seconds, unless there's a wave to feed, to keep the crowd keen."
 }
 
 pub fn tip(crowd: Crowd) -> Tip {
+  wanted = next_move(crowd)
+  if wanted.idle_stands == 0 or boredom.can_afford(crowd, wanted.idle_stands) { return wanted }
+
+  // Once the button only offers ripples again, the first stand has gone to waste.
+  if boredom.can_afford(crowd, 1) and advice.advise(crowd) != :ripple {
+    :stand_again
+  } else {
+    :sit_tight
+  }
+}
+
+fn next_move(crowd: Crowd) -> Tip {
   has_old_timers = crowd.stadium.old_timers is not none
   match crowd.waves.surplus(Heading.clockwise, crowd.now).abs() {
     0 => if has_old_timers { :stand_twice } else { :join_drummers }

@@ -1,4 +1,4 @@
-import ./helpers { launch, pass, quiet_stadium }
+import ./helpers { launch, pass, press, quiet_stadium }
 import ./stadium { Stadium }
 
 test "the arrow on the button points the way that the wave will leave the fans" {
@@ -15,4 +15,33 @@ test "the tip for a first wave allows for the tunnel" {
 
 test "too late has the same dull color as the other cues that say not to press" {
   expect cue(:too_late) == ("Too late", cue(:resting).1)
+}
+
+test "after one stand the tip asks for one more, until the chance to launch has gone" {
+  var crowd = Crowd(quiet_stadium), tips: List<Tip> = [tip(crowd)]
+  press(edit crowd)
+  while crowd.now < 200 {
+    // The two ripples start and end a moment apart, which the page waits out.
+    if crowd.waves.running(crowd.now).size != 1 {
+      expect (tip(crowd) == :sit_tight) == (advice.advise(crowd) == :ripple)
+      if tips.last() != tip(crowd) { tips.push(tip(crowd)) }
+    }
+
+    pass(edit crowd, 1)
+  }
+
+  expect tips == [:stand_twice, :stand_again, :sit_tight] and tip(crowd) == :stand_twice
+}
+
+test "after two stands that launched nothing, the tip is to wait until the row is over" {
+  var crowd = Crowd(each(quiet_stadium, Stadium {}))
+  first_tip = tip(crowd)
+  for tick in 0..=150 { crowd.step(tick is 0 | 150) }
+  while crowd.now < 350 {
+    expect tip(crowd).idle_stands == 0
+    pass(edit crowd, 1)
+  }
+
+  pass(edit crowd, 10)
+  expect tip(crowd) == first_tip
 }
