@@ -52,7 +52,7 @@ test "it doesn't say launch when a slow ripple would outlast the tired side" {
   harbor_presses: List<Int> = [0, 43, 395, 438, 614, 657, 795, 861, 1024, 1139]
   (venue, presses, last_press) = each(
     (Venue.the_cauldron, List.filled(1, 2511), 2574),
-    (Venue.harbor_park, harbor_presses, 1560),
+    (Venue.harbor_park, harbor_presses, 1509),
     (Venue.harbor_park, List<Int>(), 907),
   )
   var crowd = Crowd(venue.stadium()), launches = 0
