@@ -2,7 +2,8 @@
 import ./crowd { Crowd }
 import ./feeding { Feed }
 import ./seats { Seat, captain, first_fan_column, last_fan_column, reach, row_count }
-import ./trail { Heading }
+import ./trail { Heading, Origin, WaveId }
+import ./waves { shortest_run }
 
 pub type Advice =
   | resting
@@ -26,11 +27,15 @@ const winded_time_to_clear = 28
 // People who will have rested by this time still catch the fans on their feet.
 const time_to_catch = 6
 
+// A launch is offered from this long before a drum beat, which gives the player time to react.
+const time_before_beat = 6
+
 pub fn advise(crowd: Crowd) -> Advice {
   if not crowd.is_rested(captain) { return :resting }
   if feeding.feed_on_offer(crowd) is some(feed) { return :feed(feed) }
   if feeding.wave_to_join(crowd) is not none { return :too_late }
   if is_wave_coming(crowd) { return :wave_coming }
+  if is_beat_near(crowd) and rehearse(crowd) is some(heading) { return :launch(heading) }
 
   match (readiness(crowd, :anticlockwise), readiness(crowd, :clockwise)) {
     (:tired, :rested) => :launch(:clockwise)
@@ -45,6 +50,44 @@ fn is_wave_coming(crowd: Crowd) -> Bool {
     to_go = seats.offset(wave.front(), captain.column) * id.heading.sign
     0 <= to_go <= warning_distance
   })
+}
+
+fn is_beat_near(crowd: Crowd) -> Bool {
+  crowd.stadium.cheers.any(
+    cheer => cheer.cause == :drums and crowd.now <= cheer.tick <= crowd.now + time_before_beat
+  )
+}
+
+// Which way a press would launch, if it would. Before a beat, that can't be read from who's tired.
+// A wave that has just gone by leaves gaps among the drummers, and a ripple only sometimes slips
+// through them. So this tries the press on a copy of the crowd.
+fn rehearse(crowd: Crowd) -> Heading? {
+  var trial = copy crowd
+  trial.step(true)
+  origin = trial.trail_of(captain).origin
+  while is_still_leaving(trial, origin) { trial.step(false) }
+
+  [only] = Heading.all.filter(heading => {
+    trial.waves.all.get(WaveId { origin, heading }) is some(wave)
+      and wave.lead.distance() >= shortest_run
+  }) else return none
+
+  only
+}
+
+// Whether anyone is on their feet for this stand of the fans, and too near them to make it a wave.
+fn is_still_leaving(crowd: Crowd, origin: Origin) -> Bool {
+  for column in first_fan_column - shortest_run..=last_fan_column + shortest_run {
+    for row in 0..row_count {
+      seat = Seat { column: seats.wrap(column), row }
+      trail = crowd.trail_of(seat)
+      if crowd.is_standing(seat) and trail.origin == origin and trail.distance() < shortest_run {
+        return true
+      }
+    }
+  }
+
+  false
 }
 
 // Those who are stirring are still tired, but not for long enough to stop a ripple.

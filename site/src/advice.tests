@@ -113,3 +113,50 @@ test "it warns of a wave before offering to feed it, and then offers a launch be
 
   expect seen == ["coming", "feed", "launch"]
 }
+
+// Returns whether a press would launch, if this is a moment when the button has to say.
+fn expect_truth_before_beat(crowd: Crowd) -> Bool? {
+  is_near =
+    crowd.stadium.cheers.any(cheer => cheer.cause == :drums and 0 <= cheer.tick - crowd.now <= 6)
+  if not is_near { return none }
+  advised = advise(crowd)
+  if advised is :resting | :feed(_) | :too_late | :wave_coming { return none }
+
+  headings = headings_after_press(crowd, columns: 8)
+  expect if advised is :launch(heading) { headings == [heading] } else { headings.size != 1 }
+  headings.size == 1
+}
+
+test "before a beat it says launch just when that's true, however tired the drummers are" {
+  set_time_limit(120s)
+  beat = Cheer { ..drumming, tick: 80, span: Span { first: each(215, 11), width: 8 } }
+  var answers = List<Bool>()
+  for pressed_at in 10..40 {
+    var crowd = Crowd(Stadium { cheers: [beat] })
+    while crowd.now <= beat.tick {
+      if expect_truth_before_beat(crowd) is some(answer) { answers.push(answer) }
+      crowd.step(crowd.now == pressed_at)
+    }
+  }
+
+  expect answers.has(true) and answers.has(false)
+}
+
+test "in wild play at The Cauldron, it says launch before a beat just when that's true" {
+  set_time_limit(120s)
+  var crowd = Crowd(Venue.the_cauldron.stadium()), rng = random.new(each(0..12)), chances = 0
+  while crowd.now < 3000 {
+    if expect_truth_before_beat(crowd) == true { chances += 1 }
+    is_pressed = presses_wildly(crowd, edit rng, 100)
+    crowd.step(is_pressed and not is_beat_near(crowd))
+  }
+
+  expect chances >= 7
+}
+
+test "a press at the first moment that The Cauldron offers a launch sends one wave that way" {
+  (tick, heading) = each((114, Heading.clockwise), (1354, Heading.anticlockwise))
+  var crowd = Crowd(Venue.the_cauldron.stadium())
+  pass(edit crowd, tick)
+  expect advise(crowd) == :launch(heading) and headings_after_press(crowd) == [heading]
+}

@@ -73,7 +73,9 @@ test "in the Cauldron, a press on the drummers' beat launches a wave" {
   tab = start("The Cauldron")
   expect tab.has_text(css(".tip"), "Wait for the drummers")
   wait_for_cue(tab, "Launch →")
-  expect text_of(tab, "#clock") == "3′"
+
+  // The first beat is on the stroke of 3′, and the cue comes ahead of it.
+  expect text_of(tab, "#clock") == "2′"
   tab.press("space")
   wait(9s)
   expect text_of(tab, "#laps") == "1"

@@ -112,3 +112,15 @@ test "with no wave to lose anything, there's no warning and no caption" {
   expect not boredom.can_afford(game.crowd, 1) and game.crowd.waves.running(280).is_empty()
   expect coach.warning(game.crowd) == "" and not step(edit game, true).has(:crowd_bored)
 }
+
+test "The Cauldron offers a launch from six ticks before each beat" {
+  expect ticks_saying("Launch →", :the_cauldron, [], 500) == from_to(114, 135)
+  expect ticks_saying("← Launch", :the_cauldron, [], 1500) == from_to(1354, 1375)
+  expect after_presses(:the_cauldron, [each(114, 120, 1354)]).1 == ["Launched!"]
+}
+
+test "resting comes before a launch on the drums" {
+  expect ticks_saying("Resting…", :the_cauldron, [2511], 2600) == from_to(2512, 2553)
+  expect ticks_saying("← Launch", :the_cauldron, [2511], 2600)
+    == from_to(1354, 1375) + from_to(2554, 2569)
+}

@@ -8,7 +8,7 @@ import ./stadium { standing_time }
 import ./trail { Heading, Trail, WaveId }
 
 // A stir that has gone fewer columns than this isn't shown as a wave.
-const shortest_run = 8
+pub const shortest_run = 8
 
 // Two waves have met once their fronts are this many columns apart, or fewer.
 const meeting_distance = 4
