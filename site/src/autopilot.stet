@@ -2,9 +2,16 @@
 import ./advice
 import ./boredom
 import ./crowd { Crowd }
+import ./fairness { idle_row }
+import ./feeding
 
 // It tries to keep `wanted` waves going.
 pub fn should_press(crowd: Crowd, wanted: Int) -> Bool {
+  // It never bores the crowd.
+  claim if result {
+    feeding.feed_on_offer(crowd) is not none or idle_row(crowd) < 2
+  }
+
   match advice.advise(crowd) {
     :feed(feed) => feed.timing == :perfect
     :launch(heading) =>

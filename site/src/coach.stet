@@ -2,6 +2,7 @@
 import ./advice { Advice }
 import ./boredom
 import ./crowd { Crowd }
+import ./fairness { idle_row }
 import ./trail { Heading }
 
 pub type Tone = waiting | plain | warning | launch | feed
@@ -38,6 +39,9 @@ pub table Tip   | idle_stands: Int | words: Str {
 }
 
 pub fn tip(crowd: Crowd) -> Tip {
+  // No tip asks for a third idle stand in a row.
+  claim result.idle_stands == 0 or idle_row(crowd) + result.idle_stands <= 2
+
   wanted = next_move(crowd)
   if wanted.idle_stands == 0 or boredom.can_afford(crowd, wanted.idle_stands) { return wanted }
 

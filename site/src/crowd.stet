@@ -42,7 +42,7 @@ pub type Crowd {
   claim every method { keeps_progress(old @waves, @waves) }
 
 pub fn Crowd.new(take stadium: Stadium) -> Crowd {
-  claim result.now == 0 and result.waves.all.is_empty()
+  claim result.now == 0 and result.waves.all.is_empty() and result.idle_stands == 0
   claim every seat: Seat { not is_up(seat, result) }
 
   trails = seats.all_seats().map(seat => Trail.start(long_ago, seat))
@@ -94,10 +94,11 @@ pub fn Crowd.step(edit self, is_pressed: Bool) {
     if is_boring { @waves.drain(boredom.cost(@stadium), @now) }
   }
 
+  spec drained = @waves
   @now += 1
   for at, trail in rises {
     invariant @trails.size == seat_count and keeps_progress(old @waves, @waves)
-    invariant keeps_energy(old @waves, @waves)
+    invariant keeps_energy(drained, @waves)
     invariant every index, held in @trails {
       held.seat.index() == index
         and (identical(held, old @trails[index]) or is_fair(held, old self, is_pressed))
@@ -130,9 +131,11 @@ pub fn Crowd.step(edit self, is_pressed: Bool) {
   @waves.note_meetings(@now)
 }
 
+// A feed tops a wave up to a full load at most, but takes nothing from one that began with more.
 fn give(edit waves: Waves, feed: Feed, stamina: Int, now: Tick) {
-  boosted = waves.time_left(feed.wave, now) + stamina * feed.timing.boost / 100
-  waves.last_until(feed.wave, now + min(boosted, stamina))
+  left = waves.time_left(feed.wave, now)
+  boosted = left + stamina * feed.timing.boost / 100
+  waves.last_until(feed.wave, now + max(min(boosted, stamina), left))
 }
 
 fn Crowd.find_rises(self, is_pressed: Bool) -> List<Trail> {

@@ -27,6 +27,7 @@ pub type Game {
 
 pub fn Game.new(venue: Venue) -> Game {
   claim result.venue == venue and result.crowd.now == 0 and laps_run(result.crowd.waves) == 0
+  claim result.crowd.idle_stands == 0
 
   Game { venue, crowd: Crowd(venue.stadium()), flustered_until: 0, was_last_press_early: false }
 }

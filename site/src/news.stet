@@ -2,6 +2,7 @@
 import ./advice { Advice }
 import ./boredom
 import ./crowd { Crowd }
+import ./fairness { has_lost_energy }
 import ./game { Game, is_played_fairly }
 import ./seats { Column }
 import ./stadium { Cheer, SnackBreak, standing_time }
@@ -22,6 +23,13 @@ pub type News =
 // Moves the game on by one tick, and reports on it.
 pub fn step(edit game: Game, is_pressed: Bool) -> List<News> {
   claim is_played_fairly(old game, game, is_pressed)
+
+  // No wave pays for an idle stand unless the player was warned first, and is told.
+  claim every id: WaveId {
+    if has_lost_energy(id, old game.crowd, game.crowd) {
+      boredom.is_at_risk(old game.crowd) and result.has(:crowd_bored)
+    }
+  }
 
   if game.is_over() { return [] }
   var news = from_the_match(game.crowd)

@@ -25,6 +25,10 @@ pub spec fn are_head_on(a: Trail, b: Trail, now: Int) -> Bool {
   are_face_to_face(a, b) and now < a.rose_at + standing_time and now < b.rose_at + standing_time
 }
 
+pub spec fn has_dial(waves: Waves, id: WaveId, now: Int) -> Bool {
+  waves.all.get(id) is some(wave) and wave.is_running(now)
+}
+
 pub spec fn has_met(waves: Waves, id: WaveId) -> Bool { waves.all.get(id)?.met_at is not none }
 
 pub spec fn has_met_by(waves: Waves, id: WaveId, tick: Int) -> Bool {

@@ -1,6 +1,6 @@
 // The record of how far each wave has got, from which the score comes.
 import ./scoring {
-  are_head_on, are_meetings_noted, are_meetings_real, furthest, has_met_by, keeps_energy,
+  are_head_on, are_meetings_noted, are_meetings_real, furthest, has_dial, has_met_by, keeps_energy,
   keeps_progress, laps_run, runs_out_at,
 }
 import ./seats { Column, column_count, section_width }
@@ -135,6 +135,16 @@ pub fn Waves.last_until(edit self, id: WaveId, spent_at: Int) {
 
 // Takes this many ticks of energy from every running wave, or all that it has left.
 pub fn Waves.drain(edit self, ticks: Int, now: Int) {
+  claim every id: WaveId {
+    runs_out_at(self, id)
+      == runs_out_at(old self, id) - if has_dial(old self, id, now) { ticks } else { 0 }
+  }
+
+  claim every id: WaveId {
+    identical(@all.get(id)?.lead, (old @all).get(id)?.lead)
+      and @all.get(id)?.met_at == (old @all).get(id)?.met_at
+  }
+
   for _, edit wave in @all {
     if wave.is_running(now) { wave.spent_at -= ticks }
   }
