@@ -1,5 +1,5 @@
 import test_tabs { css, wait }
-import ./playing { launch, open_menu, start, text_of }
+import ./playing { launch, open_menu, start, text_of, wait_for_cue }
 
 with test_tabs
 
@@ -74,4 +74,18 @@ test "the rules and the pause both say what bores the crowd" {
   tab.click("Kick off")
   tab.click("Pause")
   expect tab.has_text(css("dialog"), "the third in a row, and each after it, bores the crowd")
+}
+
+test "the button goes dull and says it's too late when a wave meets another by the fans" {
+  set_time_limit(120s)
+  tab = start("Harbor Park")
+  wait(33600ms)
+  launch(tab)
+  wait_for_cue(tab, "Too late")
+  expect tab.count(css("#stand.tone-waiting")) == 1
+
+  // The wave finished its lap as they met, and no praise follows that caption.
+  tab.press("space")
+  wait(100ms)
+  expect text_of(tab, "#cue") == "Resting…" and text_of(tab, "#said") == "+1 lap"
 }
