@@ -31,15 +31,17 @@ Chromium for its tests.
 - Any feed ends the row, and a stand that comes 5 seconds of match time or more after the last begins
   a new one. Each match begins with no row.
 - The button carries a warning while an idle stand would cost a wave something. When one does, a
-  caption says "The crowd's getting bored".
-- Neither the coach's tips nor the autopilot lead to a third idle stand.
+  caption says "The crowd's getting bored". With no wave to lose anything, there's neither.
+- Neither the coach's tips nor the autopilot lead to a third idle stand. When the stands that a tip
+  needs aren't free, it asks for just the one that is, or says to sit tight.
 
 ## What the button says
 
-- "Too late", once the wave that the twelve would join has met another. A stand then feeds nothing.
-- At The Cauldron, "Launch" for the 6 ticks before a drum beat and on the beat, wherever a press would
-  launch, as well as after it. There are 40 ticks in a second. Resting, a feed and a wave that's coming
-  all come first.
+- "Too late", once the wave that the twelve would join has met another. A stand then feeds nothing,
+  and gets no caption and only the plain sound.
+- At The Cauldron, "Launch" for the 6 ticks before a drum beat and on the beat, wherever a press
+  would launch, as well as after it. There are 40 ticks in a second. Resting, a feed, "Too late" and
+  a wave that's coming all come first.
 
 ## The rules that it keeps
 
@@ -69,16 +71,29 @@ proved of `Crowd.step`, of `Game.step`, and of `news.step`, which the page calls
   columns of each other, going opposite ways, nobody joins either from 0.3 seconds later, even if
   it's fed. That's for waves which have gone eight columns, and a front is the end of a wave's
   furthest chain. No wave is put down as having met another unless their fronts were that close.
+- **The button never invites a feed for a wave that has met another,** and no such wave gains
+  energy. (`Game.advice`.)
+- **A wave loses energy only as time passes, or to a third or later idle stand in a row.** That
+  stand takes just a quarter of a full load, or all that's left, from each wave that was running,
+  and nothing from any other. The row is counted as "Boring the crowd" says.
+- **No wave pays for an idle stand unless the warning was due,** and the step reports it for the
+  caption. The warning is due just when the row has two idle stands or more, and a running wave has
+  energy. (`news.step` and `boredom.is_at_risk`.)
+- **The autopilot never presses for a third idle stand, and no tip is one that asks for it.**
+  (`autopilot.should_press` and `coach.tip`.)
 - **A best score is the most laps of a finished match.** It never falls, and a match changes no
   other stadium's. (`best_laps.note_result`.)
 
 ### Where the proofs stop
 
 - They don't cover session.stet, the views or the browser's storage. So it's only tested that a key
-  or a tap becomes one press, that the autopilot never plays for you or sets a record, and that the
-  score is shown and stored as it was worked out.
+  or a tap becomes one press, that the autopilot never plays for you or sets a record, that the
+  cues, the warning and the captions get their words, and that the score is shown and stored as it
+  was worked out.
 - They take the code's word for who the twelve are, who's away for a snack, who needs more than the
-  shortest rest, and when the twelve are put off by an early press. Tests check those.
+  shortest rest, when the twelve are put off by an early press, which stands are feeds, and which
+  waves are running. Tests check those. How many idle stands a tip asks for is written by hand beside
+  its words.
 - They're about calls that return. Some sums and indexes are checked at run time, and would panic.
 
 ### Only tested
@@ -91,13 +106,19 @@ tested.
 - A wave is in one place: nobody joins it far from its front, however a cheer falls.
 - When the button says "Launch", one wave leaves in the direction shown, and gets at least eight
   columns. The button goes by a rule of thumb, which is tried at both ends of each chance in wild
-  play in all five matches.
+  play in all five matches. Before a beat and on it, the button tries the press on a copy of the
+  crowd, and tests check on each such tick that it says "Launch" just when a press would launch.
+- No steady rhythm that starts on the kickoff's own tick wins a star. Every gap under 5 seconds is
+  played out in every stadium. One that starts later can be lucky: at The Cauldron, a press every 150
+  ticks from tick 1 or 5 gets 3 laps, which is one star.
 - Hammering from kickoff scores nothing in any stadium. Begun later, its one stand may launch or
   feed a wave, as any single press may.
-- Energy, feeding, rescues, cheers, snack breaks and the tunnel work as described here.
+- What a feed adds, rescues, cheers, snack breaks and the tunnel work as described here.
 - No stadium makes a lap by itself, and each one's three stars can be won.
 - A referee who sees only who is standing watches a minute of wild play in each stadium. It finds a
   reason for every rise, and a circuit of its own for every lap that's paid.
+- The warning fits on the button without moving it, a pause doesn't end a row, and the warning and
+  its caption are in live regions for a screen reader.
 - The page shows the clock and the records. Its tests also read some pixels of both pictures.
 - A held key acts once, and a last tap or key at the whistle doesn't dismiss the result.
 - The stadium and the button are in sight from a small phone up, and neither picture is stretched.
@@ -105,7 +126,7 @@ tested.
 The sounds run in the tests, but nobody has listened to them. The page has only been tried in
 Chromium, with no GPU, and the difficulty was set with scripted players.
 
-## Choices that the brief left open
+## Rules that the brief doesn't give
 
 - The twelve follow only the button. They don't join a wave by themselves.
 - A press while they're resting puts them off for a third of a second, and another for half a second,
@@ -126,7 +147,7 @@ It's all in site/src.
 
 | Part | Files |
 |-|-|
-| The rules | seats, stadium, crowd, trail, waves, feeding, game, venues, best_laps |
+| The rules | seats, stadium, crowd, trail, waves, feeding, boredom, game, venues, best_laps |
 | What the proofs hold them to | fairness, chain, scoring |
 | Reading the game | advice, coach, news, captions, autopilot |
 | State | session, records, sound |
