@@ -21,6 +21,35 @@ Chromium for its tests.
     stet test           # runs the tests
     stet release        # writes the site to site/dist
 
+## The Cup
+
+The menu offers cups 1 to 100, typed in or picked at random. Each has five ties, one in each stadium,
+in the menu's order.
+
+- **The draw.** Cup 1 has the usual matches. The others have the same goals, near misses and snack
+  breaks, at drawn minutes and places. All fall within 10′ to 85′, and avoid the twelve's section and
+  the two beside it. Goals, near misses and drum beats are at least 3 minutes apart, snack breaks have
+  at least 3 minutes between them, and the drums don't move. A number always gives the same cup, and no
+  two cups are the same.
+- **Targets.** A tie is won by reaching 40%, 50%, 60%, 70% and then 80% of the autopilot's laps in that
+  match, rounded up, and at least 1. The target is shown before kickoff, and in place of the stars.
+  Reaching it early doesn't end the match.
+- **Extra time.** A player who's one or two laps short at 90′, while any wave has a dial, plays straight
+  on. That ends the moment the target is reached, or else at 105′.
+- **No coach.** The fourth and fifth ties have no tips, and the button shows only "Stand" or "Resting…".
+  The boredom warning, the captions and the sounds stay.
+- **Runs.** The first tie lost is replayed, and a second loss ends the run. There's one run at a time.
+  It survives a reload, and can be given up after confirming. Once a tie kicks off, leaving or reloading
+  loses it.
+- **Totals.** Each cup that's been won keeps its best total of laps over the five winning matches. Ties
+  never change a stadium's best score or stars.
+
+## Reading the stadium
+
+- For the 3 seconds before a goal, near miss, drum beat or snack break, the stands that it will affect
+  are outlined, and a sign beside them says which it is, as in "Goal in 3".
+- Those signs, the dials' numbers and "YOU" are at least 10 pixels in any window.
+
 ## Boring the crowd
 
 - A stand is idle if it feeds no wave, as ripples, launches and "Too late" stands are. A press while
