@@ -16,12 +16,16 @@ import ./stands
 
 // The picture is scaled to show at least this much. Its origin is at the bottom, below the fans.
 const least_width = 560.0
-const least_height = 166.0
+const least_height = 184.0
 
 const column_width = 31.0
 const row_height = 31.0
-const board_height = 24.0
 const front_row = first_fan_row
+
+// The board along the front has the rest bars, and above them the groups' names.
+const bar_height = 24.0
+const name_height = 18.0
+const board_height = bar_height + name_height
 
 pub view CloseUp() {
   <canvas
@@ -94,8 +98,8 @@ fn draw(pen: Pen, edit figures: Sprites, frame: Frame, game: Game, blend: F64) {
 fn draw_captions(pen: Pen, time: F64) {
   for caption in session.shown_captions {
     match caption.place {
-      :close_up => effects.draw_caption(pen, caption, Point { x: 0.0, y: -132.0 }, 30.0, time)
-      :mood => effects.draw_caption(pen, caption, Point { x: 0.0, y: -94.0 }, 26.0, time)
+      :close_up => effects.draw_caption(pen, caption, Point { x: 0.0, y: -150.0 }, 30.0, time)
+      :mood => effects.draw_caption(pen, caption, Point { x: 0.0, y: -112.0 }, 26.0, time)
       :stands(_) | :pitch => {}
     }
   }
@@ -103,7 +107,7 @@ fn draw_captions(pen: Pen, time: F64) {
 
 // A ring closes in on the drum, and meets it on the beat.
 fn draw_beat(pen: Pen, x: F64, ticks_to_go: F64) {
-  center = Point { x, y: -85.0 }
+  center = Point { x, y: -103.0 }
   paint.disc(pen, center, 30.0, "#c93b4b")
   paint.disc(pen, center, 24.0, "#fff6e6")
   pen.stroke_style = "#ffffff"
@@ -125,7 +129,7 @@ fn draw_glow(pen: Pen, first: Int, end: Int, crowd: Crowd, blend: F64) {
   pen.global_composite_operation = :lighter
   for column in first..end {
     lift = stands.lift(crowd, Seat { column: seats.wrap(column), row: front_row + 1 }, blend)
-    center = Point { x: left_of(column) + column_width / 2.0, y: -95.0 }
+    center = Point { x: left_of(column) + column_width / 2.0, y: -113.0 }
     if lift > 0.0 { paint.glow(pen, center, 95.0, "255 185 60", 0.1 * lift) }
   }
 
@@ -195,9 +199,9 @@ fn draw_board(pen: Pen, first: Int, end: Int, crowd: Crowd) {
     share = F64(max(crowd.rest_left(seat), 0)) / F64(standing_time + crowd.stadium.rest_for(seat))
     pen.fill_rect(
       left_of(column) + 1.0,
-      -board_height * share,
+      -bar_height * share,
       column_width - 2.0,
-      board_height * share,
+      bar_height * share,
     )
   }
 
@@ -211,5 +215,5 @@ fn draw_board(pen: Pen, first: Int, end: Int, crowd: Crowd) {
 }
 
 fn name_group(pen: Pen, name: Str, span: Span, color: Str) {
-  paint.label(pen, name, Point { x: middle_of(span), y: 1.0 - board_height / 2.0 }, 14.0, color)
+  paint.label(pen, name, Point { x: middle_of(span), y: -bar_height - name_height / 2.0 }, 15.5, color)
 }

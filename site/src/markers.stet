@@ -15,7 +15,8 @@ import ./trail { Trail }
 // A cheer is announced this long before it comes.
 pub const warning_time = 3 * ticks_per_second
 
-pub fn draw(pen: Pen, bowl: Bowl, game: Game) {
+// `pixel` is the size of a pixel of the page, in the picture's units.
+pub fn draw(pen: Pen, bowl: Bowl, game: Game, pixel: F64) {
   block = bowl.patch(
     fan_columns.first,
     fan_columns.width,
@@ -23,13 +24,9 @@ pub fn draw(pen: Pen, bowl: Bowl, game: Game) {
     F64(last_fan_row) + 1.2,
   )
   paint.line(pen, block, 2.5, looks.gold)
-  paint.label(
-    pen,
-    "YOU",
-    bowl.corner(fan_columns.middle(), F64(last_fan_row) + 2.8),
-    17.0,
-    looks.gold,
-  )
+  size = paint.readable(17.0, pixel)
+  behind_fans = bowl.corner(fan_columns.middle(), F64(last_fan_row) + 2.0)
+  paint.label(pen, "YOU", behind_fans.moved(0.0, -size / 2.0), size, looks.gold)
 
   now = game.crowd.now
   for snack in game.crowd.stadium.snack_breaks {
@@ -49,7 +46,7 @@ pub fn draw(pen: Pen, bowl: Bowl, game: Game) {
   }
 
   for lead in leads {
-    draw_dial(pen, bowl.corner(lead.seat.column, -2.8), game.crowd.energy(lead.wave()))
+    draw_dial(pen, bowl, lead.seat.column, game.crowd.energy(lead.wave()), pixel)
   }
 }
 
@@ -74,12 +71,16 @@ fn draw_progress(pen: Pen, bowl: Bowl, lead: Trail, energy: Int, lane: Int) {
   paint.line(pen, bowl.arc(first, done, -1.1 - 0.6 * F64(lane % 4)), 3.2, energy_color(energy))
 }
 
-fn draw_dial(pen: Pen, center: Point, energy: Int) {
-  paint.disc(pen, center, 22.0, "#0d1220")
+// In a small picture a dial grows toward the pitch, so that it doesn't hide its wave.
+fn draw_dial(pen: Pen, bowl: Bowl, column: Int, energy: Int, pixel: F64) {
+  size = paint.readable(14.0, pixel)
+  zoom = size / 14.0
+  center = bowl.corner(column, -0.4 - 2.4 * zoom)
+  paint.disc(pen, center, 22.0 * zoom, "#0d1220")
   pen.stroke_style = energy_color(energy)
-  pen.line_width = 4.5
+  pen.line_width = 4.5 * zoom
   pen.begin_path()
-  pen.arc(center.x, center.y, 18.0, -pi / 2.0, -pi / 2.0 + tau * F64(energy) / 100.0)
+  pen.arc(center.x, center.y, 18.0 * zoom, -pi / 2.0, -pi / 2.0 + tau * F64(energy) / 100.0)
   pen.stroke()
-  paint.label(pen, "{energy}", center, 14.0, energy_color(energy))
+  paint.label(pen, "{energy}", center, size, energy_color(energy))
 }

@@ -41,7 +41,8 @@ fn animate(canvas: HTMLCanvasElement) {
     pen.clear_rect(0, 0, width, height)
     pen.draw_image(scenery.backdrop, left, top)
     pen.set_transform(scale, 0, 0, scale, left, top)
-    draw(pen, scenery.bowl, session.game, session.blend)
+    pixel = width / max(F64(canvas.client_width), 1.0) / scale
+    draw(pen, scenery.bowl, session.game, session.blend, pixel)
     _ = await Window.next_frame()
   }
 }
@@ -58,13 +59,13 @@ fn prepare(game: Game, scale: F64) -> Scenery {
   Scenery { venue: game.venue, scale, bowl: plan, backdrop: canvas }
 }
 
-fn draw(pen: Pen, plan: Bowl, game: Game, blend: F64) {
+fn draw(pen: Pen, plan: Bowl, game: Game, blend: F64, pixel: F64) {
   look = looks.of(game.venue)
   time = F64(game.crowd.now) + blend
   players.draw(pen, look, game.crowd.stadium.cheers, time)
   stands.draw(pen, plan, look, game.crowd, blend)
   if game.venue == :glacier_bowl { effects.draw_snow(pen, time) }
-  markers.draw(pen, plan, game)
+  markers.draw(pen, plan, game, pixel)
   for caption in session.shown_captions {
     match caption.place {
       :stands(column) => effects.draw_caption(pen, caption, plan.at(column, 0.0), 34.0, time)

@@ -48,7 +48,7 @@ test "the close-up shows the tired side on the same hand as the overview does" {
   box = tab.bounding_box(css("#close-up"))
 
   // This is the foot of the board, under the fourth column from the fans.
-  away = 5.5 * 31.0 * box.height / 166.0
+  away = 5.5 * 31.0 * box.height / 184.0
   expect is_blue(
     tab.color_at(css("#close-up"), box.width / 2.0 + tired_side * away, box.height - 1.0)
   )
@@ -136,4 +136,49 @@ test "the stadium and the button are in sight in every window from a small phone
       expect button.y + button.height <= F64(height) and not tab.overflows_horizontally(css("html"))
     }
   }
+}
+
+// How many pixels it is from the first of a color to the last, along a line through `center`.
+fn width_of(tab: BrowserTab, is_wanted: fn(TestColor) -> Bool, center: Point, reach: Int) -> Int {
+  pixel = bowl.height / stadium_height(tab)
+  offsets = List.filled_by(2 * reach + 1, i => i - reach)
+  found = offsets.filter(offset => is_wanted(color_at(tab, center.moved(F64(offset) * pixel, 0.0))))
+  (found.last() else 0) - (found.first() else 0)
+}
+
+fn is_dial(color: TestColor) -> Bool { is_gold(color) or (color.r < 30 and color.g < 45) }
+
+test "YOU and the dials are large enough to read on a phone" {
+  set_time_limit(240s)
+  (width, height, pixel_ratio) = each((320, 568, 2.0), (390, 844, 3.0), (640, 360, 1.0))
+  tab = start()
+  tab.resize(width, height, pixel_ratio: pixel_ratio)
+  plan = Bowl(looks.of(:puddle_lane).squareness)
+  wait(200ms)
+  pixel = bowl.height / stadium_height(tab)
+  expect paint.readable(14.0, pixel) / pixel >= 10.0
+
+  // Three bold capitals of 10 pixels are about 20 across.
+  expect width_of(tab, is_gold, plan.corner(9, 9.0).moved(0.0, -7.5 * pixel), 16) >= 19
+
+  // The wave is now on the far side. Its dial is three times as wide as its number is tall.
+  launch(tab)
+  wait(4800ms)
+  expect width_of(tab, is_dial, plan.corner(117, 0.0).moved(0.0, -18.0 * pixel), 45) >= 29
+}
+
+test "the close-up's names are clear of the rest bars" {
+  set_time_limit(120s)
+  tab = start()
+  tab.resize(1280, 920)
+  tab.press("space")
+  wait(200ms)
+
+  // The picture has a pixel to a unit, and the twelve's bars are nearly full.
+  box = tab.bounding_box(css("#close-up"))
+  expect box.height == 184.0
+  across = List.filled_by(28, i => box.width / 2.0 + 2.0 + F64(i))
+  expect across.all(x => is_blue(tab.color_at(css("#close-up"), x, box.height - 12.0)))
+  expect not across.any(x => is_gold(tab.color_at(css("#close-up"), x, box.height - 24.0)))
+  expect across.any(x => is_gold(tab.color_at(css("#close-up"), x, box.height - 33.0)))
 }

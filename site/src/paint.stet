@@ -90,6 +90,13 @@ pub fn glow(pen: Pen, center: Point, radius: F64, rgb: Str, strength: F64) {
   pen.fill_rect(center.x - radius, center.y - radius, radius * 2.0, radius * 2.0)
 }
 
+// This is a little over 10, so that no rounding of a canvas's size takes it under.
+const least_text_pixels = 10.5
+
+// Raises a size of text until it can be read. `pixel` is the size of a pixel of the page, in the
+// picture's units.
+pub fn readable(size: F64, pixel: F64) -> F64 { max(size, least_text_pixels * pixel) }
+
 // Bold text with a dark edge, so that it can be read over a crowd.
 pub fn label(pen: Pen, text: Str, center: Point, size: F64, color: Str) {
   pen.font = "800 {size}px system-ui, 'Liberation Sans', sans-serif"
