@@ -65,6 +65,12 @@ pub fn Bowl.corner(self, column: Int, row: F64) -> Point {
   spoke.at.moved(spoke.outward.x * depth, spoke.outward.y * depth - rows_back * row_rise)
 }
 
+// A step of length 1 from a column toward the pitch.
+pub fn Bowl.inward(self, column: Int) -> Point {
+  outward = @spokes[seats.wrap(column)].outward
+  Point { x: -outward.x, y: -outward.y }
+}
+
 pub fn Bowl.at(self, column: Int, row: F64) -> Point {
   @corner(column, row).toward(@corner(column + 1, row), 0.5)
 }

@@ -6,13 +6,13 @@ import ./effects
 import ./figure { Figure, Headwear }
 import ./game { Game }
 import ./looks { Look }
-import ./markers
 import ./paint { Pen, Point }
 import ./seats { Row, Seat, first_fan_column, first_fan_row, last_fan_column, row_count }
 import ./session
 import ./sprites { Sprites }
 import ./stadium { Span, fan_columns, standing_time, ticks_per_second }
 import ./stands
+import ./warnings { warning_time }
 
 // The picture is scaled to show at least this much. Its origin is at the bottom, below the fans.
 const least_width = 560.0
@@ -89,7 +89,7 @@ fn draw(pen: Pen, edit figures: Sprites, frame: Frame, game: Game, blend: F64) {
   draw_board(pen, frame.first, frame.end, game.crowd)
   for cheer in game.crowd.stadium.cheers {
     ticks_to_go = F64(cheer.tick - game.crowd.now) - blend
-    if cheer.cause == :drums and 0.0 < ticks_to_go <= F64(markers.warning_time) {
+    if cheer.cause == :drums and 0.0 < ticks_to_go <= F64(warning_time) {
       draw_beat(pen, middle_of(cheer.span), ticks_to_go)
     }
   }
@@ -215,5 +215,11 @@ fn draw_board(pen: Pen, first: Int, end: Int, crowd: Crowd) {
 }
 
 fn name_group(pen: Pen, name: Str, span: Span, color: Str) {
-  paint.label(pen, name, Point { x: middle_of(span), y: -bar_height - name_height / 2.0 }, 15.5, color)
+  paint.label(
+    pen,
+    name,
+    Point { x: middle_of(span), y: -bar_height - name_height / 2.0 },
+    15.5,
+    color,
+  )
 }

@@ -8,15 +8,17 @@ import ./feeding { flagging_energy }
 import ./game { Game }
 import ./looks
 import ./paint { Pen, Point }
-import ./seats { column_count, first_fan_row, last_fan_row, row_count }
-import ./stadium { Cheer, Span, fan_columns, ticks_per_second }
+import ./seats { column_count, first_fan_row, last_fan_row }
+import ./stadium { fan_columns }
 import ./trail { Trail }
-
-// A cheer is announced this long before it comes.
-pub const warning_time = 3 * ticks_per_second
+import ./warnings
 
 // `pixel` is the size of a pixel of the page, in the picture's units.
 pub fn draw(pen: Pen, bowl: Bowl, game: Game, pixel: F64) {
+  now = game.crowd.now
+  coming = warnings.due(game.crowd.stadium, game.venue.snack, now)
+  for warning in coming { warnings.draw_outline(pen, bowl, warning, pixel) }
+
   block = bowl.patch(
     fan_columns.first,
     fan_columns.width,
@@ -28,36 +30,28 @@ pub fn draw(pen: Pen, bowl: Bowl, game: Game, pixel: F64) {
   behind_fans = bowl.corner(fan_columns.middle(), F64(last_fan_row) + 2.0)
   paint.label(pen, "YOU", behind_fans.moved(0.0, -size / 2.0), size, looks.gold)
 
-  now = game.crowd.now
   for snack in game.crowd.stadium.snack_breaks {
     if snack.from <= now < snack.until {
-      paint.label(pen, "{game.venue.snack}!", bowl.at(snack.span.middle(), 7.0), 22.0, "#ffd9ae")
+      paint.label(
+        pen,
+        "{game.venue.snack}!",
+        bowl.at(snack.span.middle(), 7.0),
+        22.0,
+        warnings.snack_color,
+      )
     }
   }
 
-  for cheer in game.crowd.stadium.cheers {
-    if 0 < cheer.tick - now <= warning_time { draw_warning(pen, bowl, cheer, cheer.tick - now) }
-  }
-
-  // The dials go on top of all the lines.
+  // The dials go on top of all the lines and signs.
   leads = game.crowd.waves.running(now).map(((_, wave)) => wave.lead)
   for lane, lead in leads {
     draw_progress(pen, bowl, lead, game.crowd.energy(lead.wave()), lane)
   }
 
+  warnings.draw_signs(pen, bowl, coming, pixel)
   for lead in leads {
     draw_dial(pen, bowl, lead.seat.column, game.crowd.energy(lead.wave()), pixel)
   }
-}
-
-fn draw_warning(pen: Pen, bowl: Bowl, cheer: Cheer, ticks_to_go: Int) {
-  outline = bowl.patch(cheer.span.first, cheer.span.width, 0.0, F64(row_count))
-  pen.global_alpha = 0.1 + 0.25 * F64(ticks_to_go % ticks_per_second) / F64(ticks_per_second)
-  paint.shape(pen, outline, looks.danger)
-  pen.global_alpha = 1
-  paint.line(pen, outline, 3.0, looks.danger)
-  seconds = ticks_to_go.ceil_div(ticks_per_second)
-  paint.label(pen, "{seconds}", bowl.corner(cheer.span.middle(), 7.0), 48.0, "#ffffff")
 }
 
 fn energy_color(energy: Int) -> Str {

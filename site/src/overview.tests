@@ -182,3 +182,25 @@ test "the close-up's names are clear of the rest bars" {
   expect not across.any(x => is_gold(tab.color_at(css("#close-up"), x, box.height - 24.0)))
   expect across.any(x => is_gold(tab.color_at(css("#close-up"), x, box.height - 33.0)))
 }
+
+fn is_pale(color: TestColor) -> Bool { color.r > 220 and color.g > 190 and color.b > 150 }
+
+test "the overview outlines the stands for a goal, and then for the pies" {
+  set_time_limit(240s)
+  tab = start()
+  plan = Bowl(looks.of(:puddle_lane).squareness)
+  wait(34s)
+  tab.resize(1280, 900)
+  steps: List<(Duration, List<Int>)> = [
+    (800ms, []),
+    (400ms, [9]),
+    (6600ms, []),
+    (400ms, [5, 6, 7]),
+    (3s, []),
+  ]
+  for (time, outlined) in steps {
+    wait(time)
+    sections = List.filled_by(12, section => section)
+    expect sections.filter(at => is_pale(color_at(tab, plan.corner(18 * at + 5, 14.0)))) == outlined
+  }
+}
