@@ -1,0 +1,17 @@
+// The hundred cups. Each has five ties, one in each stadium, in the menu's order.
+import random
+import ./fixtures
+import ./stadium { Stadium }
+import ./venues { Venue }
+
+pub const cup_count = 100
+
+pub type Cup = Int where 1 <= it <= cup_count
+
+pub data Tie { cup: Cup, venue: Venue }
+
+// The cup's number is the seed, so it gives everyone the same matches.
+pub fn Tie.stadium(self) -> Stadium {
+  usual = @venue.stadium()
+  if @cup == 1 { usual } else { fixtures.redraw(usual, random.stream(@cup, Int(@venue))) }
+}
