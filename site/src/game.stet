@@ -1,11 +1,13 @@
 // One match, from kickoff to the final whistle.
 import ./advice { Advice }
 import ./crowd { Crowd }
+import ./cups { Cup, Tie }
 import ./fairness { fans_rose, is_fair_tick }
 import ./news
 import ./scoring { has_met, laps_run }
 import ./seats { captain }
 import ./stadium { Team, ticks_per_second }
+import ./targets
 import ./venues { Venue, match_minutes }
 
 pub const full_time = match_minutes * ticks_per_second
@@ -18,6 +20,8 @@ const long_fluster_time = 21
 
 pub type Game {
   pub readonly venue: Venue,
+  // It's none in a single match.
+  pub readonly cup: Cup?,
   pub readonly crowd: Crowd,
   flustered_until: Int,
   was_last_press_early: Bool,
@@ -25,12 +29,17 @@ pub type Game {
   claim 0 <= @crowd.now <= full_time and @flustered_until >= 0
   claim every method { laps_run(@crowd.waves) >= laps_run(old @crowd.waves) }
 
-pub fn Game.new(venue: Venue) -> Game {
+pub fn Game.new(venue: Venue, cup: Cup? = none) -> Game {
   claim result.venue == venue and result.crowd.now == 0 and laps_run(result.crowd.waves) == 0
-  claim result.crowd.idle_stands == 0
+  claim result.crowd.idle_stands == 0 and result.cup == cup
 
-  Game { venue, crowd: Crowd(venue.stadium()), flustered_until: 0, was_last_press_early: false }
+  plan = if cup is some(number) { Tie { cup: number, venue }.stadium() } else { venue.stadium() }
+  Game { venue, cup, crowd: Crowd(plan), flustered_until: 0, was_last_press_early: false }
 }
+
+pub fn Game.tie(self) -> Tie? { Tie { cup: try @cup, venue: @venue } }
+
+pub fn Game.target(self) -> Int? { targets.of(try @tie()) }
 
 pub fn Game.is_over(self) -> Bool { @crowd.now >= full_time }
 
