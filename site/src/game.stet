@@ -4,13 +4,18 @@ import ./crowd { Crowd }
 import ./cups { Cup, Tie }
 import ./fairness { fans_rose, is_fair_tick }
 import ./news
-import ./scoring { has_met, laps_run }
+import ./scoring { has_dial, has_met, laps_run }
 import ./seats { captain }
 import ./stadium { Team, ticks_per_second }
 import ./targets
+import ./trail { WaveId }
 import ./venues { Venue, match_minutes }
 
 pub const full_time = match_minutes * ticks_per_second
+pub const end_of_extra_time = 105 * ticks_per_second
+
+// A tie can go to extra time if the player is no more than this many laps short.
+const most_laps_short = 2
 
 // Pressing the button at tired fans flusters them for this long.
 const fluster_time = 14
@@ -26,7 +31,8 @@ pub type Game {
   flustered_until: Int,
   was_last_press_early: Bool,
 }
-  claim 0 <= @crowd.now <= full_time and @flustered_until >= 0
+  claim 0 <= @crowd.now <= end_of_extra_time and @flustered_until >= 0
+  claim @crowd.now <= full_time or @cup is not none
   claim every method { laps_run(@crowd.waves) >= laps_run(old @crowd.waves) }
 
 pub fn Game.new(venue: Venue, cup: Cup? = none) -> Game {
@@ -41,7 +47,29 @@ pub fn Game.tie(self) -> Tie? { Tie { cup: try @cup, venue: @venue } }
 
 pub fn Game.target(self) -> Int? { targets.of(try @tie()) }
 
-pub fn Game.is_over(self) -> Bool { @crowd.now >= full_time }
+pub fn Game.is_over(self) -> Bool {
+  claim result == has_had_final_whistle(self)
+
+  if @crowd.now < full_time { return false }
+  target = @target() else return true
+  if @laps() >= target or @crowd.now >= end_of_extra_time { return true }
+
+  // Once extra time has begun, it goes on even if every wave dies.
+  @crowd.now == full_time
+    and (@laps() < target - most_laps_short or @crowd.waves.running(@crowd.now).is_empty())
+}
+
+pub spec fn has_had_final_whistle(game: Game) -> Bool {
+  (now, waves) = (game.crowd.now, game.crowd.waves)
+  short_by = (game.target() else 0) - laps_run(waves)
+  if now < 90 * ticks_per_second { return false }
+  if now > 90 * ticks_per_second { return short_by <= 0 or now == 105 * ticks_per_second }
+  game.cup is none or not (1 <= short_by <= 2 and any id: WaveId { has_dial(waves, id, now) })
+}
+
+pub fn Game.has_gone_to_extra_time(self) -> Bool {
+  @crowd.now > full_time or (@crowd.now == full_time and not @is_over())
+}
 
 pub fn Game.laps(self) -> Int {
   claim result == laps_run(@crowd.waves)
@@ -72,8 +100,9 @@ pub fn Game.advice(self) -> Advice {
 // Nothing changes after the final whistle. Until then the crowd keeps its rules, and the twelve get
 // up just when the button is pressed while it doesn't say that they're resting.
 pub spec fn is_played_fairly(before: Game, after: Game, is_pressed: Bool) -> Bool {
-  if before.crowd.now >= full_time { return identical(after, before) }
+  if has_had_final_whistle(before) { return identical(after, before) }
   after.venue == before.venue
+    and after.cup == before.cup
     and is_fair_tick(before.crowd, after.crowd, is_pressed)
     and fans_rose(after.crowd, is_pressed and before.wait_for_fans() == 0)
 }

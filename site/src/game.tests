@@ -1,4 +1,6 @@
 import ./autopilot
+import ./boredom
+import ./helpers { loses_on_eight, wins_on_eleven }
 
 fn play(venue: Venue, should_press: fn(Crowd) -> Bool) -> Game {
   var game = Game(venue)
@@ -82,4 +84,64 @@ test "the match stops at the final whistle" {
 test "a star needs its whole number of laps" {
   expect [0, 2, 3, 9, 10, 19, 20, 40].map(laps => Venue.puddle_lane.stars(laps))
     == [0, 0, 1, 1, 2, 2, 3, 3]
+}
+
+fn first_tie(presses: [Int], until: Int = 5000) -> Game {
+  var game = Game(:puddle_lane, cup: 1)
+  for tick in 0..until { game.step(presses.has(tick)) }
+  game
+}
+
+// The minute of the final whistle, the laps, and whether there was extra time.
+fn ending(game: Game) -> (Int, Int, Bool) {
+  expect game.is_over()
+  (game.minute(), game.laps(), game.has_gone_to_extra_time())
+}
+
+fn dials(game: Game) -> List<Int> {
+  game.crowd.waves.running(game.crowd.now).map(((id, _)) => game.crowd.energy(id))
+}
+
+test "reaching the target early doesn't end a tie" {
+  expect first_tie(wins_on_eleven, until: 81 * 40 - 1).laps() == 9
+  expect first_tie(wins_on_eleven, until: 82 * 40 - 1).laps() == 10
+  expect ending(first_tie(wins_on_eleven)) == (90, 11, false)
+}
+
+test "there's no extra time without a dial" {
+  game = first_tie(loses_on_eight)
+  expect ending(game) == (90, 8, false) and dials(game).is_empty()
+}
+
+test "extra time lasts until 105′, even once its wave has faded" {
+  presses = loses_on_eight + [3045]
+  at_ninety = first_tie(presses, until: 3600)
+  expect at_ninety.laps() == 9 and dials(at_ninety) == [31] and at_ninety.has_gone_to_extra_time()
+  expect not first_tie(presses, until: 3599).has_gone_to_extra_time()
+  expect dials(first_tie(presses, until: 4000)).is_empty()
+  expect ending(first_tie(presses)) == (105, 9, true) and first_tie(presses).crowd.now == 4200
+}
+
+test "extra time ends the moment the target is reached, and a single match has none" {
+  presses = loses_on_eight + [3045, 3325, 3600]
+  var game = first_tie(presses)
+  whistle = game.crowd.now
+  expect ending(game) == (95, 10, true) and first_tie(presses, until: whistle - 1).laps() == 9
+  game.step(true)
+  expect game.crowd.now == whistle and not game.crowd.is_standing(captain)
+  expect ending(play(:puddle_lane, crowd => presses.has(crowd.now))) == (90, 9, false)
+}
+
+test "two laps short earns extra time, but three doesn't" {
+  feeds: List<Int> = [1595, 1880, 2180, 2480, 2760, 3035, 3315, 3595, 3875]
+  expect first_tie(feeds + [1000, 1056, 1400], until: 3600).laps() == 8
+  expect ending(first_tie(feeds + [1000, 1056, 1400])) == (102, 10, true)
+  late = first_tie(feeds + [1200, 1256])
+  expect ending(late) == (90, 7, false) and dials(late) == [100]
+}
+
+test "rests and the idle row carry over into extra time" {
+  var game = first_tie(loses_on_eight + [3045, 3470, 3570], until: 3601)
+  expect game.has_gone_to_extra_time() and game.wait_for_fans() == 12
+  expect boredom.row_so_far(game.crowd) == 2
 }

@@ -28,3 +28,10 @@ pub fn standing_seats(crowd: Crowd) -> List<Seat> {
 pub fn presses_wildly(crowd: Crowd, edit rng: random.Rng, odds: Int) -> Bool {
   rng.below(odds) == 0 or autopilot.should_press(crowd, 3)
 }
+
+// Presses for the first tie of cup 1, whose target is 10.
+pub const wins_on_eleven: List<Int> = [
+  200, 256, 600, 880, 1160, 1440, 1595, 1880, 2180, 2480, 2760, 3035, 3315,
+]
+
+pub const loses_on_eight: List<Int> = [800, 856, 1200, 1480, 1600, 1890, 2190, 2485, 2765]
