@@ -12,6 +12,7 @@ pub data Tie { cup: Cup, venue: Venue }
 
 // The cup's number is the seed, so it gives everyone the same matches.
 pub fn Tie.stadium(self) -> Stadium {
-  usual = @venue.stadium()
-  if @cup == 1 { usual } else { fixtures.redraw(usual, random.stream(@cup, Int(@venue))) }
+  if @cup == 1 { return @venue.stadium() }
+  var rng = random.stream(@cup, Int(@venue))
+  fixtures.redraw(@venue.stadium(), edit rng)
 }

@@ -12,7 +12,7 @@ const first_section = 2
 const last_section = 10
 
 // Moves the goals, near misses and snack breaks, and tries again until none is too near another.
-pub fn redraw(usual: Stadium, take rng: Rng) -> Stadium {
+pub fn redraw(usual: Stadium, edit rng: Rng) -> Stadium {
   loop {
     var drawn = usual
     for edit cheer in drawn.cheers {
