@@ -154,6 +154,7 @@ canvas {
 
 .menu {
   display: grid;
+  grid-auto-rows: max-content;
   align-content: safe center;
   gap: 1rem;
   padding: 1.5rem;
@@ -193,6 +194,23 @@ canvas {
 .venue:hover { border-color: var(--edge) }
 .venue[aria-pressed="true"] { border-color: var(--gold) }
 
+/* The Cup */
+
+.menu [role="tab"] { flex: 1; justify-content: center }
+.menu [role="tabpanel"] { display: grid; grid-template-columns: minmax(0, 1fr); align-content: start; gap: inherit; margin: 0; padding: 0 }
+.menu :is(h2, h3, .list) { margin: 0 }
+
+.cup-picker { display: grid; grid-template-columns: minmax(0, 1fr) auto; align-items: end; gap: 0.4rem 0.6rem }
+#cup-mistake { grid-column: 1 / -1; font-size: 0.875rem }
+
+.results li { justify-content: space-between; min-height: 0; padding: 0.3rem 0; text-align: left }
+.results small { display: inline; color: var(--faint); white-space: nowrap }
+.results strong { white-space: nowrap }
+
+.next-tie { display: grid; gap: 0.35rem; padding: 0.75rem; border-radius: var(--radius); background: var(--panel) }
+.next-tie h3 { font-size: 1rem }
+#next-target strong { color: var(--gold); font-size: 1.25rem }
+
 /* The dialogs */
 
 dialog { color: #f3f5fa; background: var(--panel) }
@@ -217,6 +235,11 @@ dialog { color: #f3f5fa; background: var(--panel) }
   .laps { position: static; grid-row: 1; display: flex; align-items: baseline; gap: 0.75rem; padding: 0.25rem 1rem 0 }
   .laps p { margin-right: auto }
   #laps { font-size: 3rem }
+}
+
+/* The menu is centered, so its tabs would jump about if the panels differed much in height. */
+@media (min-width: 721px) {
+  .menu [role="tabpanel"] { min-height: 26.5rem }
 }
 
 @media (max-height: 480px) {

@@ -1,4 +1,5 @@
 import icons { Icon }
+import widgets/dialog
 import ./close_up { CloseUp }
 import ./controls { Controls }
 import ./dialogs { FullTime, Help, Paused }
@@ -60,6 +61,7 @@ view Page() {
       :finished(best) => <FullTime venue={@venue} laps={session.game.laps()} previous_best={best}/>
       :menu | :playing => {}
     }
+    <dialog.ConfirmDialog/>
   </main>
 }
 

@@ -1,6 +1,5 @@
 import ./autopilot
 import ./helpers { loses_on_eight, wins_on_eleven }
-import ./venues { Venue }
 
 const first = Tie { cup: 1, venue: :puddle_lane }
 

@@ -8,6 +8,8 @@ pub const cup_count = 100
 
 pub type Cup = Int where 1 <= it <= cup_count
 
+pub fn read(typed: Str) -> Cup? { Cup.of(try typed.trim().to_int()) }
+
 pub data Tie { cup: Cup, venue: Venue }
 
 // The cup's number is the seed, so it gives everyone the same matches.

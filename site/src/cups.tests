@@ -63,3 +63,11 @@ test "a number always gives the same cup" {
 
   expect checksum == 942_634_452
 }
+
+test read {
+  "1"                    => 1
+  " 100 "                => 100
+  "-1"                   => none
+  "1e1"                  => none
+  "99999999999999999999" => none
+}

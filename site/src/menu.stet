@@ -1,13 +1,21 @@
-// The first screen, where the player picks a stadium.
+// The first screen, where the player picks a stadium or a cup.
 import icons { Icon }
+import widgets/tabs
+import ./cup_menu { CupMenu }
+import ./cup_records
 import ./records
 import ./scoreboard { Stars }
 import ./session
 import ./venues { Venue }
 
-pub view Menu(children: view()) {
-  live chosen = session.game.venue
+table Mode | title: Str {
+  single   | "Single match"
+  cup      | "The Cup"
+}
 
+var mode: Mode = if cup_records.current.run is none { :single } else { :cup }
+
+pub view Menu(children: view()) {
   <section class="menu">
     <hgroup>
       <h1>"Start the " <em>"Wave"</em></h1>
@@ -15,17 +23,37 @@ pub view Menu(children: view()) {
         "Twelve fans, one button and 90 seconds. How many laps can you get out of 3,000 people?"
       </p>
     </hgroup>
-    <div class="venues" role="group" aria-label="Stadium">
-      for venue in Venue.all {
-        <VenueButton venue={venue} is_chosen={venue == @chosen}/>
+    <tabs.Tabs
+      id="modes"
+      aria-label="What to play"
+      items={Mode.all}
+      selected={@mode}
+      on.select={@mode = value}
+    >
+      view label(choice) { {choice.title} }
+    </tabs.Tabs>
+    <tabs.Panel id="modes">
+      match @mode {
+        :single => <SingleMatch/>
+        :cup => <CupMenu/>
       }
-    </div>
-    <p class="blurb">{venues.blurb(@chosen)}</p>
-    <button class="primary kick-off" autofocus on.click={session.kick_off(@chosen)}>
-      <Icon name={icons.play}/>"Kick off"
-    </button>
+    </tabs.Panel>
     <div class="row">children()</div>
   </section>
+}
+
+view SingleMatch() {
+  live chosen = session.game.venue
+
+  <div class="venues" role="group" aria-label="Stadium">
+    for venue in Venue.all {
+      <VenueButton venue={venue} is_chosen={venue == @chosen}/>
+    }
+  </div>
+  <p class="blurb">{venues.blurb(@chosen)}</p>
+  <button class="primary kick-off" autofocus on.click={session.kick_off(@chosen)}>
+    <Icon name={icons.play}/>"Kick off"
+  </button>
 }
 
 view VenueButton(venue: Venue, is_chosen: Bool) {

@@ -28,3 +28,26 @@ pub fn launch(tab: BrowserTab) {
   wait(1400ms)
   tab.press("space")
 }
+
+pub fn start_cup(number: Str) -> BrowserTab {
+  tab = open_menu()
+  tab.click("The Cup")
+  tab.type("Cup number", number)
+  tab.click("Start the cup")
+  tab
+}
+
+// Opens a saved run at cup 1 that has these outcomes, which are in JSON.
+pub fn resume_cup(outcomes: Str, totals: Str = "") -> BrowserTab {
+  tab = open_menu()
+  run = `{"cup":1,"outcomes":[` + outcomes + "]}"
+  tab.store(
+    :unsent,
+    "cup",
+    `{"run":` + run + `,"kickoffs":9,"is_under_way":false,"best_totals":[` + totals + "]}",
+  )
+  tab.reload()
+  tab
+}
+
+pub fn results(tab: BrowserTab) -> List<Text> { tab.texts(css(".results strong")) }

@@ -1,0 +1,100 @@
+// The Cup's half of the menu: a choice of cup, or the run that's going.
+import icons { Icon }
+import widgets/dialog
+import ./cup_records
+import ./cups { Cup, Tie, cup_count }
+import ./run { Run, is_win, tie_count }
+import ./run_summary { RunSummary }
+import ./session
+import ./targets
+
+pub view CupMenu() {
+  live totals = cup_records.current.best_totals
+
+  if cup_records.current.run is some(going) { <RunPanel shown={going}/> } else { <CupPicker/> }
+  if not @totals.is_empty() {
+    <h2>"Cups won"</h2>
+    <ul class="list" id="cups-won">
+      for (cup, total) in @totals.map((cup, total) => (cup, total)).sorted() key cup {
+        <li>"Cup {cup}: best total {total} laps"</li>
+      }
+    </ul>
+  }
+}
+
+view CupPicker() {
+  var typed = ""
+  var is_mistyped = false
+
+  fn start_typed() {
+    cup = cups.read(@typed)
+    @is_mistyped = cup is none
+    if cup is some(number) { cup_records.start(number) }
+  }
+
+  <p>
+    "Five ties, each with a target to reach, and one replay. A number gives everyone the same cup."
+  </p>
+  <form class="cup-picker" on.submit={start_typed()}>
+    <label>
+      "Cup number"
+      <input
+        inputmode="numeric"
+        autocomplete="off"
+        placeholder="1 to {cup_count}"
+        aria-invalid={@is_mistyped}
+        aria-describedby="cup-mistake"
+        value={edit @typed}
+      />
+    </label>
+    <button class="primary">"Start the cup"</button>
+    <p id="cup-mistake" class="danger" role="alert">
+      if @is_mistyped {
+        "Type a whole number from 1 to {cup_count}, or pick a cup at random."
+      }
+    </p>
+  </form>
+  <button on.click={cup_records.start(1 + Random.below(cup_count))}>
+    <Icon name={icons.dices}/>"Pick one at random"
+  </button>
+}
+
+action ask_to_give_up(meant: Run) {
+  skip if running
+
+  is_sure = await dialog.confirm(
+    "Give up cup {meant.cup}?",
+    detail: "This run and its results will be gone.",
+    accept: "Give up the run",
+    decline: "Keep going",
+    is_destructive: true,
+  )
+  if is_sure { cup_records.give_up(meant) }
+}
+
+view RunPanel(shown: Run) {
+  <h2 id="cup-title">"Cup {shown.cup}"</h2>
+  <RunSummary shown={shown}/>
+  if shown.next_tie() is some(tie) {
+    <NextTie tie={tie} is_replay={shown.outcomes.last() is some(last) and not is_win(last)}/>
+    <button class="ghost" on.click={ask_to_give_up(shown)}>"Give up"</button>
+  } else {
+    <button class="primary" autofocus on.click={cup_records.give_up(shown)}>"Choose a cup"</button>
+  }
+}
+
+view NextTie(tie: Tie, is_replay: Bool) {
+  task show_its_stadium {
+    restart on tie
+
+    if session.game.venue != tie.venue { session.show_menu(tie.venue) }
+  }
+
+  <div class="next-tie">
+    <h3 id="next-tie">
+      if is_replay { "Replay of tie" } else { "Tie" }
+      " {Int(tie.venue) + 1} of {tie_count}: {tie.venue.title}"
+    </h3>
+    <p id="next-target">"Target: " <strong>{targets.of(tie).with_noun("lap", "laps")}</strong></p>
+  </div>
+}
