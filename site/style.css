@@ -102,6 +102,7 @@ canvas {
 }
 
 .laps small { color: inherit; font-weight: 400 }
+#target.reached { color: #52ec94 }
 
 .stars { display: inline-flex; gap: 0.1em; color: rgb(255 255 255 / 0.45) }
 .stars span { display: flex }
@@ -208,7 +209,7 @@ canvas {
 .results strong { white-space: nowrap }
 
 .next-tie { display: grid; gap: 0.35rem; padding: 0.75rem; border-radius: var(--radius); background: var(--panel) }
-.next-tie h3 { font-size: 1rem }
+.next-tie h3 { font-size: 1rem; outline: none }
 #next-target strong { color: var(--gold); font-size: 1.25rem }
 
 /* The dialogs */

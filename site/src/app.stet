@@ -2,7 +2,7 @@ import icons { Icon }
 import widgets/dialog
 import ./close_up { CloseUp }
 import ./controls { Controls }
-import ./dialogs { FullTime, Help, Paused }
+import ./dialogs { FullTime, Help, Paused, TieResult }
 import ./menu { Menu }
 import ./overview { Overview }
 import ./scoreboard { LapCounter, Scoreboard }
@@ -59,6 +59,7 @@ view Page() {
     match session.phase {
       :paused => <Paused/>
       :finished(best) => <FullTime venue={@venue} laps={session.game.laps()} previous_best={best}/>
+      :tie_finished(so_far) => <TieResult so_far={so_far}/>
       :menu | :playing => {}
     }
     <dialog.ConfirmDialog/>

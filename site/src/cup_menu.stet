@@ -84,6 +84,13 @@ view RunPanel(shown: Run) {
 }
 
 view NextTie(tie: Tie, is_replay: Bool) {
+  var is_out_of_room = false
+
+  fn kick_off() {
+    @is_out_of_room = cup_records.is_out_of_room()
+    if not @is_out_of_room { session.kick_off_tie(tie) }
+  }
+
   task show_its_stadium {
     restart on tie
 
@@ -91,10 +98,25 @@ view NextTie(tie: Tie, is_replay: Bool) {
   }
 
   <div class="next-tie">
-    <h3 id="next-tie">
+    // The heading takes the focus, since a kickoff by one key too many couldn't be taken back.
+    <h3 id="next-tie" tabindex="-1" autofocus>
       if is_replay { "Replay of tie" } else { "Tie" }
       " {Int(tie.venue) + 1} of {tie_count}: {tie.venue.title}"
     </h3>
     <p id="next-target">"Target: " <strong>{targets.of(tie).with_noun("lap", "laps")}</strong></p>
+    <small>"Once it kicks off, leaving or reloading loses it."</small>
   </div>
+  if cup_records.current.open_kickoff() is some(kickoff) {
+    <p>"This tie has kicked off in another tab."</p>
+    <button on.click={cup_records.forfeit(kickoff)}>"Count it as lost"</button>
+  } else {
+    <button class="primary kick-off" on.click={kick_off()}>
+      <Icon name={icons.play}/>"Kick off"
+    </button>
+  }
+  if @is_out_of_room {
+    <p id="no-room" class="danger" role="alert">
+      "This browser has no room to save the result. Free some, and kick off again."
+    </p>
+  }
 }

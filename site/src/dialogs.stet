@@ -1,6 +1,8 @@
 // The dialogs for the rules, a pause and the end of a match.
 import icons { Icon }
 import widgets/dialog
+import ./run { Run, is_win }
+import ./run_summary { RunSummary }
 import ./scoreboard { Stars }
 import ./session
 import ./venues { Venue }
@@ -40,6 +42,8 @@ view Moves() {
 }
 
 pub view Paused() {
+  live is_tie = session.game.cup is not none
+
   // A key that's still down from before the pause mustn't end it.
   <dialog.Dialog
     aria-label="Paused"
@@ -48,20 +52,29 @@ pub view Paused() {
   >
     <h2>"Paused"</h2>
     <Moves/>
+    if @is_tie {
+      <p id="stakes" class="alert warning">
+        "Leaving or reloading loses this tie, and so does opening the game in another tab."
+      </p>
+    }
     <footer>
       <button on.click={session.show_menu(session.game.venue)}>"Leave"</button>
-      <button on.click={session.kick_off(session.game.venue)}>"Start over"</button>
+      if not @is_tie {
+        <button on.click={session.kick_off(session.game.venue)}>"Start over"</button>
+      }
       <button class="primary" autofocus on.click={session.resume()}>"Resume"</button>
     </footer>
   </dialog.Dialog>
 }
 
+// A result's buttons appear over the crowd, so they wait until any last tap on it has come.
+const time_for_last_tap = 750ms
+
 pub view FullTime(venue: Venue, laps: Int, previous_best: Int?) {
-  // The buttons appear over the crowd, so they wait until any last tap on it has come.
   var is_too_soon = true
 
   task outwait_last_tap {
-    await sleep(750ms)
+    await sleep(time_for_last_tap)
     @is_too_soon = false
   }
 
@@ -92,4 +105,26 @@ fn verdict(venue: Venue, laps: Int, previous_best: Int?) -> Text {
   record = if laps > best { "That's your best here!" } else { "Your best here is {best}." }
   needed = venue.next_star(laps) else return "{record} The whole stadium was yours."
   "{record} {needed - laps} more would earn the next star."
+}
+
+pub view TieResult(so_far: Run) {
+  live venue = session.game.venue
+  live verb = if so_far.outcomes.last() is some(last) and is_win(last) { "won" } else { "lost" }
+  var is_too_soon = true
+
+  task outwait_last_tap {
+    await sleep(time_for_last_tap)
+    @is_too_soon = false
+  }
+
+  <dialog.AlertDialog class="full-time" aria-label="Full time" on.close={session.show_menu(@venue)}>
+    <h2 tabindex="-1" autofocus>"Tie {@verb} at {@venue.title}"</h2>
+    <p id="result">{session.game.laps().with_noun("lap", "laps")}</p>
+    <RunSummary shown={so_far}/>
+    <footer>
+      <button class="primary" disabled={@is_too_soon} on.click={session.show_menu(@venue)}>
+        "Continue"
+      </button>
+    </footer>
+  </dialog.AlertDialog>
 }

@@ -51,3 +51,19 @@ pub fn resume_cup(outcomes: Str, totals: Str = "") -> BrowserTab {
 }
 
 pub fn results(tab: BrowserTab) -> List<Text> { tab.texts(css(".results strong")) }
+
+// Kicks off, and presses on just these ticks. There's a frame for each tick around a press.
+pub fn play(tab: BrowserTab, presses: [Int], until: Int) {
+  tab.set_frame_rate(40)
+  tab.click("Kick off")
+  wait(25ms)
+  var now = 0
+  for tick in presses {
+    wait(25ms * (tick - now))
+    tab.press("space")
+    now = tick
+  }
+
+  wait(25ms * (until - now))
+  tab.set_frame_rate(10)
+}

@@ -2,7 +2,7 @@
 import icons { Icon }
 import ./game
 import ./session
-import ./stadium { Cause, ticks_per_second }
+import ./stadium { Cause, Stadium, ticks_per_second }
 import ./venues { Venue }
 
 pub view Scoreboard(children: view()) {
@@ -17,7 +17,7 @@ pub view Scoreboard(children: view()) {
         <span id="goals">"Home {@home}–{@away} Away"</span>
       </p>
     </div>
-    <Timeline venue={@venue}/>
+    <Timeline venue={@venue} plan={session.game.crowd.stadium}/>
     <div class="row">children()</div>
   </header>
 }
@@ -36,13 +36,12 @@ table cause_icon(cause: Cause) -> icons.Drawing {
   :drums        => icons.drum
 }
 
-view Timeline(venue: Venue) {
-  live plan = venue.stadium()
+view Timeline(venue: Venue, plan: Stadium) {
   live now = session.game.minute() * ticks_per_second
 
   <div class="timeline" role="group" aria-label="The match">
     <div class="played" style.width="{percent_of_match(@now)}%"></div>
-    for snack in @plan.snack_breaks key snack.from {
+    for snack in plan.snack_breaks key snack.from {
       <div
         class="snack"
         class.past={snack.until <= @now}
@@ -54,7 +53,7 @@ view Timeline(venue: Venue) {
         <Icon name={icons.coffee}/>
       </div>
     }
-    for cheer in @plan.cheers.sorted_by(it => it.tick) key cheer.tick {
+    for cheer in plan.cheers.sorted_by(it => it.tick) key cheer.tick {
       <div
         class="cheer"
         class.drums={cheer.cause == :drums}
@@ -78,9 +77,15 @@ pub view LapCounter() {
     <p>
       <strong id="laps" key={@laps}>{@laps}</strong>if @laps == 1 { "lap" } else { "laps" }
     </p>
-    <Stars count={@venue.stars(@laps)}/>
-    if @venue.next_star(@laps) is some(needed) {
-      <small id="next-star">"Next star at {needed}"</small>
+    if session.game.target() is some(target) {
+      <span id="target" class.reached={@laps >= target} role="status">
+        "Target {target}" if @laps >= target { " reached" }
+      </span>
+    } else {
+      <Stars count={@venue.stars(@laps)}/>
+      if @venue.next_star(@laps) is some(needed) {
+        <small id="next-star">"Next star at {needed}"</small>
+      }
     }
   </div>
 }

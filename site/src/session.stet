@@ -2,9 +2,12 @@
 import math
 import ./autopilot
 import ./captions { Caption }
+import ./cup_records
+import ./cups { Tie }
 import ./game { Game }
 import ./news
 import ./records
+import ./run { Run }
 import ./seats { captain }
 import ./sound
 import ./stadium { ticks_per_second }
@@ -16,7 +19,7 @@ const tick_ms = 1000.0 / F64(ticks_per_second)
 const longest_frame_ms = 100.0
 
 // While the menu is up, the autopilot plays in the stadium that's chosen.
-pub type Phase = menu | playing | paused | finished(previous_best: Int?)
+pub type Phase = menu | playing | paused | finished(previous_best: Int?) | tie_finished(Run)
 
 pub var phase = Phase.menu
 pub var game = demonstration(:puddle_lane)
@@ -29,6 +32,9 @@ pub var blend = 0.0
 // A press waits here for the next tick.
 var is_pressed = false
 
+// The number of the tie's kickoff, from then until it has a result.
+var kickoff: Int? = none
+
 // This skips the first few seconds, so that there's a wave to see at once.
 fn demonstration(venue: Venue) -> Game {
   var shown = Game(venue)
@@ -37,13 +43,22 @@ fn demonstration(venue: Venue) -> Game {
 }
 
 pub fn show_menu(venue: Venue) {
+  if @kickoff.take() is some(number) { cup_records.forfeit(number) }
   @game = demonstration(venue)
   @shown_captions = []
   @phase = :menu
 }
 
-pub fn kick_off(venue: Venue) {
-  @game = Game(venue)
+pub fn kick_off(venue: Venue) { begin(Game(venue)) }
+
+pub fn kick_off_tie(tie: Tie) {
+  number = cup_records.kick_off(tie) else return
+  @kickoff = number
+  begin(Game(tie.venue, cup: tie.cup))
+}
+
+fn begin(take fresh: Game) {
+  @game = fresh
   @shown_captions = []
   @is_pressed = false
   @phase = :playing
@@ -69,6 +84,25 @@ task pause_when_away {
     await Window.wait_for(["blur", "visibilitychange"])
     pause()
   }
+}
+
+// A browser may keep a page that's been left, and bring it back just as it was.
+task leave_with_the_page {
+  loop {
+    await Window.wait_for(["pagehide"])
+    if @kickoff is not none { walk_out() }
+  }
+}
+
+task follow_other_tabs {
+  run while @kickoff is not none and @kickoff != cup_records.current.open_kickoff()
+
+  walk_out()
+}
+
+fn walk_out() {
+  sound.hush()
+  show_menu(@game.venue)
 }
 
 task keep_time {
@@ -97,7 +131,7 @@ fn tick() {
       @is_pressed = false
       if @game.is_over() { finish() }
     }
-    :paused | :finished(_) => {}
+    :paused | :finished(_) | :tie_finished(_) => {}
   }
 }
 
@@ -122,8 +156,14 @@ fn excitement() -> F64 {
 }
 
 fn finish() {
-  @phase = :finished(records.best(@game.venue))
-  records.add(@game)
+  if @kickoff.take() is some(number) {
+    so_far = cup_records.finish(number, @game) else return walk_out()
+    @phase = :tie_finished(so_far)
+  } else {
+    @phase = :finished(records.best(@game.venue))
+    records.add(@game)
+  }
+
   sound.hush()
   sound.whistle()
 }
