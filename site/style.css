@@ -104,6 +104,19 @@ canvas {
 .laps small { color: inherit; font-weight: 400 }
 #target.reached { color: #52ec94 }
 
+/* This lies on the pitch, where it hides none of the crowd. */
+#extra-time { position: absolute; inset: 0; display: grid; place-items: center; margin: 0; pointer-events: none }
+
+#extra-time strong {
+  padding: 0.1em 0.7em;
+  border-radius: 1em;
+  color: var(--night);
+  background: var(--gold);
+  font-size: clamp(0.9rem, 3.5vmin, 1.75rem);
+  font-weight: 900;
+  animation: pop 0.5s ease-out;
+}
+
 .stars { display: inline-flex; gap: 0.1em; color: rgb(255 255 255 / 0.45) }
 .stars span { display: flex }
 .stars .won { color: var(--gold) }
@@ -232,7 +245,7 @@ dialog { color: #f3f5fa; background: var(--panel) }
 /* With no room beside the stadium, the laps go above it. */
 @media (max-aspect-ratio: 13/10) {
   .from-above { display: grid; grid-template: auto minmax(0, 1fr) / minmax(0, 1fr) }
-  .from-above canvas { grid-row: 2 }
+  .from-above canvas, #extra-time { grid-row: 2 }
   .laps { position: static; grid-row: 1; display: flex; align-items: baseline; gap: 0.75rem; padding: 0.25rem 1rem 0 }
   .laps p { margin-right: auto }
   #laps { font-size: 3rem }
@@ -277,5 +290,5 @@ dialog { color: #f3f5fa; background: var(--panel) }
 }
 
 @media (prefers-reduced-motion: reduce) {
-  #laps { animation: none }
+  #laps, #extra-time strong { animation: none }
 }

@@ -5,7 +5,7 @@ import ./controls { Controls }
 import ./dialogs { FullTime, Help, Paused, TieResult }
 import ./menu { Menu }
 import ./overview { Overview }
-import ./scoreboard { LapCounter, Scoreboard }
+import ./scoreboard { ExtraTime, LapCounter, Scoreboard }
 import ./session
 import ./sound
 
@@ -50,7 +50,10 @@ view Page() {
     <div class="stage" on.pointerdown={if event.button == 0 { session.press() }}>
       <div class="from-above">
         <Overview/>
-        if not @is_in_menu { <LapCounter/> }
+        if not @is_in_menu {
+          <LapCounter/>
+          <ExtraTime/>
+        }
       </div>
       <CloseUp/>
     </div>

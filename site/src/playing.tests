@@ -52,11 +52,10 @@ pub fn resume_cup(outcomes: Str, totals: Str = "") -> BrowserTab {
 
 pub fn results(tab: BrowserTab) -> List<Text> { tab.texts(css(".results strong")) }
 
-// Kicks off, and presses on just these ticks. There's a frame for each tick around a press.
+// Kicks off, and presses on just these ticks. Each tick gets a frame of its own.
 pub fn play(tab: BrowserTab, presses: [Int], until: Int) {
   tab.set_frame_rate(40)
   tab.click("Kick off")
-  wait(25ms)
   var now = 0
   for tick in presses {
     wait(25ms * (tick - now))

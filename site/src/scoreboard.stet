@@ -22,8 +22,6 @@ pub view Scoreboard(children: view()) {
   </header>
 }
 
-fn percent_of_match(tick: Int) -> F64 { F64(tick) * 100.0 / F64(game.full_time) }
-
 pub table cause_name(cause: Cause) -> Str {
   :goal(_)      => "Goal"
   :near_miss(_) => "Near miss"
@@ -38,6 +36,13 @@ table cause_icon(cause: Cause) -> icons.Drawing {
 
 view Timeline(venue: Venue, plan: Stadium) {
   live now = session.game.minute() * ticks_per_second
+  live end = if session.game.has_gone_to_extra_time() {
+    game.end_of_extra_time
+  } else {
+    game.full_time
+  }
+
+  fn percent_of_match(tick: Int) -> F64 { F64(tick) * 100.0 / F64(@end) }
 
   <div class="timeline" role="group" aria-label="The match">
     <div class="played" style.width="{percent_of_match(@now)}%"></div>
@@ -88,6 +93,13 @@ pub view LapCounter() {
       }
     }
   </div>
+}
+
+// This has a live region to itself, so that no caption can cut it short.
+pub view ExtraTime() {
+  <p id="extra-time" aria-live="assertive">
+    if session.game.has_gone_to_extra_time() { <strong>"Extra time"</strong> }
+  </p>
 }
 
 pub view Stars(count: Int) {

@@ -4,7 +4,7 @@ import ./autopilot
 import ./captions { Caption }
 import ./cup_records
 import ./cups { Tie }
-import ./game { Game }
+import ./game { Game, full_time }
 import ./news
 import ./records
 import ./run { Run }
@@ -129,7 +129,7 @@ fn tick() {
     :playing => {
       advance(@is_pressed)
       @is_pressed = false
-      if @game.is_over() { finish() }
+      if @game.is_over() { finish() } else if @game.crowd.now == full_time { sound.extra_time() }
     }
     :paused | :finished(_) | :tie_finished(_) => {}
   }

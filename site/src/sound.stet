@@ -67,6 +67,8 @@ pub fn report(item: News) {
 
 pub fn whistle() { play([2350.0, 2500.0, 2350.0, 2500.0, 2350.0], :sine) }
 
+pub fn extra_time() { play([784.0, 988.0, 1175.0, 1568.0], :square) }
+
 fn press_notes(advice: Advice) -> List<F64> {
   match advice {
     :feed(feed) if feed.timing == :perfect or feed.is_rescue => [523.0, 659.0, 784.0]
