@@ -20,6 +20,11 @@ pub fn cue(advice: Advice) -> (Str, Tone) {
   }
 }
 
+// With no coach, the button only says whether the twelve can stand.
+pub fn bare_cue(advice: Advice) -> (Str, Tone) {
+  cue(if advice == :resting { :resting } else { :ripple })
+}
+
 // This goes under the cue, and is usually empty.
 pub fn warning(crowd: Crowd) -> Str {
   if boredom.is_at_risk(crowd) { "Idle stands now cost energy" } else { "" }

@@ -3,7 +3,9 @@ import ./coach
 import ./session
 
 pub view Controls() {
-  live cue = coach.cue(session.game.advice())
+  live has_coach = session.game.tie()?.has_coach() else true
+  live advice = session.game.advice()
+  live cue = if @has_coach { coach.cue(@advice) } else { coach.bare_cue(@advice) }
   live warning = coach.warning(session.game.crowd)
   live current_tip = coach.tip(session.game.crowd)
   var shown_tip = @current_tip
@@ -17,7 +19,9 @@ pub view Controls() {
   }
 
   <footer class="controls">
-    <p class="tip" role="status">{@shown_tip.words}</p>
+    <p class="tip" role="status">
+      if @has_coach { {@shown_tip.words} }
+    </p>
     // A finger or a mouse counts as it goes down. Only a click from a key or a screen reader has no
     // count.
     <button

@@ -1,5 +1,5 @@
 import test_tabs { css, wait }
-import ./playing { launch, open_menu, start, text_of, wait_for_cue }
+import ./playing { launch, open_menu, play, resume_cup, start, text_of, wait_for_cue }
 
 with test_tabs
 
@@ -88,4 +88,41 @@ test "the button goes dull and says it's too late when a wave meets another by t
   tab.press("space")
   wait(100ms)
   expect text_of(tab, "#cue") == "Resting…" and text_of(tab, "#said") == "+1 lap"
+}
+
+const three_wins = `{"won":12},{"won":11},{"won":18}`
+
+test "the fourth tie has no coach, but keeps its captions and its warning" {
+  set_time_limit(120s)
+  tab = resume_cup(three_wins)
+  expect tab.has_text(css("#no-coach"), "there are no tips")
+  play(tab, [], 113)
+  tab.set_frame_rate(40)
+  for _ in 114..=135 {
+    wait(25ms)
+    expect text_of(tab, "#stand.tone-plain #cue") == "Stand" and text_of(tab, ".tip") == ""
+  }
+
+  tab.reload()
+  play(tab, [120], 124)
+  expect text_of(tab, "#said") == "Launched!"
+    and text_of(tab, "#stand.tone-waiting #cue") == "Resting…"
+  wait(2s)
+  tab.press("space")
+  wait(200ms)
+  expect text_of(tab, "#warning") == warning
+
+  tab.reload()
+  tab.click("Single match")
+  tab.click("The Cauldron")
+  play(tab, [], 114)
+  expect text_of(tab, "#cue") == "Launch →" and tab.has_text(css(".tip"), "Wait for the drummers")
+}
+
+test "the third tie still has its coach" {
+  set_time_limit(120s)
+  tab = resume_cup(`{"won":12},{"won":11}`)
+  expect tab.count(css("#no-coach")) == 0
+  play(tab, [0], 56)
+  expect text_of(tab, "#cue") == "Launch →" and text_of(tab, ".tip") != ""
 }

@@ -104,6 +104,12 @@ view NextTie(tie: Tie, is_replay: Bool) {
       " {Int(tie.venue) + 1} of {tie_count}: {tie.venue.title}"
     </h3>
     <p id="next-target">"Target: " <strong>{targets.of(tie).with_noun("lap", "laps")}</strong></p>
+    if not tie.has_coach() {
+      <p id="no-coach">
+        <strong>"No coach: "</strong>
+        "there are no tips, and the button says only “Stand” or “Resting…”."
+      </p>
+    }
     <small>"Once it kicks off, leaving or reloading loses it."</small>
   </div>
   if cup_records.current.open_kickoff() is some(kickoff) {

@@ -12,6 +12,9 @@ pub fn read(typed: Str) -> Cup? { Cup.of(try typed.trim().to_int()) }
 
 pub data Tie { cup: Cup, venue: Venue }
 
+// The fourth and fifth ties have no coach.
+pub fn Tie.has_coach(self) -> Bool { Int(@venue) < 3 }
+
 // The cup's number is the seed, so it gives everyone the same matches.
 pub fn Tie.stadium(self) -> Stadium {
   if @cup == 1 { return @venue.stadium() }

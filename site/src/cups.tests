@@ -71,3 +71,5 @@ test read {
   "1e1"                  => none
   "99999999999999999999" => none
 }
+
+expect Venue.all.map(venue => Tie { cup: 1, venue }.has_coach()) == [true, true, true, false, false]
