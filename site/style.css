@@ -228,6 +228,7 @@ canvas {
 /* The dialogs */
 
 dialog { color: #f3f5fa; background: var(--panel) }
+dialog h2 { outline: none }
 
 .moves { display: grid; grid-template-columns: auto 1fr; gap: 0.75rem 1rem; margin: 1rem 0 }
 .moves dt { color: var(--gold); font-size: 1rem; font-weight: 800 }
@@ -237,7 +238,6 @@ dialog { color: #f3f5fa; background: var(--panel) }
 .tired { color: #86a6ff }
 
 .full-time { text-align: center }
-.full-time h2 { outline: none }
 .full-time .stars { justify-content: center; font-size: 2.5rem }
 .full-time footer { justify-content: center }
 #result { color: var(--gold); font-size: 4rem; font-weight: 900; line-height: 1 }

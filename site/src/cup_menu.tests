@@ -62,3 +62,14 @@ test "a saved run that couldn't have happened is ignored" {
   tab.click("The Cup")
   expect tab.is_visible("Start the cup")
 }
+
+test "the rules explain the Cup, and open at their top" {
+  set_time_limit(120s)
+  tab = open_menu()
+  tab.click("How to play")
+  for words in ["100 cups", "target", "extra time", "no coach", "replayed", "best total"] {
+    expect tab.has_text(css("dialog"), words)
+  }
+
+  expect tab.bounding_box(css("dialog h2")).y >= 0.0
+}

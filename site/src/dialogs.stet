@@ -9,7 +9,8 @@ import ./venues { Venue }
 
 pub view Help(on.close) {
   <dialog.Dialog aria-label="How to play" on.close={on.close()}>
-    <h2>"How to play"</h2>
+    // If the button took the focus, a small window would open this at its end.
+    <h2 tabindex="-1" autofocus>"How to play"</h2>
     <p>
       "The button makes your twelve fans stand. Everyone else rises when enough neighbors do, and then turns "
       <b class="tired">"blue"</b>
@@ -18,6 +19,13 @@ pub view Help(on.close) {
     <Moves/>
     <p>
       "A lap counts when one unbroken wave passes all twelve sections. There's room for three waves, and each dial shows one's energy. Watch the timeline: goals tire people and send out ripples, and snack breaks slow a wave down."
+    </p>
+    <h3>"The Cup"</h3>
+    <p>
+      "Each of the 100 cups has five ties, one in each stadium, and its own times and places for the goals and snack breaks. Reach a tie's target to win it. If you're one or two laps short at 90′ with a wave still going, you get extra time, until you reach the target or it's 105′. The last two ties have no coach."
+    </p>
+    <p>
+      "The first tie that you lose is replayed, and a second loss ends the run. Once a tie kicks off, leaving or reloading loses it. Win all five, and your best total of laps is kept for that cup."
     </p>
     <footer><button class="primary" on.click={on.close()}>"Got it"</button></footer>
   </dialog.Dialog>
