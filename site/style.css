@@ -215,6 +215,7 @@ canvas {
 .menu :is(h2, h3, .list) { margin: 0 }
 
 .cup-picker { display: grid; grid-template-columns: minmax(0, 1fr) auto; align-items: end; gap: 0.4rem 0.6rem }
+.cup-picker button { align-self: end }
 #cup-mistake { grid-column: 1 / -1; font-size: 0.875rem }
 
 .results li { justify-content: space-between; min-height: 0; padding: 0.3rem 0; text-align: left }
@@ -256,7 +257,14 @@ dialog h2 { outline: none }
   .menu [role="tabpanel"] { min-height: 26.5rem }
 }
 
+@media (max-height: 780px) {
+  .menu h1 em { display: inline; font-size: 1em }
+}
+
 @media (max-height: 480px) {
+  .full-time:has(.results) { padding-block: 0.75rem; font-size: 0.875rem }
+  .full-time:has(.results) #result { display: none }
+  .full-time .results li { padding: 0 }
   .scoreboard { padding-block: 0 }
   .controls { padding-block: 0.3rem 0.5rem }
   .tip { font-size: 0.8rem }

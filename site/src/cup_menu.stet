@@ -3,7 +3,7 @@ import icons { Icon }
 import widgets/dialog
 import ./cup_records
 import ./cups { Cup, Tie, cup_count }
-import ./run { Run, is_win, tie_count }
+import ./run { Run, tie_count }
 import ./run_summary { RunSummary }
 import ./session
 import ./targets
@@ -76,7 +76,7 @@ view RunPanel(shown: Run) {
   <h2 id="cup-title">"Cup {shown.cup}"</h2>
   <RunSummary shown={shown}/>
   if shown.next_tie() is some(tie) {
-    <NextTie tie={tie} is_replay={shown.outcomes.last() is some(last) and not is_win(last)}/>
+    <NextTie tie={tie} is_replay={shown.has_just_lost()}/>
     <button class="ghost" on.click={ask_to_give_up(shown)}>"Give up"</button>
   } else {
     <button class="primary" autofocus on.click={cup_records.give_up(shown)}>"Choose a cup"</button>

@@ -50,7 +50,7 @@ test "the menu lists a run's results, its next tie, and the cups that have been 
   tab = resume_cup(`{"won":12},{"lost":7}`, totals: "[37,70],[2,66]")
   expect results(tab) == ["Won on 12", "Lost on 7"]
   expect text_of(tab, ".results span") == "Puddle Lane target 10|Harbor Park target 11"
-  expect text_of(tab, "#standing") == "No replay left: another loss ends the run."
+  expect text_of(tab, "#standing") == "Your one replay is next. Another loss ends the run."
   expect text_of(tab, "#next-tie") == "Replay of tie 2 of 5: Harbor Park"
   expect tab.attribute(css("#overview"), "aria-label") == "Harbor Park, from above"
   expect text_of(tab, "#cups-won li") == "Cup 2: best total 66 laps|Cup 37: best total 70 laps"

@@ -1,4 +1,5 @@
 import test_tabs { BrowserTab, css, role, wait }
+import ./autopilot
 import ./cups { Tie }
 import ./helpers { loses_on_eight, wins_on_eleven }
 import ./playing { launch, open_menu, play, results, resume_cup, start_cup, text_of }
@@ -73,6 +74,7 @@ test "a tie is lost even if its page was killed with no warning" {
 test "the pause says what leaving costs, and a second loss ends the run with no total" {
   set_time_limit(120s)
   tab = resume_cup(`{"won":11},"left",{"won":11}`)
+  expect text_of(tab, "#standing") == "No replay left. Another loss ends the run."
   tab.click("Kick off")
   tab.click("Pause")
   expect tab.has_text(css("#stakes"), "Leaving or reloading loses this tie")
@@ -147,4 +149,31 @@ test "a tie doesn't kick off if its loss couldn't be saved" {
   tab.set_storage_full(false)
   tab.click("Kick off")
   expect tab.count(css("#stand")) == 1
+}
+
+test "winning the last tie wins the cup, whose result fits a small phone and whose total is kept" {
+  set_time_limit(300s)
+  var rehearsal = Game(:glacier_bowl, cup: 1), presses = List<Int>()
+  while not rehearsal.is_over() {
+    if autopilot.should_press(rehearsal.crowd, 3) { presses.push(rehearsal.crowd.now) }
+    rehearsal.step(presses.has(rehearsal.crowd.now))
+  }
+
+  tab = resume_cup(
+    `{"won":12},{"lost":7},{"won":11},{"won":18},{"won":14}`,
+    totals: "[1,66],[2,90]",
+  )
+  tab.resize(640, 360)
+  play(tab, presses, 3650)
+  expect text_of(tab, "#standing")
+    == "You've won cup 1, with a total of 68 laps! It took your replay."
+  (button, box) = (tab.bounding_box("Continue"), tab.bounding_box(css("dialog")))
+  expect results(tab).size == 6 and button.y + button.height <= box.y + box.height
+  tab.reload()
+  expect text_of(tab, "#cups-won li") == "Cup 1: best total 68 laps|Cup 2: best total 90 laps"
+}
+
+test "nothing that a person clicks or types during a run breaks the page" {
+  set_time_limit(240s)
+  resume_cup(`{"won":12}`).run_random_steps(40)
 }

@@ -1,7 +1,7 @@
 // The dialogs for the rules, a pause and the end of a match.
 import icons { Icon }
 import widgets/dialog
-import ./run { Run, is_win }
+import ./run { Run }
 import ./run_summary { RunSummary }
 import ./scoreboard { Stars }
 import ./session
@@ -117,7 +117,7 @@ fn verdict(venue: Venue, laps: Int, previous_best: Int?) -> Text {
 
 pub view TieResult(so_far: Run) {
   live venue = session.game.venue
-  live verb = if so_far.outcomes.last() is some(last) and is_win(last) { "won" } else { "lost" }
+  live verb = if so_far.has_just_lost() { "lost" } else { "won" }
   var is_too_soon = true
 
   task outwait_last_tap {

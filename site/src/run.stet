@@ -22,6 +22,8 @@ pub fn Run.wins(self) -> Int { @outcomes.count(is_win) }
 
 pub fn Run.losses(self) -> Int { @outcomes.size - @wins() }
 
+pub fn Run.has_just_lost(self) -> Bool { @outcomes.last() is some(last) and not is_win(last) }
+
 pub fn Run.is_won(self) -> Bool { @wins() == tie_count }
 
 pub fn Run.total(self) -> Int { @outcomes.sum(winning_laps) }

@@ -29,12 +29,19 @@ fn describe(outcome: Outcome) -> Text {
 
 fn standing(shown: Run) -> Text {
   if shown.is_won() {
-    return "You've won cup {shown.cup}, with a total of {shown.total()} laps!"
+    replay = if shown.losses() == 0 {
+      "You didn't need your replay."
+    } else {
+      "It took your replay."
+    }
+
+    return "You've won cup {shown.cup}, with a total of {shown.total()} laps! {replay}"
   }
 
   match shown.losses() {
     0 => "You still have your replay."
-    1 => "No replay left: another loss ends the run."
+    1 if shown.has_just_lost() => "Your one replay is next. Another loss ends the run."
+    1 => "No replay left. Another loss ends the run."
     else => "No replay left. The run is over."
   }
 }
