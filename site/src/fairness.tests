@@ -1,20 +1,24 @@
 // A referee who sees only who's on their feet, and knows nothing about trails, watches wild play.
 import random
+import ./cups { Tie }
 import ./helpers { presses_wildly }
 import ./seats { column_count, seat_count }
 import ./venues { Venue }
 
+// A press and a goal on the same tick start different waves.
+data Start { tick: Int = 0, is_by_the_twelve: Bool = false }
+
 // A chain of people who each got up beside the one before, and how far it has come one way.
-data Chain { began_at: Int = 0, columns: Int = 0 }
+data Chain { start: Start = Start {}, columns: Int = 0 }
 
 // For one seat: when its occupant got up, and the chain to them that has come furthest each way.
 data Sighting { rose_at: Int = -1000, chains: [Chain; 2] = [Chain {}, Chain {}] }
 
-// A lap is known by when its chain began, which way it went, and how many times it has been round.
-data Lap { began_at: Int, way: Int, number: Int }
+// A lap is known by how its chain began, which way it went, and how many times it has been round.
+data Lap { start: Start, way: Int, number: Int }
 
 fn sight(seat: Seat, seen: [Sighting], now: Int) -> Sighting {
-  fresh = Chain { began_at: now }
+  fresh = Chain { start: Start { tick: now, is_by_the_twelve: seat.is_fan() } }
   var sighting = Sighting { rose_at: now + 1, chains: [fresh, fresh] }
   for other in seat.neighbors() {
     earlier = seen[other.index()]
@@ -35,7 +39,7 @@ fn laps_in(sighting: Sighting) -> List<Lap> {
   var laps = List<Lap>()
   for way, chain in sighting.chains {
     number = chain.columns / column_count
-    if number > 0 { laps.push(Lap { began_at: chain.began_at, way, number }) }
+    if number > 0 { laps.push(Lap { start: chain.start, way, number }) }
   }
 
   laps
@@ -53,11 +57,14 @@ fn expect_fair(seat: Seat, seen: [Sighting], crowd: Crowd, now: Int, is_pressed:
 test "the referee sees a reason for every rise, and a circuit of its own for every lap" {
   set_time_limit(120s)
   venue = each(Venue.puddle_lane, :harbor_park, :tunnel_road, :the_cauldron, :glacier_bowl)
-  var crowd = Crowd(venue.stadium()), rng = random.new(each(1, 2))
+
+  // Cup 1 has the usual matches. A drawn one is watched to the end of extra time.
+  (cup, seed, end) = each((1, 1, 2400), (1, 2, 2400), (37, 1, 4200))
+  var crowd = Crowd(Tie { cup, venue }.stadium()), rng = random.new(seed)
   var seen = List.filled(seat_count, Sighting {}), was_up = List.filled(seat_count, false)
   var laps_seen = Set<Lap>()
   everyone = seats.all_seats()
-  for now in 0..2400 {
+  for now in 0..end {
     is_pressed = presses_wildly(crowd, edit rng, 200)
     laps = crowd.waves.laps()
     crowd.step(is_pressed)

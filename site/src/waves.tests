@@ -1,4 +1,5 @@
 import random
+import ./cups { Tie }
 import ./crowd { Crowd }
 import ./helpers { launch, pass, press, presses_wildly, quiet_stadium, standing_seats }
 import ./stadium { Cheer, SnackBreak, Span, Stadium }
@@ -91,7 +92,8 @@ test "in every real match, waves that meet are both gone within 0.6 seconds" {
   set_time_limit(120s)
   venue = each(Venue.puddle_lane, :harbor_park, :tunnel_road, :the_cauldron, :glacier_bowl)
   odds = each(20, 40, 80)
-  var crowd = Crowd(venue.stadium()), rng = random.new(odds), met_at = Map<WaveId, Int>()
+  plan = Tie { cup: each(1, 37), venue }.stadium()
+  var crowd = Crowd(plan), rng = random.new(odds), met_at = Map<WaveId, Int>()
   everyone = seats.all_seats()
   while crowd.now < 3600 {
     crowd.step(presses_wildly(crowd, edit rng, odds))
