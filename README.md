@@ -43,6 +43,11 @@ in the menu's order.
   loses it.
 - **Totals.** Each cup that's been won keeps its best total of laps over the five winning matches. Ties
   never change a stadium's best score or stars.
+- **Other tabs.** A page can't tell a tie that was abandoned from one that's being played elsewhere, so
+  opening the game in another tab loses a tie too. A tab that's already open says that the tie has
+  kicked off, and can't play it as well.
+- **Full storage.** A saved run's tie doesn't kick off while the browser has no room to record it, since a
+  reload could then take back a loss.
 
 ## Reading the stadium
 
@@ -76,14 +81,18 @@ in the menu's order.
 
 ### Proved
 
-These hold for any presses. The rules for a tick are in `is_fair_tick`, in fairness.stet, and are
-proved of `Crowd.step`, of `Game.step`, and of `news.step`, which the page calls.
+These hold for any presses, in single matches, ties and extra time. The rules for a tick are in
+`is_fair_tick`, in fairness.stet, and are proved of `Crowd.step`, of `Game.step`, and of `news.step`,
+which the page calls.
 
 - **Nobody stands unless they're rested and prompted.** Whoever gets up is in their seat, and has sat
   for their whole rest, which is at least 0.6 seconds. Unless they're one of the twelve, three
   different neighbors are standing, or the match has a cheer for their seat at that moment.
 - **The twelve stand for the button, and for nothing else.** They get up together, on just those
-  ticks when it's pressed while they aren't resting. Nothing changes after the final whistle.
+  ticks when it's pressed while they aren't resting.
+- **Extra time comes only as "The Cup" says, and nothing changes after the final whistle.** A single
+  match ends at 90′. So does a tie, unless it's one or two laps short with a wave running, and then it
+  ends just when the target is reached or it's 105′. (`has_had_final_whistle`.)
 - **Hammering brings them up once at most,** however long it goes on, at two presses a second or
   more. (`count_hammered_rises`.)
 - **A lap is one connected wave that has passed every section in order.** Each lap belongs to one
@@ -110,19 +119,27 @@ proved of `Crowd.step`, of `Game.step`, and of `news.step`, which the page calls
   energy. (`news.step` and `boredom.is_at_risk`.)
 - **The autopilot never presses for a third idle stand, and no tip is one that asks for it.**
   (`autopilot.should_press` and `coach.tip`.)
-- **A best score is the most laps of a finished match.** It never falls, and a match changes no
-  other stadium's. (`best_laps.note_result`.)
+- **A best score is the most laps of a finished single match.** It never falls, a match changes no
+  other stadium's, and a tie changes none. (`best_laps.note_result`.)
+- **A run advances only by a finished tie whose laps reached the target.** That has to be the run's
+  next tie, under the number of the kickoff that's still open. A result closes the kickoff, so none
+  counts twice. (`Career.finish`.)
+- **No result is changed or taken back while its run is kept.** A tie that's forfeited is a loss, a
+  second loss ends the run, and no run starts while another is going. (`Career` and `Run.next_tie`.)
+- **Only winning a cup sets its best total,** which never falls, and no other cup's changes.
 
 ### Where the proofs stop
 
 - They don't cover session.stet, the views or the browser's storage. So it's only tested that a key
   or a tap becomes one press, that the autopilot never plays for you or sets a record, that the
   cues, the warning and the captions get their words, and that the score is shown and stored as it
-  was worked out.
+  was worked out. Nor do they cover cup_records.stet, so it's only tested that leaving, reloading
+  or closing the page forfeits a tie, and that a run is only given up after confirming.
 - They take the code's word for who the twelve are, who's away for a snack, who needs more than the
   shortest rest, when the twelve are put off by an early press, which stands are feeds, and which
   waves are running. Tests check those. How many idle stands a tip asks for is written by hand beside
-  its words.
+  its words. They also take the code's word for each tie's match and target, and for the sum of a
+  run's winning laps.
 - They're about calls that return. Some sums and indexes are checked at run time, and would panic.
 
 ### Only tested
@@ -131,21 +148,30 @@ Apart from the twelve, the proofs say when people can't stand. That they do, whe
 tested.
 
 - Waves travel, and one that's launched beside tired people lasts. In snack breaks and in wild play
-  in all five matches, waves that meet die out. A wave doesn't swirl as people come back.
+  in cups 1 and 37, waves that meet die out. A wave doesn't swirl as people come back.
 - A wave is in one place: nobody joins it far from its front, however a cheer falls.
 - When the button says "Launch", one wave leaves in the direction shown, and gets at least eight
   columns. The button goes by a rule of thumb, which is tried at both ends of each chance in wild
-  play in all five matches. Before a beat and on it, the button tries the press on a copy of the
+  play in cups 1 and 37. Before a beat and on it, the button tries the press on a copy of the
   crowd, and tests check on each such tick that it says "Launch" just when a press would launch.
 - No steady rhythm that starts on the kickoff's own tick wins a star. Every gap under 5 seconds is
   played out in every stadium. One that starts later can be lucky: at The Cauldron, a press every 150
-  ticks from tick 1 or 5 gets 3 laps, which is one star.
+  ticks from tick 1 or 5 gets 3 laps, which is one star. That's allowed.
 - Hammering from kickoff scores nothing in any stadium. Begun later, its one stand may launch or
   feed a wave, as any single press may.
 - What a feed adds, rescues, cheers, snack breaks and the tunnel work as described here.
 - No stadium makes a lap by itself, and each one's three stars can be won.
-- A referee who sees only who is standing watches a minute of wild play in each stadium. It finds a
-  reason for every rise, and a circuit of its own for every lap that's paid.
+- A referee who sees only who is standing watches a minute of wild play in each stadium, and all of
+  cup 37 up to 105′. It finds a reason for every rise, and a circuit of its own for every lap that's
+  paid.
+- All 500 ties keep the rules of the draw, no two are the same, and a checksum pins them.
+- Every target can be reached, and none without a press. Each of the 500 ties is played out by the
+  autopilot, and again with no press. The autopilot's laps are written down in targets.stet, so a
+  change to the crowd or the autopilot fails that test until they're brought up to date.
+- Ties are played on the page to a win, a loss, extra time and a cup, and with reloads, two tabs and
+  full storage. The fourth has no coach there, and the third has one.
+- Outlines come on the right ticks and stands, and their signs don't cover each other. The dials and
+  "YOU" are measured on three phones' screens, and the close-up's names are clear of its bars.
 - The warning fits on the button without moving it, a pause doesn't end a row, and the warning and
   its caption are in live regions for a screen reader.
 - The page shows the clock and the records. Its tests also read some pixels of both pictures.
@@ -177,11 +203,14 @@ It's all in site/src.
 | Part | Files |
 |-|-|
 | The rules | seats, stadium, crowd, trail, waves, feeding, boredom, game, venues, best_laps |
+| The Cup's rules | cups, fixtures, targets, run, career |
 | What the proofs hold them to | fairness, chain, scoring |
 | Reading the game | advice, coach, news, captions, autopilot |
-| State | session, records, sound |
-| Views | app, menu, scoreboard, controls, dialogs |
+| State | session, records, cup_records, sound |
+| Views | app, menu, cup_menu, run_summary, scoreboard, controls, dialogs |
 | Drawing | overview, close_up, and the small files that they import |
 
-The page uses Stet's look, icons and dialogs. It leaves out widgets/shortcuts, since two keys need no
-palette or help sheet, and widgets/toasts, since a caption has to appear where the thing happened.
+The page uses Stet's look, icons, tabs and dialogs. It leaves out widgets/shortcuts, since two keys
+need no palette or help sheet, and widgets/toasts, since a caption has to appear where the thing
+happened. It leaves out extra/data_table too, since a run's results and the cups won are one-line
+lists in a fixed order, with nothing to sort or filter.
