@@ -69,6 +69,20 @@ in the menu's order.
 - Neither the coach's tips nor the autopilot lead to a third idle stand. When the stands that a tip
   needs aren't free, it asks for just the one that is, or says to sit tight.
 
+## A press that's only just too early
+
+- A press is kept if the button has 6 ticks or fewer of "Resting…" to go, whether from a stand or from
+  being put off. There are 40 ticks in a second. The twelve stand on the first tick that they can, just
+  as for a press on that tick, with the same caption, sound and cost.
+- A kept press puts nobody off, and gets neither "Still resting!" nor its sound. The button says
+  "Resting…" until the twelve are up, with no flash of another cue.
+- While one press is being kept, more make no stand and put nobody off.
+- It waits through a pause and into extra time, and is dropped when its match ends or is left.
+- **Hammering is still worth one stand at most,** which outranks the above. Presses that each come
+  within 20 ticks of the last are one bout of hammering, even those made while one is kept. Once a bout
+  has had its stand, none of its presses is kept. So presses at 0, 10 and 40 make two stands, and so do
+  0, 30 and 40, but 0, 20 and 40 make one.
+
 ## What the button says
 
 - "Too late", once the wave that the twelve would join has met another. A stand then feeds nothing,
@@ -184,8 +198,9 @@ Chromium, with no GPU, and the difficulty was set with scripted players.
 ## Rules that the brief doesn't give
 
 - The twelve follow only the button. They don't join a wave by themselves.
-- A press while they're resting puts them off for a third of a second, and another for half a second,
-  so hammering is worth one press at most. Hammering means two presses a second or more.
+- A press while they're resting, unless it's kept, puts them off for a third of a second, and another
+  for half a second, so hammering is worth one press at most. Hammering means two presses a second or
+  more.
 - A lap is counted from wherever its wave began. Standing just before a wave arrives cuts it off, and
   the ripple that runs on is a new wave with a whole lap still to do.
 - Nobody joins a wave that's out of energy, or that went by more than a section ago. Nor does
