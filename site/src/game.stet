@@ -17,6 +17,12 @@ pub const end_of_extra_time = 105 * ticks_per_second
 // A tie can go to extra time if the player is no more than this many laps short.
 const most_laps_short = 2
 
+// A press that's no more than this early is kept until the fans can stand.
+const keeping_time = 6
+
+// A press that comes within this long of the last is hammering.
+const hammering_time = ticks_per_second / 2
+
 // Pressing the button at tired fans flusters them for this long.
 const fluster_time = 14
 
@@ -28,8 +34,11 @@ pub type Game {
   // It's none in a single match.
   pub readonly cup: Cup?,
   pub readonly crowd: Crowd,
-  flustered_until: Int,
-  was_last_press_early: Bool,
+  pub readonly has_kept_press: Bool = false,
+  flustered_until: Int = 0,
+  was_last_press_early: Bool = false,
+  // A press before this tick carries on a bout of hammering that has already earned its one stand.
+  hammering_until: Int = 0,
 }
   claim 0 <= @crowd.now <= end_of_extra_time and @flustered_until >= 0
   claim @crowd.now <= full_time or @cup is not none
@@ -37,10 +46,10 @@ pub type Game {
 
 pub fn Game.new(venue: Venue, cup: Cup? = none) -> Game {
   claim result.venue == venue and result.crowd.now == 0 and laps_run(result.crowd.waves) == 0
-  claim result.crowd.idle_stands == 0 and result.cup == cup
+  claim result.crowd.idle_stands == 0 and result.cup == cup and not result.has_kept_press
 
   plan = if cup is some(number) { Tie { cup: number, venue }.stadium() } else { venue.stadium() }
-  Game { venue, cup, crowd: Crowd(plan), flustered_until: 0, was_last_press_early: false }
+  Game { venue, cup, crowd: Crowd(plan) }
 }
 
 pub fn Game.tie(self) -> Tie? { Tie { cup: try @cup, venue: @venue } }
@@ -97,28 +106,48 @@ pub fn Game.advice(self) -> Advice {
   if @wait_for_fans() > 0 { :resting } else { advice.advise(@crowd) }
 }
 
+// What the fans make of the button on one tick.
+pub type Response = sit | stand | keep_press | get_flustered
+
+pub fn Game.response(self, is_pressed: Bool) -> Response {
+  if not is_pressed and not @has_kept_press { return :sit }
+  wait = @wait_for_fans()
+  if wait == 0 { return :stand }
+  if @has_kept_press or (wait <= keeping_time and not @is_hammering()) { return :keep_press }
+  :get_flustered
+}
+
+fn Game.is_hammering(self) -> Bool { @crowd.now < @hammering_until }
+
 // Nothing changes after the final whistle. Until then the crowd keeps its rules, and the twelve get
-// up just when the button is pressed while it doesn't say that they're resting.
+// up just when there's a press, new or kept, and their wait is over.
 pub spec fn is_played_fairly(before: Game, after: Game, is_pressed: Bool) -> Bool {
   if has_had_final_whistle(before) { return identical(after, before) }
+  has_press = is_pressed or before.has_kept_press
   after.venue == before.venue
     and after.cup == before.cup
-    and is_fair_tick(before.crowd, after.crowd, is_pressed)
-    and fans_rose(after.crowd, is_pressed and before.wait_for_fans() == 0)
+    and is_fair_tick(before.crowd, after.crowd, has_press)
+    and fans_rose(after.crowd, has_press and before.wait_for_fans() == 0)
 }
 
 pub fn Game.step(edit self, is_pressed: Bool) {
   claim is_played_fairly(old self, self, is_pressed)
 
   if @is_over() { return }
-  are_fans_ready = @wait_for_fans() == 0
-  if is_pressed and not are_fans_ready {
+  response = @response(is_pressed)
+  is_early = response == :get_flustered
+  if is_early {
     @flustered_until = @crowd.now
       + if @was_last_press_early { long_fluster_time } else { fluster_time }
   }
 
-  if is_pressed { @was_last_press_early = not are_fans_ready }
-  @crowd.step(is_pressed and are_fans_ready)
+  if is_pressed {
+    @was_last_press_early = is_early
+    if not is_early or @is_hammering() { @hammering_until = @crowd.now + hammering_time + 1 }
+  }
+
+  @has_kept_press = response == :keep_press
+  @crowd.step(response == :stand)
 }
 
 // The ticks from one press to the next, at two presses a second or more.

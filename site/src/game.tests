@@ -53,9 +53,9 @@ test "uneven hammering brings the fans up once, and they answer again when it st
   expect game.crowd.time_since_rising(captain) == 0
 }
 
-test "a press just before the fans have rested puts them off for a moment" {
+test "a press that's too early to keep puts the fans off for a moment" {
   var game = Game(:puddle_lane)
-  for tick in 0..41 { game.step(tick == 0 or tick == 40) }
+  for tick in 0..37 { game.step(tick == 0 or tick == 36) }
   expect game.wait_for_fans() == 13
   for _ in 0..13 {
     expect game.advice() == :resting
@@ -68,10 +68,46 @@ test "a press just before the fans have rested puts them off for a moment" {
 
 test "a second early press puts them off for longer, but isn't held against them next time" {
   var game = Game(:puddle_lane)
-  for tick in 0..41 { game.step(tick is 0 | 30 | 40) }
+  for tick in 0..37 { game.step(tick is 0 | 30 | 36) }
   expect game.wait_for_fans() == 20
-  for tick in 41..102 { game.step(tick is 61 | 101) }
+
+  // The stand at 57 is for a press on that tick, or for one that was kept.
+  second_press = each(57, 52)
+  for tick in 37..94 { game.step(tick == second_press or tick == 93) }
   expect game.wait_for_fans() == 13
+}
+
+// The ticks on which the twelve stand at Puddle Lane.
+fn stands_for(presses: [Int]) -> List<Int> {
+  var game = Game(:puddle_lane), stands = List<Int>()
+  for tick in 0..200 {
+    game.step(presses.has(tick))
+    if game.crowd.time_since_rising(captain) == 0 { stands.push(tick) }
+  }
+
+  stands
+}
+
+test "a press up to six ticks early is kept, and more presses meanwhile add nothing" {
+  expect stands_for([0, each(37..44)]) == [0, 43]
+  expect stands_for([0, 38, each(39..44)]) == [0, 43]
+  expect stands_for([0, 36]) == [0]
+}
+
+test "a press is kept at the end of being put off too" {
+  expect stands_for([0, 36, each(44..51)]) == [0, 50]
+  expect stands_for([0, 36, 43]) == [0]
+  expect stands_for([0, 30, 40]) == [0, 44]
+}
+
+test "a press is only refused for hammering once that bout has had its stand" {
+  expect stands_for([0, 20, 40]) == [0]
+  expect stands_for([0, each(19, 21), 40]) == [0, 43]
+  expect stands_for([0, 37, 57, 77, 97]) == [0, 43]
+
+  // A bout goes by when the presses came, and not the stand. One that's ignored still counts.
+  expect stands_for([0, 37, 62, 82]) == [0, 43, 86]
+  expect stands_for([0, 37, 42, 62, 82]) == [0, 43]
 }
 
 test "the match stops at the final whistle" {
@@ -144,4 +180,13 @@ test "rests and the idle row carry over into extra time" {
   var game = first_tie(loses_on_eight + [3045, 3470, 3570], until: 3601)
   expect game.has_gone_to_extra_time() and game.wait_for_fans() == 12
   expect boredom.row_so_far(game.crowd) == 2
+}
+
+test "a kept press carries over into extra time, but not past the final whistle" {
+  presses = loses_on_eight + [3045, 3560, 3598]
+  expect first_tie(presses, until: 3604).crowd.time_since_rising(captain) == 0
+
+  var game = play(:puddle_lane, crowd => presses.has(crowd.now))
+  for _ in 0..10 { game.step(false) }
+  expect game.crowd.trail_of(captain).rose_at == 3561
 }

@@ -33,7 +33,9 @@ pub fn step(edit game: Game, is_pressed: Bool) -> List<News> {
 
   if game.is_over() { return [] }
   var news = from_the_match(game.crowd)
-  if is_pressed {
+
+  // A kept press is reported when the fans stand for it.
+  if game.response(is_pressed) is :stand | :get_flustered {
     offered = game.advice()
     news.push(:pressed(offered))
     is_idle = offered is not :resting | :feed(_)

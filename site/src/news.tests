@@ -124,3 +124,61 @@ test "resting comes before a launch on the drums" {
   expect ticks_saying("← Launch", :the_cauldron, [2511], 2600)
     == from_to(1354, 1375) + from_to(2554, 2569)
 }
+
+// `said` has the captions by the twelve, each with the tick that brought it.
+data Story { stands: List<Int> = [], said: List<(Int, Text)> = [], laps: Int = 0 }
+
+fn story(presses: [Int], take game: Game = Game(:puddle_lane)) -> Story {
+  var told = Story {}
+  while not game.is_over() {
+    tick = game.crowd.now
+    var shown = List<Caption>()
+    captions.update(edit shown, step(edit game, presses.has(tick)), tick)
+    if game.crowd.time_since_rising(seats.captain) == 0 { told.stands.push(tick) }
+    for caption in shown {
+      if caption.place is :close_up | :mood { told.said.push((tick, caption.words)) }
+    }
+  }
+
+  expect game.minute() == 90
+  Story { ..told, laps: game.laps() }
+}
+
+test "a kept press launches when the rest is over, and isn't told off" {
+  launched = Story { stands: [0, 43], said: [(43, "Launched!")], laps: 2 }
+  expect story([0, each(37, 42, 43)]) == launched and story([0, 38, 41]) == launched
+  expect story([0, 10, 40])
+    == Story { ..launched, said: [(10, "Still resting!"), (43, "Launched!")] }
+}
+
+test "a press that's seven ticks early is told off, and thrown away" {
+  expect story([0, 36]) == Story { stands: [0], said: [(36, "Still resting!")], laps: 0 }
+  expect ticks_saying("Resting…", :puddle_lane, [0, 36], 100) == from_to(1, 49)
+  expect ticks_saying("Launch →", :puddle_lane, [0, 36], 51) == [50]
+}
+
+test "a kept press launches a second wave behind a feed" {
+  expect story([0, 43, 393, 431]) == Story {
+    stands: [0, 43, 393, 436],
+    said: [(43, "Launched!"), (393, "Perfect!"), (436, "Launched!")],
+    laps: 5,
+  }
+}
+
+test "a kept press bores the crowd when the twelve stand, and not before" {
+  told = story([0, 40, 80])
+  expect told.stands == [0, 43, 86] and told.laps == 1
+  expect told.said == [(43, "Launched!"), (86, "The crowd's getting bored")]
+
+  var game = Game(:puddle_lane)
+  for tick in 0..86 { game.step(tick is 0 | 40 | 80) }
+  (launched, _) = game.crowd.waves.running(86).last() else panic("no wave")
+  expect game.crowd.energy(launched) == 95
+  game.step(false)
+  expect game.crowd.energy(launched) == 70
+}
+
+test "a press is kept in the fifth tie" {
+  expect story([0, 40], game: Game(:glacier_bowl, cup: 1))
+    == Story { stands: [0, 43], said: [(43, "Launched!")], laps: 1 }
+}
