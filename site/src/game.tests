@@ -1,3 +1,4 @@
+import random
 import ./autopilot
 import ./boredom
 import ./helpers { loses_on_eight, wins_on_eleven }
@@ -189,4 +190,54 @@ test "a kept press carries over into extra time, but not past the final whistle"
   var game = play(:puddle_lane, crowd => presses.has(crowd.now))
   for _ in 0..10 { game.step(false) }
   expect game.crowd.trail_of(captain).rose_at == 3561
+}
+
+// The button's rules as README.md gives them, worked out from the lists of presses and stands.
+data Model {
+  presses: List<Int> = [],
+  stands: List<Int> = [],
+  scoldings: List<Int> = [],
+  ready_at: Int = 0,
+}
+
+fn Model.press(edit self, tick: Int) {
+  @presses.push(tick)
+  last_stand = @stands.last() else -100
+  if last_stand >= tick { return }
+
+  var bout_start = tick
+  for earlier in reverse @presses {
+    if bout_start - earlier <= 20 { bout_start = earlier }
+  }
+
+  if tick >= @ready_at or (@ready_at - tick <= 6 and last_stand < bout_start) {
+    @stands.push(max(tick, @ready_at))
+    @ready_at = max(tick, @ready_at) + 43
+  } else {
+    is_repeat = @scoldings.any(earlier => earlier > last_stand)
+    @ready_at = max(last_stand + 43, tick + if is_repeat { 21 } else { 14 })
+    @scoldings.push(tick)
+  }
+}
+
+test "presses at any pace play as the model says, and as presses on the stands' own ticks would" {
+  set_time_limit(120s)
+  var rng = random.new(each(0..4)), model = Model {}, next_press = 0
+  while next_press < full_time - 10 {
+    model.press(next_press)
+    next_press += 1 + rng.below(if rng.below(3) == 0 { 6 } else { 45 })
+  }
+
+  venue = each(Venue.all)
+  var game = Game(venue), punctual = Game(venue)
+  for tick in 0..full_time {
+    var reported = news.step(edit game, model.presses.has(tick))
+    expect (game.crowd.time_since_rising(captain) == 0) == model.stands.has(tick)
+    expect reported.has(:pressed(:resting)) == model.scoldings.has(tick)
+    reported.retain(item => item != :pressed(:resting))
+    expect reported == news.step(edit punctual, model.stands.has(tick))
+  }
+
+  expect dials(game) == dials(punctual) and game.laps() == punctual.laps()
+  expect model.stands.count(tick => not model.presses.has(tick)) >= 5
 }

@@ -165,6 +165,13 @@ test "a kept press launches a second wave behind a feed" {
   }
 }
 
+test "a kept press feeds a wave, and is judged by when the twelve stand" {
+  // They're put off until 788, as the second wave arrives. It can't be fed before 784.
+  put_off: List<Int> = [0, 43, 393, 436, 683, 719, 726, 740, 754, 767]
+  told = story(put_off + [782])
+  expect told.said.last() == (788, "Good") and told == story(put_off + [788])
+}
+
 test "a kept press bores the crowd when the twelve stand, and not before" {
   told = story([0, 40, 80])
   expect told.stands == [0, 43, 86] and told.laps == 1
