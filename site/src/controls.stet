@@ -1,10 +1,13 @@
 // The one button, and the coach's tip.
+import ./advice { Advice }
 import ./coach
 import ./session
 
 pub view Controls() {
   live has_coach = session.game.tie()?.has_coach() else true
-  live advice = session.game.advice()
+
+  // Otherwise a cue would flash up for the one tick between the rest and a kept press's stand.
+  live advice = if session.game.has_kept_press { Advice.resting } else { session.game.advice() }
   live cue = if @has_coach { coach.cue(@advice) } else { coach.bare_cue(@advice) }
   live warning = coach.warning(session.game.crowd)
   live current_tip = coach.tip(session.game.crowd)

@@ -126,3 +126,73 @@ test "the third tie still has its coach" {
   play(tab, [0], 56)
   expect text_of(tab, "#cue") == "Launch →" and text_of(tab, ".tip") != ""
 }
+
+test "a key, a click or a tap that's just too early is kept, and the button rests until the stand" {
+  set_time_limit(120s)
+  tab = test_tabs.open_blank_tab()
+  tab.add_touch_screen()
+  tab.visit("/")
+  play(tab, [0], 37)
+  tab.set_frame_rate(40)
+  match each(0..4) {
+    0 => tab.press("space")
+    1 => tab.press_in("Stand", "enter")
+    2 => tab.click("Stand")
+    else => tab.tap(css("#close-up"))
+  }
+
+  for now in 38..=85 {
+    wait(25ms)
+    expect text_of(tab, "#cue") == "Resting…"
+    expect text_of(tab, "#said") == if now > 43 { "Launched!" } else { "" }
+  }
+
+  wait(25ms)
+  expect text_of(tab, "#cue") != "Resting…"
+}
+
+test "a kept press waits through a pause, but isn't carried into another match" {
+  set_time_limit(120s)
+  tab = open_menu()
+  play(tab, [0, 38], 40)
+  tab.click("Pause")
+  wait(2s)
+  expect text_of(tab, "#said") == ""
+  tab.set_frame_rate(40)
+  way_out = each("Resume", "Start over", "Leave")
+  tab.click(way_out)
+  if way_out == "Leave" { tab.click("Kick off") }
+
+  for now in 41..=90 {
+    wait(25ms)
+    if way_out == "Resume" {
+      expect text_of(tab, "#said") == if now > 43 { "Launched!" } else { "" }
+    } else {
+      expect text_of(tab, "#cue") == "Stand"
+    }
+  }
+}
+
+test "a press is kept in the fifth tie, which has no coach" {
+  set_time_limit(240s)
+  tab = resume_cup(three_wins + `,{"won":14}`)
+  play(tab, [0, 40], 40)
+  tab.set_frame_rate(40)
+  for now in 41..=44 {
+    wait(25ms)
+    expect text_of(tab, "#cue") == "Resting…"
+    expect text_of(tab, "#said") == if now > 43 { "Launched!" } else { "" }
+  }
+
+  tab.set_frame_rate(10)
+  wait(90s)
+  expect text_of(tab, "dialog h2") == "Tie lost at Glacier Bowl"
+  expect text_of(tab, "#clock") == "90′" and text_of(tab, "#result") == "1 lap"
+}
+
+test "the rules say that a press can be kept" {
+  set_time_limit(120s)
+  tab = open_menu()
+  tab.click("How to play")
+  expect tab.has_text(css("dialog"), "If you press just before “Resting…” ends, the press is kept")
+}

@@ -18,6 +18,9 @@ pub view Help(on.close) {
     </p>
     <Moves/>
     <p>
+      "If you press just before “Resting…” ends, the press is kept and your twelve stand as soon as they can, though hammering never earns more than one stand."
+    </p>
+    <p>
       "A lap counts when one unbroken wave passes all twelve sections. There's room for three waves, and each dial shows one's energy. Watch the timeline: goals tire people and send out ripples, and snack breaks slow a wave down."
     </p>
     <h3>"The Cup"</h3>
