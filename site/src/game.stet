@@ -42,11 +42,14 @@ pub type Game {
 }
   claim 0 <= @crowd.now <= end_of_extra_time and @flustered_until >= 0
   claim @crowd.now <= full_time or @cup is not none
+  // No press is kept for more than six ticks, counting its own.
+  claim if @has_kept_press { @wait_for_fans() <= 5 }
   claim every method { laps_run(@crowd.waves) >= laps_run(old @crowd.waves) }
 
 pub fn Game.new(venue: Venue, cup: Cup? = none) -> Game {
   claim result.venue == venue and result.crowd.now == 0 and laps_run(result.crowd.waves) == 0
-  claim result.crowd.idle_stands == 0 and result.cup == cup and not result.has_kept_press
+  claim result.crowd.idle_stands == 0 and result.cup == cup
+  claim not result.has_kept_press and result.hammering_until == 0
 
   plan = if cup is some(number) { Tie { cup: number, venue }.stadium() } else { venue.stadium() }
   Game { venue, cup, crowd: Crowd(plan) }
@@ -128,10 +131,58 @@ pub spec fn is_played_fairly(before: Game, after: Game, is_pressed: Bool) -> Boo
     and after.cup == before.cup
     and is_fair_tick(before.crowd, after.crowd, has_press)
     and fans_rose(after.crowd, has_press and before.wait_for_fans() == 0)
+    and after.has_kept_press == is_press_kept(before, is_pressed)
+    and is_fluster_fair(before, after, is_pressed)
+    and is_hammering_noted(before, after, is_pressed)
+}
+
+// Only a press that's thrown away puts the twelve off, and a second in a row does so for longer.
+spec fn is_fluster_fair(before: Game, after: Game, is_pressed: Bool) -> Bool {
+  if is_press_wasted(before, is_pressed) {
+    after.was_last_press_early
+      and after.flustered_until
+        == before.crowd.now + if before.was_last_press_early { 21 } else { 14 }
+  } else {
+    after.was_last_press_early == (before.was_last_press_early and not is_pressed)
+      and after.flustered_until == before.flustered_until
+  }
+}
+
+// From the press that earns a bout its stand, each press keeps it going for another half second.
+spec fn is_hammering_noted(before: Game, after: Game, is_pressed: Bool) -> Bool {
+  has_earned_stand =
+    not is_press_wasted(before, is_pressed) or before.crowd.now < before.hammering_until
+  after.hammering_until
+    == if is_pressed and has_earned_stand {
+      after.crowd.now + ticks_per_second / 2
+    } else {
+      before.hammering_until
+    }
+}
+
+spec fn is_press_kept(game: Game, is_pressed: Bool) -> Bool {
+  if game.has_kept_press { return game.wait_for_fans() > 0 }
+  is_pressed and 1 <= game.wait_for_fans() <= 6 and game.crowd.now >= game.hammering_until
+}
+
+pub spec fn is_press_wasted(game: Game, is_pressed: Bool) -> Bool {
+  is_pressed and game.wait_for_fans() > 0 and not is_press_kept(game, is_pressed)
+}
+
+spec fn stepped(crowd: Crowd, is_pressed: Bool) -> Crowd {
+  var next = crowd
+  next.step(is_pressed)
+  next
 }
 
 pub fn Game.step(edit self, is_pressed: Bool) {
   claim is_played_fairly(old self, self, is_pressed)
+
+  // The crowd can't tell a kept press from one that's made on the tick of the stand.
+  claim if not has_had_final_whistle(old self) {
+    has_press = is_pressed or old @has_kept_press
+    identical(@crowd, stepped(old @crowd, has_press and old @wait_for_fans() == 0))
+  }
 
   if @is_over() { return }
   response = @response(is_pressed)
@@ -150,11 +201,30 @@ pub fn Game.step(edit self, is_pressed: Bool) {
   @crowd.step(response == :stand)
 }
 
+// The page doesn't call this. It's here for its claim: no press makes two stands. `presses` says
+// whether there's one on each tick of a match.
+pub fn count_stands(venue: Venue, cup: Cup?, presses: [Bool]) -> Int {
+  claim result <= presses.count(is_pressed => is_pressed)
+
+  var game = Game(venue, cup: cup), stands = 0
+  for tick, is_pressed in presses {
+    invariant stands + (if game.has_kept_press { 1 } else { 0 })
+      <= presses[..tick].count(was_pressed => was_pressed)
+
+    if game.is_over() { return stands }
+    _ = news.step(edit game, is_pressed)
+    if game.crowd.time_since_rising(captain) == 0 { stands += 1 }
+  }
+
+  stands
+}
+
 // The ticks from one press to the next, at two presses a second or more.
 pub type HammeringGap = Int where 1 <= it <= ticks_per_second / 2
 
 // The page doesn't call this. It's here for its claim: whenever hammering starts, and however long
-// it goes on, it brings the twelve up once at most. It takes the same step that the page does.
+// it goes on, it brings the twelve up once at most. It takes the same step that the page does. Each
+// gap follows its press, so that a stand for the last one is counted even if that's kept.
 pub fn count_hammered_rises(take game: Game, gaps: [HammeringGap]) -> Int {
   claim result <= 1
 
@@ -164,10 +234,13 @@ pub fn count_hammered_rises(take game: Game, gaps: [HammeringGap]) -> Int {
 
     for idle in 0..gap {
       invariant rises == 0
-        or (rises == 1 and game.outwaits_hammering(if idle == gap { 0 } else { idle }))
+        or (rises == 1 and game.outwaits_hammering(if idle == 0 { 0 } else { gap - idle }))
+      invariant if idle > 0 and game.has_kept_press {
+        game.crowd.now + gap - idle < game.hammering_until
+      }
 
       if game.is_over() { return rises }
-      _ = news.step(edit game, idle == gap - 1)
+      _ = news.step(edit game, idle == 0)
       if game.crowd.time_since_rising(captain) == 0 { rises += 1 }
     }
   }
@@ -175,9 +248,11 @@ pub fn count_hammered_rises(take game: Game, gaps: [HammeringGap]) -> Int {
   rises
 }
 
-// It's `idle` ticks since the last press. Either the fans' rest will outlast the next two, or the
-// next will be a second early one.
-spec fn Game.outwaits_hammering(self, idle: Int) -> Bool {
-  @crowd.rest_left(captain) + idle > ticks_per_second
-    or (@was_last_press_early and @wait_for_fans() + idle >= ticks_per_second / 2)
+// The next press is `to_go` ticks away, and won't be kept. Either the fans' rest will outlast both
+// it and the one after, or it will be a second early one.
+spec fn Game.outwaits_hammering(self, to_go: Int) -> Bool {
+  not @has_kept_press
+    and @crowd.now + to_go < @hammering_until
+    and (@crowd.rest_left(captain) > to_go + ticks_per_second / 2
+      or (@was_last_press_early and @wait_for_fans() > to_go))
 }

@@ -2,8 +2,8 @@
 import ./advice { Advice }
 import ./boredom
 import ./crowd { Crowd }
-import ./fairness { has_lost_energy }
-import ./game { Game, is_played_fairly }
+import ./fairness { has_lost_energy, have_fans_risen }
+import ./game { Game, has_had_final_whistle, is_played_fairly, is_press_wasted }
 import ./seats { Column }
 import ./stadium { Cheer, SnackBreak, standing_time }
 import ./trail { WaveId }
@@ -28,6 +28,15 @@ pub fn step(edit game: Game, is_pressed: Bool) -> List<News> {
   claim every id: WaveId {
     if has_lost_energy(id, old game.crowd, game.crowd) {
       boredom.is_at_risk(old game.crowd) and result.has(:crowd_bored)
+    }
+  }
+
+  // The player hears of a press just when the twelve stand for it, or when it's thrown away.
+  claim if not has_had_final_whistle(old game) {
+    every offer: Advice {
+      result.has(:pressed(offer))
+        == (offer == (old game).advice()
+          and (have_fans_risen(game.crowd) or is_press_wasted(old game, is_pressed)))
     }
   }
 
