@@ -103,7 +103,15 @@ which the page calls.
   for their whole rest, which is at least 0.6 seconds. Unless they're one of the twelve, three
   different neighbors are standing, or the match has a cheer for their seat at that moment.
 - **The twelve stand for the button, and for nothing else.** They get up together, on just those
-  ticks when it's pressed while they aren't resting.
+  ticks when they aren't resting, and it's pressed or a press has been kept.
+- **A press is kept just as "A press that's only just too early" says,** and never for more than 6
+  ticks. A match begins with none kept. Only a press that's thrown away puts the twelve off.
+  (`is_played_fairly`.)
+- **A stand is the same whether or not its press was kept.** The crowd takes the very step that it
+  would for a press on that tick. A press is reported, for its caption and sound, just when the twelve
+  stand for it or it's thrown away. (`Game.step` and `news.step`.)
+- **One press never makes two stands.** At no point in a match have there been more stands than
+  presses. (`count_stands`.)
 - **Extra time comes only as "The Cup" says, and nothing changes after the final whistle.** A single
   match ends at 90′. So does a tie, unless it's one or two laps short with a wave running, and then it
   ends just when the target is reached or it's 105′. (`has_had_final_whistle`.)
@@ -145,15 +153,16 @@ which the page calls.
 ### Where the proofs stop
 
 - They don't cover session.stet, the views or the browser's storage. So it's only tested that a key
-  or a tap becomes one press, that the autopilot never plays for you or sets a record, that the
-  cues, the warning and the captions get their words, and that the score is shown and stored as it
-  was worked out. Nor do they cover cup_records.stet, so it's only tested that leaving, reloading
+  or a tap becomes one press, that a kept press waits through a pause and not for a new match, that
+  the button says "Resting…" until its stand, that the autopilot never plays for you or sets a record,
+  that the cues, the warning and the captions get their words, and that the score is shown and stored
+  as it was worked out. Nor do they cover cup_records.stet, so it's only tested that leaving, reloading
   or closing the page forfeits a tie, and that a run is only given up after confirming.
 - They take the code's word for who the twelve are, who's away for a snack, who needs more than the
-  shortest rest, when the twelve are put off by an early press, which stands are feeds, and which
-  waves are running. Tests check those. How many idle stands a tip asks for is written by hand beside
-  its words. They also take the code's word for each tie's match and target, and for the sum of a
-  run's winning laps.
+  shortest rest, how much of "Resting…" is left, which stands are feeds, and which waves are
+  running. Tests check those. How many idle stands a tip asks for is written by hand beside its words.
+  They also take the code's word for each tie's match and target, and for the sum of a run's winning
+  laps.
 - They're about calls that return. Some sums and indexes are checked at run time, and would panic.
 
 ### Only tested
@@ -173,6 +182,8 @@ tested.
   ticks from tick 1 or 5 gets 3 laps, which is one star. That's allowed.
 - Hammering from kickoff scores nothing in any stadium. Begun later, its one stand may launch or
   feed a wave, as any single press may.
+- Whole matches of presses at random paces agree with a plain model of the button's rules, and bring
+  the same news and laps as presses on just the ticks of their stands.
 - What a feed adds, rescues, cheers, snack breaks and the tunnel work as described here.
 - No stadium makes a lap by itself, and each one's three stars can be won.
 - A referee who sees only who is standing watches a minute of wild play in each stadium, and all of
