@@ -104,9 +104,9 @@ which the page calls.
   different neighbors are standing, or the match has a cheer for their seat at that moment.
 - **The twelve stand for the button, and for nothing else.** They get up together, on just those
   ticks when they aren't resting, and it's pressed or a press has been kept.
-- **A press is kept just as "A press that's only just too early" says,** and never for more than 6
-  ticks. A match begins with none kept. Only a press that's thrown away puts the twelve off.
-  (`is_played_fairly`.)
+- **A press is kept just when it's 1 to 6 ticks early,** unless its bout of hammering has had its stand.
+  It's kept until the twelve can stand, and a match begins with none. Only a press that's thrown away
+  puts them off. (`is_played_fairly`.)
 - **A stand is the same whether or not its press was kept.** The crowd takes the very step that it
   would for a press on that tick. A press is reported, for its caption and sound, just when the twelve
   stand for it or it's thrown away. (`Game.step` and `news.step`.)
