@@ -95,75 +95,88 @@ in the menu's order.
 
 ### Proved
 
-These hold for any presses, in single matches, ties and extra time. The rules for a tick are in
-`is_fair_tick`, in fairness.stet, and are proved of `Crowd.step`, of `Game.step`, and of `news.step`,
-which the page calls.
+These hold for any presses, in single matches, ties and extra time. The names in parentheses say where
+to find the claims. For the rest, see fairness.stet and crowd.stet.
+
+**Standing**
 
 - **Nobody stands unless they're rested and prompted.** Whoever gets up is in their seat, and has sat
-  for their whole rest, which is at least 0.6 seconds. Unless they're one of the twelve, three
-  different neighbors are standing, or the match has a cheer for their seat at that moment.
-- **The twelve stand for the button, and for nothing else.** They get up together, on just those
-  ticks when they aren't resting, and it's pressed or a press has been kept.
-- **A press is kept just when it's 1 to 6 ticks early,** unless its bout of hammering has had its stand.
-  It's kept until the twelve can stand, and a match begins with none. Only a press that's thrown away
-  puts them off. (`is_played_fairly`.)
-- **A stand is the same whether or not its press was kept.** The crowd takes the very step that it
-  would for a press on that tick. A press is reported, for its caption and sound, just when the twelve
-  stand for it or it's thrown away. (`Game.step` and `news.step`.)
-- **One press never makes two stands.** At no point in a match have there been more stands than
-  presses. (`count_stands`.)
-- **Extra time comes only as "The Cup" says, and nothing changes after the final whistle.** A single
-  match ends at 90′. So does a tie, unless it's one or two laps short with a wave running, and then it
-  ends just when the target is reached or it's 105′. (`has_had_final_whistle`.)
-- **Hammering brings them up once at most,** however long it goes on, at two presses a second or
-  more. (`count_hammered_rises`.)
-- **A lap is one connected wave that has passed every section in order.** Each lap belongs to one
-  chain of people, which only the button or the match can start. Everyone else in it got up while
-  the one before them was standing and in sight. That chain has passed all twelve sections in order,
-  once for each of its laps. (`Trail.laps`, against chain.stet.) In sight means up to two seats
-  away, and for the twelve, up to two seats from their block.
-- **Separate ripples never add up to a lap.** The score is the sum of each wave's own whole laps, so
-  it's 0 until one chain has gone all the way round. (`Game.laps`, against scoring.stet.)
-- **The score never falls, and a wave's lap is paid once.** A press starts at most one wave each
-  way, as does each unbroken block of a cheer, and a chain can't become another's. A wave is paid for
-  the furthest that any of its chains has come, which is never forgotten.
-- **Waves that meet wipe each other out.** Once two waves' fronts are on their feet within four
-  columns of each other, going opposite ways, nobody joins either from 0.3 seconds later, even if
-  it's fed. That's for waves which have gone eight columns, and a front is the end of a wave's
-  furthest chain. No wave is put down as having met another unless their fronts were that close.
+  for their whole rest, which is at least 0.6 seconds. Unless they're one of the twelve, three of
+  their neighbors are standing, or a goal, near miss or drum beat lifts their seat at that moment.
+- **The twelve stand for the button, and for nothing else.** They get up together, exactly when they
+  aren't resting and there's a press, new or kept. (`is_played_fairly`.)
+- **A press is kept exactly when it's 1 to 6 ticks early,** unless it's part of hammering that has had
+  its one stand. It waits until the twelve can stand, and no match begins with one. Only a press
+  that's thrown away puts them off. (`is_played_fairly` and `Game.new`.)
+- **A kept press acts just like one that's on time.** The crowd does the same, and the caption and
+  sound are due when the twelve stand. (`Game.step` and `news.step`.)
+- **One press never makes two stands.** A match has never had more stands than presses.
+  (`count_stands`.)
+- **Hammering brings the twelve up once at most,** for as long as each press comes within half a
+  second of the last. (`count_hammered_rises`.)
+
+**Laps**
+
+- **A lap is one connected wave that has passed every section in order.** Behind each lap is one chain
+  of people, which the button or the match started, and which passed all twelve sections. Each person
+  in it got up while the one before was standing within two seats of them, or of their block if
+  they're one of the twelve. (`Trail.laps`.)
+- **Separate ripples never add up to a lap.** The score counts only each wave's own whole laps, so
+  it's 0 until one has gone all the way round. (`Game.laps`.)
+- **The score never falls, and a wave's lap is paid once.** A press starts at most one wave each way,
+  as does each block of people that the match lifts, and a wave is paid for the furthest that it has
+  come. It's only tested that a ripple can't take over a passing wave and cost it its lap, and that
+  what looks like one wave isn't paid as two.
+- **Waves that meet wipe each other out.** They meet when both have gone eight columns, in opposite
+  directions, and their front people are standing within four columns of each other. From 0.3 seconds
+  later nobody joins either, even if it's fed. The rule never ends a wave whose front wasn't that
+  close to another's. That two waves can't slip past each other is only tested.
+
+**Energy**
+
 - **The button never invites a feed for a wave that has met another,** and no such wave gains
   energy. (`Game.advice`.)
 - **A wave loses energy only as time passes, or to a third or later idle stand in a row.** That
-  stand takes just a quarter of a full load, or all that's left, from each wave that was running,
-  and nothing from any other. The row is counted as "Boring the crowd" says.
-- **No wave pays for an idle stand unless the warning was due,** and the step reports it for the
-  caption. The warning is due just when the row has two idle stands or more, and a running wave has
+  stand takes a quarter of a full load, or all that's left, from each wave that has a dial, and nothing
+  from any other. The row is counted as "Boring the crowd" says.
+- **An idle stand costs energy only if the warning was due first,** and its caption is then due too.
+  The warning is due exactly when the row has two idle stands or more, and a wave with a dial has
   energy. (`news.step` and `boredom.is_at_risk`.)
-- **The autopilot never presses for a third idle stand, and no tip is one that asks for it.**
+- **The autopilot never presses for a third idle stand, and no tip asks for one.**
   (`autopilot.should_press` and `coach.tip`.)
-- **A best score is the most laps of a finished single match.** It never falls, a match changes no
-  other stadium's, and a tie changes none. (`best_laps.note_result`.)
-- **A run advances only by a finished tie whose laps reached the target.** That has to be the run's
-  next tie, under the number of the kickoff that's still open. A result closes the kickoff, so none
-  counts twice. (`Career.finish`.)
-- **No result is changed or taken back while its run is kept.** A tie that's forfeited is a loss, a
-  second loss ends the run, and no run starts while another is going. (`Career` and `Run.next_tie`.)
-- **Only winning a cup sets its best total,** which never falls, and no other cup's changes.
+
+**Results**
+
+- **Extra time comes only as "The Cup" says, and nothing changes after the final whistle.** A single
+  match ends at 90′. So does a tie, unless it's one or two laps short while a wave has a dial. Then it
+  ends as soon as the target is reached, or at 105′. (`has_had_final_whistle`.)
+- **A best score is the most laps of a finished single match.** No match lowers it or changes another
+  stadium's, and a tie changes none. (`best_laps.note_result`.)
+- **A run advances only when its next tie is finished with the target reached.** Each kickoff gets one
+  result at most. (`Career.finish`.)
+- **No later play changes or takes back a result in a run.** A forfeited tie is a loss, a second loss
+  ends the run, and no run starts while another is going. (`Career` and `Run.next_tie`.)
+- **Only winning a cup sets its best total.** No win lowers it or changes another cup's.
+  (`Career.finish`.)
 
 ### Where the proofs stop
 
-- They don't cover session.stet, the views or the browser's storage. So it's only tested that a key
-  or a tap becomes one press, that a kept press waits through a pause and not for a new match, that
-  the button says "Resting…" until its stand, that the autopilot never plays for you or sets a record,
-  that the cues, the warning and the captions get their words, and that the score is shown and stored
-  as it was worked out. Nor do they cover cup_records.stet, so it's only tested that leaving, reloading
-  or closing the page forfeits a tie, and that a run is only given up after confirming.
-- They take the code's word for who the twelve are, who's away for a snack, who needs more than the
-  shortest rest, how much of "Resting…" is left, which stands are feeds, and which waves are
-  running. Tests check those. How many idle stands a tip asks for is written by hand beside its words.
-  They also take the code's word for each tie's match and target, and for the sum of a run's winning
-  laps.
-- They're about calls that return. Some sums and indexes are checked at run time, and would panic.
+- **Saving isn't proved, and can fail.** If the browser's storage fills during a tie, the page says
+  that it couldn't save, and a reload then turns even a win into a loss. A new best score can be lost
+  if the browser is killed just after the whistle.
+- **The page around the rules is only tested.** That covers:
+  - turning a key or a tap into one press, and holding a kept press through a pause;
+  - showing the right cue, warning, caption, dials and score when they're due;
+  - forfeiting a tie when the page is left, reloaded or closed, and asking before a run is given up;
+  - never letting the autopilot play for you or set a record.
+- **The proofs take the code's word for some facts,** which tests check:
+  - who the twelve are, who's away for a snack, how far people see, and how long they stand;
+  - who needs more than the shortest rest, and how much of "Resting…" is left;
+  - which stands are feeds, and which waves have a dial;
+  - each tie's match and target, and the sum of a run's winning laps.
+- **They don't read a tip's words.** How many idle stands it asks for is written by hand beside them.
+- **They don't rule out the game stopping with an error.** Some sums and indexes are only checked as
+  it runs.
 
 ### Only tested
 
