@@ -57,3 +57,64 @@ Four small bugs, and none in the crowd's rules or the counting of laps. Times ar
   click on the crowd, a double tap on "Leave" on eight phone screens, a reload, Back and a second tab
   during a tie, full storage, and killing the browser after a kickoff and after a result.
 - **Not tried:** other browsers, a screen reader, and listening to the sounds.
+
+## 2027-01-09, a second look, of 8fd7bbe
+
+Two more bugs, both in the advice that the player is given, and none in the counting of laps or the
+Cup's results. The code hasn't changed since the review above, so its four bugs still stand. Times are
+ticks from kickoff, 40 a second.
+
+### Bugs, worst first
+
+1. **The coach asks for a launch that wipes out the player's only wave.**
+   - *Input:* a single match at Puddle Lane. Press at 2785. The goal at 71′ stops one ripple, and the
+     other makes a lap anticlockwise. Feed it at 3066. The tip says "There's room for another wave.
+     Just after a feed, launch one behind it.", and the button turns green with "Launch →". Obey them,
+     at 3115.
+   - *Right:* no tip asks for that launch, or it warns about the direction, as The Cauldron's does. A
+     launch here can only go clockwise, which is head-on at the wave and not behind it, and SPEC.md says
+     that waves which meet wipe each other out.
+   - *Seen:* "Launched!", and then both waves are "Wiped out" at 3245. The match ends on 1 lap. Without
+     the press that the coach asked for, it ends on 2. The same tip and cue come at Harbor Park after
+     presses at 1264 and 1546. In the native build they also come at Tunnel Road after 1020 and 1305,
+     and in cup 3's third tie after 2141 and 2442, where the wave is a goal's ripple that was rescued.
+2. **At the tunnel, the button offers to rescue waves that are already lost.**
+   - *Input:* a single match at Tunnel Road, with no press before 59′. The two ripples from the goal at
+     56′ arrive together, and stand face to face with the twelve between them. Press at 2366.
+   - *Right:* "Too late", and no praise for a press. The ticket on idle stands called it a fault when
+     "the button offers to feed a wave that's already lost" to a meeting by the fans, and README.md
+     says that it never invites a feed for a wave that has met another.
+   - *Seen:* a gold "Rescue it!" from 2359 to 2373. The press gets "Rescued!", and 0.3 seconds later the
+     wave is "Wiped out". No press on any of those 15 ticks saves either wave. With no press, the game
+     itself says "Wiped out" at 2375, and never "Too late". The proved claim still holds, since it
+     counts only fronts within four columns as having met, and across the tunnel they're five apart.
+
+### For the owner to decide
+
+- **Should a feed be praised when the drummers have just blocked the wave?** At The Cauldron, press at
+  520, 1080 and 1364. The last comes just after the right-hand drummers' beat, and gets "Feed it!" and
+  "Perfect!". The wave ends 0.3 seconds later with "Too tired here".
+- **Is a small phone on its side meant to be playable?** In a window of 640 by 280, the stadium is about
+  130 pixels wide. "YOU" is cut off at the top, a dial hides the number in "Goal in 2", and "+1 lap" is
+  too small to read. At 667 by 331 all three can be made out. At 320 by 256, which is a desktop zoomed
+  to 400%, the stadium is gone, and the score and the tip lie over the close-up.
+
+### What was tried
+
+- **Every cue, and not a sample,** in a native build of the rules. In 900 matches across the stadiums
+  and drawn cups, each of 310,265 ticks of "Launch" was pressed on a copy of the crowd, and each sent
+  one wave the way shown. So was each of 112,091 ticks that offered a feed, which led to bug 2 and the
+  first question. A scripted player who obeys the tips led to bug 1.
+- **Two rules that README.md says are only tested.** In 2,001 matches of wild play, no two waves slipped
+  past each other, and no two ran as one for a second. Every lap was announced once, and no dial
+  passed 100.
+- **The built page, in Chromium.** Both bugs and both questions were seen there. All five ties of cup 100
+  scored as they do natively, and its total of 110 outlasted a reload. Double clicks and taps on the
+  Cup's buttons, in five windows, started and gave up nothing by accident. Odd cup numbers were read
+  or refused sensibly, and two tabs that finished a match kept the better score.
+- **Storage.** A tie's win outlasted killing the browser 0.3 seconds later, reopening in two tabs at
+  once, and a reload as the page opened. With storage blocked, a run plays on and says that it can't
+  save. A win that found storage full is saved by the next kickoff, once there's room.
+- **Speed.** With the processor slowed four times, The Cauldron's first 15 seconds kept time, at over 50
+  frames a second. The menu's script memory stayed near 3 MB over 18 minutes of its demonstration.
+- **Not tried:** other browsers, a real phone, a screen reader, and listening to the sounds.
