@@ -1,5 +1,7 @@
-import ./helpers { launch, pass, press, quiet_stadium }
+import ./game { full_time }
+import ./helpers { launch, pass, played, press, quiet_stadium }
 import ./stadium { Stadium }
+import ./venues { Venue }
 
 test "the arrow on the button points the way that the wave will leave the fans" {
   expect cue(:launch(:clockwise)).0 == "Launch →" and cue(:launch(:anticlockwise)).0 == "← Launch"
@@ -44,4 +46,25 @@ test "after two stands that launched nothing, the tip is to wait until the row i
 
   pass(edit crowd, 10)
   expect tip(crowd) == first_tip
+}
+
+test "with a wave going toward the old-timers, the tip warns that a launch would meet it" {
+  (venue, presses, tick, button) = each(
+    (Venue.puddle_lane, [2785, 3066], 3115, "Launch →"),
+    (Venue.harbor_park, [1264, 1546], 1600, "← Launch"),
+    (Venue.tunnel_road, [1020, 1305], 1360, "Launch →"),
+  )
+  game = played(venue, presses, tick)
+  expect cue(game.advice()).0 == button
+  expect tip(game.crowd).words == "Keep feeding. A launch would meet your wave head-on."
+}
+
+test "that wave makes a second lap, unless a launch meets it" {
+  expect played(:puddle_lane, [2785, 3066], full_time).laps() == 2
+  expect played(:puddle_lane, [2785, 3066, 3115], full_time).laps() == 1
+}
+
+test "with a wave going away from the old-timers, the tip is to launch one behind it" {
+  expect tip(played(:puddle_lane, [0, 43, 393], 436).crowd).words
+    == "There's room for another wave. Just after a feed, launch one behind it."
 }

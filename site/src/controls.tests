@@ -90,6 +90,15 @@ test "the button goes dull and says it's too late when a wave meets another by t
   expect text_of(tab, "#cue") == "Resting…" and text_of(tab, "#said") == "+1 lap"
 }
 
+test "the page warns against a launch that would meet the wave, though the button offers it" {
+  set_time_limit(240s)
+  tab = open_menu()
+  tab.click("Harbor Park")
+  play(tab, [1264, 1546], 1600)
+  expect text_of(tab, "#cue") == "← Launch"
+  expect text_of(tab, ".tip") == "Keep feeding. A launch would meet your wave head-on."
+}
+
 const three_wins = `{"won":12},{"won":11},{"won":18}`
 
 test "the fourth tie has no coach, but keeps its captions and its warning" {

@@ -1,8 +1,10 @@
 import random
 import ./autopilot
 import ./crowd { Crowd }
+import ./game { Game }
 import ./seats { Seat }
 import ./stadium { Span, Stadium }
+import ./venues { Venue }
 
 // The old-timers sit just anticlockwise of the fans, and nothing happens in the match.
 pub const quiet_stadium = Stadium { old_timers: Span { first: 215, width: 8 } }
@@ -18,6 +20,13 @@ pub fn launch(edit crowd: Crowd) {
   press(edit crowd)
   pass(edit crowd, 55)
   press(edit crowd)
+}
+
+// A single match as it stands on tick `until`, after presses on just these ticks.
+pub fn played(venue: Venue, presses: [Int], until: Int) -> Game {
+  var game = Game(venue)
+  for tick in 0..until { game.step(presses.has(tick)) }
+  game
 }
 
 pub fn standing_seats(crowd: Crowd) -> List<Seat> {
