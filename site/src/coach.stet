@@ -3,6 +3,7 @@ import ./advice { Advice }
 import ./boredom
 import ./crowd { Crowd }
 import ./fairness { idle_row }
+import ./seats { first_fan_column }
 import ./trail { Heading }
 
 pub type Tone = waiting | plain | warning | launch | feed
@@ -47,6 +48,9 @@ pub fn tip(crowd: Crowd) -> Tip {
   // No tip asks for a third idle stand in a row.
   claim result.idle_stands == 0 or idle_row(crowd) + result.idle_stands <= 2
 
+  // Nor for a launch that would go against most of the waves.
+  claim if would_launch_against_most(crowd) { result.idle_stands == 0 }
+
   wanted = next_move(crowd)
   if wanted.idle_stands == 0 or boredom.can_afford(crowd, wanted.idle_stands) { return wanted }
 
@@ -55,6 +59,19 @@ pub fn tip(crowd: Crowd) -> Tip {
     :stand_again
   } else {
     :sit_tight
+  }
+}
+
+// Where there are old-timers, a launch goes away from them.
+spec fn would_launch_against_most(crowd: Crowd) -> Bool {
+  old_timers = crowd.stadium.old_timers else return false
+  running = crowd.waves.running(crowd.now)
+  clockwise = running.count(((id, _)) => id.heading == :clockwise)
+  anticlockwise = running.count(((id, _)) => id.heading == :anticlockwise)
+  if old_timers.has(first_fan_column - 1) {
+    anticlockwise > clockwise
+  } else {
+    clockwise > anticlockwise
   }
 }
 

@@ -168,5 +168,9 @@ pub fn Waves.running(self, now: Int) -> List<(WaveId, Wave)> {
 // How many more running waves go this way than the other. The rest will wipe each other out in
 // pairs.
 pub fn Waves.surplus(self, heading: Heading, now: Int) -> Int {
+  claim result
+    == @running(now).count(((id, _)) => id.heading == heading)
+      - @running(now).count(((id, _)) => id.heading != heading)
+
   @running(now).sum(((id, _)) => id.heading.sign * heading.sign)
 }
