@@ -91,6 +91,13 @@ in the menu's order.
   would launch, as well as after it. There are 40 ticks in a second. Resting, a feed, "Too late" and
   a wave that's coming all come first.
 
+## What the coach says
+
+- Where there are old-timers, a launch goes away from them. While more waves are running against that
+  direction than with it, no tip asks for a launch. In place of "There's room for another wave", the tip
+  is to keep feeding, since a launch would meet the wave head-on. The button still says what a press
+  would do.
+
 ## The rules that it keeps
 
 ### Proved
@@ -144,6 +151,11 @@ to find the claims. For the rest, see fairness.stet and crowd.stet.
   energy. (`news.step` and `boredom.is_at_risk`.)
 - **The autopilot never presses for a third idle stand, and no tip asks for one.**
   (`autopilot.should_press` and `coach.tip`.)
+
+**Tips**
+
+- **Where there are old-timers, no tip asks for a launch that would go against most of the waves.**
+  (`coach.tip`.) That a launch goes away from them, and which tip comes instead, are only tested.
 
 **Results**
 

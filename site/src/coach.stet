@@ -39,6 +39,7 @@ pub table Tip   | idle_stands: Int | words: Str {
   feed_it       | 0                | "It's away! When it comes back, stand as its crest passes over your twelve."
   carry_it      | 0                | "It's away! It will stop at the tunnel, so stand once the people right beside you are up."
   add_behind    | 1                | "There's room for another wave. Just after a feed, launch one behind it."
+  dont_launch   | 0                | "Keep feeding. A launch would meet your wave head-on."
   add_on_drums  | 1                | "Launch another on the drums, but only if it will go the same way."
   full_house    | 0                | "That's a full house. Any more would jam, so just keep these fed."
   sit_tight     | 0                | "Now sit tight for a few seconds, unless there's a wave to feed, to keep the crowd keen."
@@ -80,7 +81,14 @@ fn next_move(crowd: Crowd) -> Tip {
   match crowd.waves.surplus(Heading.clockwise, crowd.now).abs() {
     0 => if has_old_timers { :stand_twice } else { :join_drummers }
     1 | 2 if crowd.waves.laps() == 0 => if crowd.stadium.has_tunnel { :carry_it } else { :feed_it }
+    1 | 2 if is_launch_head_on(crowd) => :dont_launch
     1 | 2 => if has_old_timers { :add_behind } else { :add_on_drums }
     else => :full_house
   }
+}
+
+fn is_launch_head_on(crowd: Crowd) -> Bool {
+  old_timers = crowd.stadium.old_timers else return false
+  away = if old_timers.has(first_fan_column - 1) { Heading.clockwise } else { :anticlockwise }
+  crowd.waves.surplus(away, crowd.now) < 0
 }
