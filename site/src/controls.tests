@@ -90,6 +90,17 @@ test "the button goes dull and says it's too late when a wave meets another by t
   expect text_of(tab, "#cue") == "Resting…" and text_of(tab, "#said") == "+1 lap"
 }
 
+test "the button says it's too late when two ripples face each other across the tunnel" {
+  set_time_limit(240s)
+  tab = open_menu()
+  tab.click("Tunnel Road")
+  play(tab, [], 2366)
+  expect text_of(tab, "#stand.tone-waiting #cue") == "Too late"
+  tab.press("space")
+  wait(100ms)
+  expect text_of(tab, "#cue") == "Resting…" and text_of(tab, "#said") == ""
+}
+
 test "the page warns against a launch that would meet the wave, though the button offers it" {
   set_time_limit(240s)
   tab = open_menu()

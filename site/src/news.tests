@@ -87,6 +87,26 @@ test "a stand that's too late brings the twelve up, and gets no praise" {
   expect final_laps(game) == 1
 }
 
+test "it's too late for as long as two ripples face each other across the tunnel" {
+  expect ticks_saying("Too late", :tunnel_road, [], 2400) == from_to(2359, 2375)
+  for invitation in ["Feed it!", "Rescue it!"] {
+    expect ticks_saying(invitation, :tunnel_road, [], 2400).is_empty()
+  }
+}
+
+test "a stand between those ripples is idle, and gets no praise" {
+  tick = each(2359, 2366, 2373)
+  (game, said) = after_presses(:tunnel_road, [tick])
+  expect said.is_empty() and game.crowd.idle_stands == 1
+  expect news_from(:tunnel_road, tick + 1, [tick]).last() == :pressed(:too_late)
+  expect final_laps(game) == 0
+}
+
+test "a wave that's alone at the tunnel can be fed, and carried over it" {
+  (game, said) = after_presses(:tunnel_road, [0, 43, 396])
+  expect said == ["Perfect!", "+1 lap"] and final_laps(game) == 1
+}
+
 test "the warning shows from the second idle stand until its row is over" {
   var game = Game(:puddle_lane), ticks = List<Int>()
   for tick in 0..400 {
