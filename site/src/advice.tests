@@ -1,7 +1,7 @@
 import random
 import ./cups { Tie }
 import ./helpers { launch, pass, press, presses_wildly, quiet_stadium }
-import ./stadium { Cheer, Span, Stadium }
+import ./stadium { Cheer, SnackBreak, Span, Stadium }
 import ./venues { Venue }
 
 const drumming = Cheer { tick: 0, cause: :drums, span: Span { first: 11, width: 12 }, lasts: 0 }
@@ -161,4 +161,38 @@ test "a press at the first moment that The Cauldron offers a launch sends one wa
   var crowd = Crowd(Venue.the_cauldron.stadium())
   pass(edit crowd, tick)
   expect advise(crowd) == :launch(heading) and headings_after_press(crowd) == [heading]
+}
+
+// Goes by who is standing, and not by where the record has each wave's front.
+fn has_wave_in(crowd: Crowd, columns: [Int], heading: Heading) -> Bool {
+  columns.any(column => List.filled_by(row_count, row => Seat { column, row }).any(seat => {
+    crowd.is_standing(seat) and crowd.trail_of(seat).travel * heading.sign >= shortest_run
+  }))
+}
+
+fn goal(tick: Int, first: Int) -> Cheer {
+  Cheer { tick, cause: :goal(:home), span: Span { first, width: 12 }, lasts: 200 }
+}
+
+test "with a wave on each side of the tunnel it's too late, whichever came first and however thin" {
+  set_time_limit(120s)
+  cheers: List<Cheer> = [goal(0, 192), goal(1, each(23..37))]
+  snack = SnackBreak {
+    from: -100,
+    until: 900,
+    span: stadium.sections(0, 1),
+    rows_left: each(2, 5, 14),
+  }
+
+  var crowd = Crowd(Stadium { has_tunnel: true, cheers, snack_breaks: [snack] })
+  var have_met = false
+  while crowd.now < 100 {
+    is_left_up = has_wave_in(crowd, [5, 6], :clockwise)
+    is_right_up = has_wave_in(crowd, [11, 12], :anticlockwise)
+    if is_left_up and is_right_up { have_met = true }
+    if have_met and (is_left_up or is_right_up) { expect advise(crowd) == :too_late }
+    pass(edit crowd, 1)
+  }
+
+  expect have_met
 }

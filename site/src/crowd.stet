@@ -35,7 +35,7 @@ pub type Crowd {
   // However far someone has carried a wave, it's on record, so no lap goes unpaid.
   claim every trail in @trails { trail.travel.abs() <= furthest(@waves, trail.wave()) }
   claim every _, wave in @waves.all { wave.lead.rose_at <= @now }
-  claim are_meetings_noted(@waves, @now)
+  claim are_meetings_noted(@waves, @now, @stadium.has_tunnel)
   claim every trail in @trails {
     if trail.seat.is_fan() { trail.rose_at == @trails[captain.index()].rose_at }
   }

@@ -12,7 +12,7 @@ pub spec fn is_fair_tick(before: Crowd, after: Crowd, is_pressed: Bool) -> Bool 
   after.now == before.now + 1
     and identical(after.stadium, before.stadium)
     and keeps_progress(before.waves, after.waves)
-    and are_meetings_real(before.waves, after.waves, after.now)
+    and are_meetings_real(before.waves, after.waves, after.now, after.stadium.has_tunnel)
     and counts_idle_stands(before, after)
     and every id: WaveId { has_right_energy(id, before, after) }
     // A wave loses energy only as time passes, or to a third or later idle stand in a row.

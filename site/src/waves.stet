@@ -81,13 +81,13 @@ pub fn Waves.time_left(self, id: WaveId, now: Int) -> Int {
 }
 
 pub fn Waves.note_meetings(edit self, now: Int) {
-  claim are_meetings_noted(self, now) and are_meetings_real(old self, self, now)
+  claim are_meetings_noted(self, now, false) and are_meetings_real(old self, self, now, false)
   claim keeps_energy(old self, self)
   claim every id: WaveId { identical(@all.get(id)?.lead, (old @all).get(id)?.lead) }
 
   running = @running(now)
   for at, (id, wave) in running {
-    invariant keeps_progress(old self, self) and are_meetings_real(old self, self, now)
+    invariant keeps_progress(old self, self) and are_meetings_real(old self, self, now, false)
     invariant keeps_energy(old self, self)
     invariant every other: WaveId {
       @all.get(other)?.last_joined_at == (old @all).get(other)?.last_joined_at
@@ -99,7 +99,7 @@ pub fn Waves.note_meetings(edit self, now: Int) {
 
     invariant every (done_id, done) in running[..at] {
       every (_, other) in running {
-        if are_head_on(done.lead, other.lead, now) { has_met_by(self, done_id, now) }
+        if are_head_on(done.lead, other.lead, now, false) { has_met_by(self, done_id, now) }
       }
     }
 
