@@ -86,7 +86,9 @@ in the menu's order.
 ## What the button says
 
 - "Too late", once the wave that the twelve would join has met another. A stand then feeds nothing,
-  and gets no caption and only the plain sound.
+  is idle, and gets no caption and only the plain sound.
+- At Tunnel Road, two waves have also met when one has come to the two columns beside the twelve on one
+  side of the tunnel, and another has on the other. It's "Too late" until both have sat down.
 - At The Cauldron, "Launch" for the 6 ticks before a drum beat and on the beat, wherever a press
   would launch, as well as after it. There are 40 ticks in a second. Resting, a feed, "Too late" and
   a wave that's coming all come first.
@@ -135,14 +137,15 @@ to find the claims. For the rest, see fairness.stet and crowd.stet.
   come. It's only tested that a ripple can't take over a passing wave and cost it its lap, and that
   what looks like one wave isn't paid as two.
 - **Waves that meet wipe each other out.** They meet when both have gone eight columns, in opposite
-  directions, and their front people are standing within four columns of each other. From 0.3 seconds
-  later nobody joins either, even if it's fed. The rule never ends a wave whose front wasn't that
-  close to another's. That two waves can't slip past each other is only tested.
+  directions, and their front people are standing within four columns of each other, or face each other
+  from the two columns on each side of the tunnel. From 0.3 seconds later nobody joins either, even if
+  it's fed. The rule never ends a wave whose front wasn't that close to another's. That two waves can't
+  slip past each other is only tested.
 
 **Energy**
 
-- **The button never invites a feed for a wave that has met another,** and no such wave gains
-  energy. (`Game.advice`.)
+- **The button never invites a feed for a wave that has met another,** across the tunnel or anywhere
+  else, and no such wave gains energy. (`Game.advice`.) That it says "Too late" is only tested.
 - **A wave loses energy only as time passes, or to a third or later idle stand in a row.** That
   stand takes a quarter of a full load, or all that's left, from each wave that has a dial, and nothing
   from any other. The row is counted as "Boring the crowd" says.

@@ -128,7 +128,7 @@ pub fn Crowd.step(edit self, is_pressed: Bool) {
   }
 
   if feed is some(given) { give(edit @waves, given, @stadium.stamina, @now) }
-  @waves.note_meetings(@now)
+  @waves.note_meetings(@now, @stadium.has_tunnel)
 }
 
 // A feed tops a wave up to a full load at most, but takes nothing from one that began with more.

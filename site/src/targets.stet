@@ -23,7 +23,7 @@ const autopilot_laps: [[Int; 5]; cup_count] = [
   [25, 22, 26, 19, 13], [26, 22, 27, 15, 10], [25, 19, 21, 20, 12], [26, 22, 24, 21, 12],
   [26, 21, 25, 21, 12], [25, 24, 24, 20, 12], [25, 22, 25, 19, 11], [27, 21, 22, 23, 12],
   [24, 23, 24, 18, 13], [25, 22, 23, 11, 11], [25, 22, 24, 15, 12], [26, 21, 23, 20, 11],
-  [26, 23, 24, 15, 15], [26, 21, 21, 16, 14], [25, 22, 26, 13, 10], [26, 23, 25, 13, 10],
+  [26, 23, 24, 15, 15], [26, 21, 21, 16, 14], [25, 22, 25, 13, 10], [26, 23, 25, 13, 10],
   [26, 24, 22, 20, 12], [25, 24, 25, 20, 12], [26, 20, 24, 25, 13], [26, 23, 24, 20, 12],
   // Cups 21 to 40.
   [25, 23, 26, 16, 11], [26, 19, 21, 20, 16], [24, 23, 26, 18, 10], [26, 25, 24, 21, 11],

@@ -1,9 +1,9 @@
 // The record of how far each wave has got, from which the score comes.
 import ./scoring {
-  are_head_on, are_meetings_noted, are_meetings_real, furthest, has_dial, has_met_by, keeps_energy,
-  keeps_progress, laps_run, runs_out_at,
+  are_face_to_face, are_head_on, are_meetings_noted, are_meetings_real, furthest, has_dial,
+  has_met_by, keeps_energy, keeps_progress, laps_run, runs_out_at,
 }
-import ./seats { Column, column_count, section_width }
+import ./seats { Column, column_count, first_fan_column, last_fan_column, reach, section_width }
 import ./stadium { standing_time }
 import ./trail { Heading, Trail, WaveId }
 
@@ -30,11 +30,26 @@ pub fn Wave.is_running(self, now: Int) -> Bool {
   @lead.distance() >= shortest_run and now - @last_joined_at < standing_time
 }
 
-fn Wave.meets(self, other: Wave, now: Int) -> Bool {
+// Whether its front has come within reach of the twelve's columns, and has yet to cross them.
+pub fn Wave.is_beside_fans(self) -> Bool {
+  match @lead.heading() {
+    :clockwise => first_fan_column - reach <= @front() < first_fan_column
+    :anticlockwise => last_fan_column < @front() <= last_fan_column + reach
+  }
+}
+
+// The tunnel holds two waves further apart, but neither could get past the other's tired people.
+fn Wave.meets(self, other: Wave, now: Int, has_tunnel: Bool) -> Bool {
+  claim result
+    == (@is_running(now)
+      and other.is_running(now)
+      and are_face_to_face(@lead, other.lead, has_tunnel))
+
   @is_running(now)
     and other.is_running(now)
     and @lead.heading() != other.lead.heading()
-    and seats.offset(@front(), other.front()).abs() <= meeting_distance
+    and (seats.offset(@front(), other.front()).abs() <= meeting_distance
+      or (has_tunnel and @is_beside_fans() and other.is_beside_fans()))
 }
 
 // Waves that meet almost always die out against each other's tired people. But those who are just
@@ -80,14 +95,15 @@ pub fn Waves.time_left(self, id: WaveId, now: Int) -> Int {
   max(spent_at - now, 0)
 }
 
-pub fn Waves.note_meetings(edit self, now: Int) {
-  claim are_meetings_noted(self, now, false) and are_meetings_real(old self, self, now, false)
+pub fn Waves.note_meetings(edit self, now: Int, has_tunnel: Bool) {
+  claim are_meetings_noted(self, now, has_tunnel)
+    and are_meetings_real(old self, self, now, has_tunnel)
   claim keeps_energy(old self, self)
   claim every id: WaveId { identical(@all.get(id)?.lead, (old @all).get(id)?.lead) }
 
   running = @running(now)
   for at, (id, wave) in running {
-    invariant keeps_progress(old self, self) and are_meetings_real(old self, self, now, false)
+    invariant keeps_progress(old self, self) and are_meetings_real(old self, self, now, has_tunnel)
     invariant keeps_energy(old self, self)
     invariant every other: WaveId {
       @all.get(other)?.last_joined_at == (old @all).get(other)?.last_joined_at
@@ -99,11 +115,11 @@ pub fn Waves.note_meetings(edit self, now: Int) {
 
     invariant every (done_id, done) in running[..at] {
       every (_, other) in running {
-        if are_head_on(done.lead, other.lead, now, false) { has_met_by(self, done_id, now) }
+        if are_head_on(done.lead, other.lead, now, has_tunnel) { has_met_by(self, done_id, now) }
       }
     }
 
-    if running.any(((_, other)) => wave.meets(other, now)) { @note_meeting(id, now) }
+    if running.any(((_, other)) => wave.meets(other, now, has_tunnel)) { @note_meeting(id, now) }
   }
 }
 
