@@ -11,14 +11,15 @@ Press Space, click the big button or tap the crowd, and your twelve stand. Escap
 - **Rescue.** Feed a wave that's nearly spent, even one that a goal started.
 
 There's room for three waves at once, and they all score. Each of the five stadiums has its own
-goals and snack breaks, which the timeline shows in advance. Best scores are kept in the browser.
+goals and snack breaks, which the timeline shows in advance. Best scores are kept in the browser, and
+outlast its being killed, as a tie's win does.
 
 The page is written in Stet, whose pages are experimental. It needs Node 22.15 or later to run, and
 Chromium for its tests.
 
     stet run --watch    # serves it at http://127.0.0.1:8080
     stet prove          # proves the claims
-    stet test           # runs the tests
+    stet test           # runs the tests, and with --scripts the one in test/ too
     stet release        # writes the site to site/dist
 
 ## The Cup
@@ -177,8 +178,7 @@ to find the claims. For the rest, see fairness.stet and crowd.stet.
 ### Where the proofs stop
 
 - **Saving isn't proved, and can fail.** If the browser's storage fills during a tie, the page says
-  that it couldn't save, and a reload then turns even a win into a loss. A new best score can be lost
-  if the browser is killed just after the whistle.
+  that it couldn't save, and a reload then turns even a win into a loss.
 - **The page around the rules is only tested.** That covers:
   - turning a key or a tap into one press, and holding a kept press through a pause;
   - showing the right cue, warning, caption, dials and score when they're due;
@@ -227,6 +227,8 @@ tested.
   "YOU" are measured on three phones' screens, and the close-up's names are clear of its bars.
 - The warning fits on the button without moving it, a pause doesn't end a row, and the warning and
   its caption are in live regions for a screen reader.
+- A new best outlasts killing Chromium 2 seconds after the whistle, and no result is saved in a place
+  that a kill could undo. A best that an earlier version saved is shown until it's beaten.
 - The page shows the clock and the records. Its tests also read some pixels of both pictures.
 - A held key acts once, and a last tap or key at the whistle doesn't dismiss the result.
 - The stadium and the button are in sight from a small phone up, and neither picture is stretched.

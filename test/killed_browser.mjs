@@ -10,7 +10,7 @@ import { tmpdir } from "node:os";
 import { extname, join } from "node:path";
 import { setTimeout as sleep } from "node:timers/promises";
 
-const { SITE, PORT, CHROME_PATH = "chromium" } = process.env;
+const { SITE, CHROME_PATH = "chromium" } = process.env;
 const types = { ".html": "text/html", ".js": "text/javascript", ".css": "text/css" };
 
 function serve(request, response) {
@@ -52,7 +52,7 @@ async function inBrowser(profile, steps) {
     const { sessionId } = await send("Target.attachToTarget", { targetId, flatten: true });
     await send("Page.enable", {}, sessionId);
     await send("Page.addScriptToEvaluateOnNewDocument", { source: `(${helpers})()` }, sessionId);
-    await send("Page.navigate", { url: `http://127.0.0.1:${PORT}/` }, sessionId);
+    await send("Page.navigate", { url: `http://127.0.0.1:${server.address().port}/` }, sessionId);
     await steps(async (code) => {
       const call = { expression: `(${code})()`, awaitPromise: true, returnByValue: true };
       return (await send("Runtime.evaluate", call, sessionId)).result.value;
@@ -101,7 +101,8 @@ async function readMenu() {
   return { best: best?.textContent, stars: document.querySelectorAll(".venue .won").length };
 }
 
-const server = createServer(serve).listen(PORT, "127.0.0.1");
+const server = createServer(serve).listen(0, "127.0.0.1");
+await once(server, "listening");
 const profile = mkdtempSync(join(tmpdir(), "wave-"));
 try {
   await inBrowser(profile, async (run) => {

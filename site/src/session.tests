@@ -28,7 +28,7 @@ test "a match ends after 90 seconds, and its laps are kept as a best" {
 test "a worse match leaves the best alone, and playing again starts afresh" {
   set_time_limit(240s)
   tab = start("Tunnel Road")
-  tab.store(:local, "records", `{"best_laps":{"tunnel_road":12}}`)
+  tab.store(:unsent, "bests", `{"best_laps":{"tunnel_road":12}}`)
   wait(91s)
   expect text_of(tab, "#result") == "0 laps"
   tab.click("Play again")
@@ -67,14 +67,14 @@ test "the demonstration's laps aren't the player's, and nor is a tap in the menu
   tab.click("Kick off")
   wait(300ms)
   expect text_of(tab, "#laps") == "0" and text_of(tab, "#cue") == "Stand"
-  expect tab.stored(:local, "records") is none
+  expect tab.stored(:unsent, "bests") is none
 }
 
 test "a demonstration that runs to full time sets no record" {
   set_time_limit(240s)
   tab = open_menu()
   wait(90s)
-  expect tab.is_visible("Kick off") and tab.stored(:local, "records") is none
+  expect tab.is_visible("Kick off") and tab.stored(:unsent, "bests") is none
 }
 
 test "a match that's given up sets no record, and its laps don't carry over" {
@@ -92,7 +92,7 @@ test "a match that's given up sets no record, and its laps don't carry over" {
   }
 
   wait(300ms)
-  expect text_of(tab, "#laps") == "0" and tab.stored(:local, "records") is none
+  expect text_of(tab, "#laps") == "0" and tab.stored(:unsent, "bests") is none
 }
 
 test "a press that hasn't reached the fans yet isn't carried into the next match" {
@@ -109,6 +109,7 @@ test "the rules can be read from the menu, even if the saved records are damaged
   set_time_limit(120s)
   tab = open_menu()
   tab.store(:local, "records", "nonsense")
+  tab.store(:unsent, "bests", "nonsense")
   tab.reload()
   tab.click("How to play")
   expect tab.texts(css(".moves dt")) == ["Launch", "Feed", "Rescue"]
