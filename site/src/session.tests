@@ -1,5 +1,5 @@
-import test_tabs { becomes_true, css, role, wait }
-import ./playing { launch, open_menu, start, text_of }
+import test_tabs { BrowserTab, becomes_true, css, role, wait }
+import ./playing { launch, open_menu, start, start_cup, text_of }
 
 with test_tabs
 
@@ -178,4 +178,33 @@ test "a last try at the button doesn't dismiss the result" {
   wait(1s)
   tab.click("Play again")
   expect text_of(tab, "#clock") == "0′"
+}
+
+// Plays a single match or a tie with no presses, and stops as its result comes up.
+fn reach_whistle(is_tie: Bool) -> BrowserTab {
+  tab = if is_tie { start_cup("1") } else { open_menu() }
+  tab.click("Kick off")
+  wait(89s)
+  expect becomes_true(2s, () => tab.count(css("#result")) == 1)
+  tab
+}
+
+fn is_showing_result(tab: BrowserTab) -> Bool { tab.is_visible(css("#result")) }
+
+test "Escape just after the whistle leaves the result up, even if it's held, until a fresh press" {
+  set_time_limit(240s)
+  tab = reach_whistle(each(false, true))
+  wait(100ms)
+  tab.press("escape")
+  wait(200ms)
+  tab.key_down("escape")
+  for _ in 0..20 {
+    wait(100ms)
+    tab.key_repeat("escape")
+  }
+
+  tab.key_up("escape")
+  expect is_showing_result(tab) and not tab.is_visible("Kick off")
+  tab.press("escape")
+  expect not is_showing_result(tab) and tab.is_visible("Kick off")
 }
