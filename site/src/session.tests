@@ -208,3 +208,34 @@ test "Escape just after the whistle leaves the result up, even if it's held, unt
   tab.press("escape")
   expect not is_showing_result(tab) and tab.is_visible("Kick off")
 }
+
+test "no key dismisses a result while its buttons are off, wherever a last tap has left the focus" {
+  set_time_limit(240s)
+  tab = reach_whistle(each(false, true))
+  if each(none, some("dialog .primary"), some(".scoreboard")) is some(tapped) {
+    tab.point_at(css(tapped), 10.0, 10.0)
+    tab.pointer_down()
+    tab.pointer_up()
+  }
+
+  // A browser closes a dialog by itself if its Escape is refused too often.
+  for key in ["escape", "space", "enter", "p", "tab"] {
+    for _ in 0..4 {
+      tab.press(key)
+      wait(20ms)
+      expect is_showing_result(tab) and tab.is_disabled(css("dialog .primary"))
+    }
+  }
+
+  tab.key_down("escape")
+  for _ in 0..10 {
+    wait(100ms)
+    tab.key_repeat("escape")
+    expect is_showing_result(tab)
+  }
+
+  tab.key_up("escape")
+  expect tab.is_enabled(css("dialog .primary"))
+  tab.press("escape")
+  expect tab.is_visible("Kick off")
+}
