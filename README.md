@@ -230,7 +230,8 @@ tested.
 - A new best outlasts killing Chromium 2 seconds after the whistle, and no result is saved in a place
   that a kill could undo. A best that an earlier version saved is shown until it's beaten.
 - The page shows the clock and the records. Its tests also read some pixels of both pictures.
-- A held key acts once, and a last tap or key at the whistle doesn't dismiss the result.
+- A held key acts once, and a last tap or key at the whistle, Escape included, doesn't dismiss the
+  result.
 - The stadium and the button are in sight from a small phone up, and neither picture is stretched.
 
 The sounds run in the tests, but nobody has listened to them. The page has only been tried in
@@ -250,7 +251,8 @@ Chromium, with no GPU, and the difficulty was set with scripted players.
 - People who stood recently are slower to get up, so waves space themselves out.
 - A stadium's match is the same every time, so that scores can be compared. Only a finished match
   sets a record.
-- The result's buttons are off for three quarters of a second after the whistle.
+- The result's buttons are off for three quarters of a second after the whistle, in single matches and
+  ties. Escape does nothing until then, and nor does one that's still held. A fresh one goes to the menu.
 
 ## The code
 

@@ -81,7 +81,9 @@ pub view Paused() {
 // A result's buttons appear over the crowd, so they wait until any last tap on it has come.
 const time_for_last_tap = 750ms
 
-pub view FullTime(venue: Venue, laps: Int, previous_best: Int?) {
+// `buttons` is told whether they're still off. Escape waits as they do, and then needs a fresh
+// press.
+view ResultDialog(on.close, buttons: view(Bool), children: view()) {
   var is_too_soon = true
 
   task outwait_last_tap {
@@ -89,22 +91,43 @@ pub view FullTime(venue: Venue, laps: Int, previous_best: Int?) {
     @is_too_soon = false
   }
 
-  <dialog.AlertDialog class="full-time" aria-label="Full time" on.close={session.show_menu(venue)}>
+  // With no button to go to, Tab would take the focus to where Escape can't be refused.
+  fn is_refused(event: KeyEvent) -> Bool {
+    if @is_too_soon {
+      event.key is "Escape" | "Tab"
+    } else {
+      event.key == "Escape" and event.repeat
+    }
+  }
+
+  <dialog.AlertDialog
+    class="full-time"
+    aria-label="Full time"
+    on.close={if not @is_too_soon { on.close() }}
+    on.keydown={if is_refused(event) { event.prevent_default() }}
+  >
+    children()
+    <footer>buttons(@is_too_soon)</footer>
+  </dialog.AlertDialog>
+}
+
+pub view FullTime(venue: Venue, laps: Int, previous_best: Int?) {
+  <ResultDialog on.close={session.show_menu(venue)}>
     // The heading takes the focus, so that one last press of Space doesn't dismiss the result.
     <h2 tabindex="-1" autofocus>"Full time at {venue.title}"</h2>
     <p id="result">{laps.with_noun("lap", "laps")}</p>
     <Stars count={venue.stars(laps)}/>
     <p id="verdict">{verdict(venue, laps, previous_best)}</p>
-    <footer>
-      <button disabled={@is_too_soon} on.click={session.show_menu(venue)}>"Stadiums"</button>
+    view buttons(are_off) {
+      <button disabled={are_off} on.click={session.show_menu(venue)}>"Stadiums"</button>
       if Venue.all.get(Int(venue) + 1) is some(next) {
-        <button disabled={@is_too_soon} on.click={session.show_menu(next)}>"Next stadium"</button>
+        <button disabled={are_off} on.click={session.show_menu(next)}>"Next stadium"</button>
       }
-      <button class="primary" disabled={@is_too_soon} on.click={session.kick_off(venue)}>
+      <button class="primary" disabled={are_off} on.click={session.kick_off(venue)}>
         <Icon name={icons.rotate_ccw}/>"Play again"
       </button>
-    </footer>
-  </dialog.AlertDialog>
+    }
+  </ResultDialog>
 }
 
 fn verdict(venue: Venue, laps: Int, previous_best: Int?) -> Text {
@@ -121,21 +144,15 @@ fn verdict(venue: Venue, laps: Int, previous_best: Int?) -> Text {
 pub view TieResult(so_far: Run) {
   live venue = session.game.venue
   live verb = if so_far.has_just_lost() { "lost" } else { "won" }
-  var is_too_soon = true
 
-  task outwait_last_tap {
-    await sleep(time_for_last_tap)
-    @is_too_soon = false
-  }
-
-  <dialog.AlertDialog class="full-time" aria-label="Full time" on.close={session.show_menu(@venue)}>
+  <ResultDialog on.close={session.show_menu(@venue)}>
     <h2 tabindex="-1" autofocus>"Tie {@verb} at {@venue.title}"</h2>
     <p id="result">{session.game.laps().with_noun("lap", "laps")}</p>
     <RunSummary shown={so_far}/>
-    <footer>
-      <button class="primary" disabled={@is_too_soon} on.click={session.show_menu(@venue)}>
+    view buttons(are_off) {
+      <button class="primary" disabled={are_off} on.click={session.show_menu(@venue)}>
         "Continue"
       </button>
-    </footer>
-  </dialog.AlertDialog>
+    }
+  </ResultDialog>
 }

@@ -213,7 +213,8 @@ test "no key dismisses a result while its buttons are off, wherever a last tap h
   set_time_limit(240s)
   tab = reach_whistle(each(false, true))
   if each(none, some("dialog .primary"), some(".scoreboard")) is some(tapped) {
-    tab.point_at(css(tapped), 10.0, 10.0)
+    (spot, result) = (tab.bounding_box(css(tapped)), tab.bounding_box(css("dialog")))
+    tab.point_at(css("dialog"), spot.x + 10.0 - result.x, spot.y + 10.0 - result.y)
     tab.pointer_down()
     tab.pointer_up()
   }
@@ -227,8 +228,10 @@ test "no key dismisses a result while its buttons are off, wherever a last tap h
     }
   }
 
+  // This doesn't begin to repeat until the buttons are on.
   tab.key_down("escape")
-  for _ in 0..10 {
+  wait(500ms)
+  for _ in 0..5 {
     wait(100ms)
     tab.key_repeat("escape")
     expect is_showing_result(tab)
