@@ -68,3 +68,14 @@ test "with a wave going away from the old-timers, the tip is to launch one behin
   expect tip(played(:puddle_lane, [0, 43, 393], 436).crowd).words
     == "There's room for another wave. Just after a feed, launch one behind it."
 }
+
+test "at The Cauldron, the tip is to wait for the drummers until they've finished" {
+  expect tip(played(:the_cauldron, [], 72 * 40).crowd).words.starts_with("Wait for the drummers")
+  expect tip(played(:the_cauldron, [], each(74, 75, 80, 89) * 40).crowd).words
+    == "The drummers have finished, and won't play again in this match."
+}
+
+test "once the drummers have finished, the tip is to keep a wave fed" {
+  expect tip(played(:the_cauldron, [2920], 3250).crowd).words
+    == "Keep it fed. Stand as its crest passes over your twelve."
+}

@@ -110,6 +110,19 @@ test "the page warns against a launch that would meet the wave, though the butto
   expect text_of(tab, ".tip") == "Keep feeding. A launch would meet your wave head-on."
 }
 
+test "a second after the last beat, the page has stopped asking for one" {
+  set_time_limit(240s)
+  tab = open_menu()
+  tab.click("The Cauldron")
+
+  // The ripples from these presses keep changing the tip, which holds up a new one on the page.
+  play(tab, [2787, 2944], 2960)
+  expect text_of(tab, "#clock") == "74′"
+  expect not tab.has_text(css(".tip"), "Wait for the drummers")
+  wait(6s)
+  expect tab.has_text(css(".tip"), "The drummers have finished")
+}
+
 const three_wins = `{"won":12},{"won":11},{"won":18}`
 
 test "the fourth tie has no coach, but keeps its captions and its warning" {
