@@ -32,17 +32,17 @@ pub fn warning(crowd: Crowd) -> Str {
 }
 
 // `idle_stands` is how many a tip asks for.
-pub table Tip   | idle_stands: Int | words: Str {
-  stand_twice   | 2                | "Stand once to tire your neighbors. Stand again when only the old-timers are still blue."
-  stand_again   | 1                | "Now stand again when only the old-timers are still blue, and a single wave will get away."
-  join_drummers | 1                | "Wait for the drummers, and stand on their beat while they're too tired to follow you."
-  feed_it       | 0                | "It's away! When it comes back, stand as its crest passes over your twelve."
-  carry_it      | 0                | "It's away! It will stop at the tunnel, so stand once the people right beside you are up."
-  add_behind    | 1                | "There's room for another wave. Just after a feed, launch one behind it."
-  dont_launch   | 0                | "Keep feeding. A launch would meet your wave head-on."
-  add_on_drums  | 1                | "Launch another on the drums, but only if it will go the same way."
-  full_house    | 0                | "That's a full house. Any more would jam, so just keep these fed."
-  sit_tight     | 0                | "Now sit tight for a few seconds, unless there's a wave to feed, to keep the crowd keen."
+pub table Tip   | idle_stands: Int | needs_beat: Bool | words: Str {
+  stand_twice   | 2                | false            | "Stand once to tire your neighbors. Stand again when only the old-timers are still blue."
+  stand_again   | 1                | false            | "Now stand again when only the old-timers are still blue, and a single wave will get away."
+  join_drummers | 1                | true             | "Wait for the drummers, and stand on their beat while they're too tired to follow you."
+  feed_it       | 0                | false            | "It's away! When it comes back, stand as its crest passes over your twelve."
+  carry_it      | 0                | false            | "It's away! It will stop at the tunnel, so stand once the people right beside you are up."
+  add_behind    | 1                | false            | "There's room for another wave. Just after a feed, launch one behind it."
+  dont_launch   | 0                | false            | "Keep feeding. A launch would meet your wave head-on."
+  add_on_drums  | 1                | true             | "Launch another on the drums, but only if it will go the same way."
+  full_house    | 0                | false            | "That's a full house. Any more would jam, so just keep these fed."
+  sit_tight     | 0                | false            | "Now sit tight for a few seconds, unless there's a wave to feed, to keep the crowd keen."
 }
 
 pub fn tip(crowd: Crowd) -> Tip {
@@ -51,6 +51,11 @@ pub fn tip(crowd: Crowd) -> Tip {
 
   // Nor for a launch that would go against most of the waves.
   claim if would_launch_against_most(crowd) { result.idle_stands == 0 }
+
+  // Nor for a beat that isn't coming.
+  claim if result.needs_beat {
+    any cheer in crowd.stadium.cheers { cheer.cause == :drums and cheer.tick >= crowd.now }
+  }
 
   wanted = next_move(crowd)
   if wanted.idle_stands == 0 or boredom.can_afford(crowd, wanted.idle_stands) { return wanted }
