@@ -100,6 +100,11 @@ in the menu's order.
   direction than with it, no tip asks for a launch. In place of "There's room for another wave", the tip
   is to keep feeding, since a launch would meet the wave head-on. The button still says what a press
   would do.
+- After The Cauldron's last beat, no tip asks for one. With a wave going, the tip is to keep it fed, and
+  with none, it says that the drummers have finished. Waves that go opposite ways cancel out, so a
+  goal's two ripples count as none.
+- So that it doesn't flicker, the page shows a new tip once it has lasted 0.4 seconds. One that breaks
+  either rule above is gone within that time, even if the next hasn't settled.
 
 ## The rules that it keeps
 
@@ -159,7 +164,9 @@ to find the claims. For the rest, see fairness.stet and crowd.stet.
 **Tips**
 
 - **Where there are old-timers, no tip asks for a launch that would go against most of the waves.**
-  (`coach.tip`.) That a launch goes away from them, and which tip comes instead, are only tested.
+  (`coach.tip`.) That a launch goes away from them is only tested.
+- **No tip asks for a drum beat that isn't coming.** (`coach.tip`.)
+- Which tip comes in place of those, and how soon the page shows it, are only tested.
 
 **Results**
 
@@ -189,7 +196,8 @@ to find the claims. For the rest, see fairness.stet and crowd.stet.
   - who needs more than the shortest rest, and how much of "Resting…" is left;
   - which stands are feeds, and which waves have a dial;
   - each tie's match and target, and the sum of a run's winning laps.
-- **They don't read a tip's words.** How many idle stands it asks for is written by hand beside them.
+- **They don't read a tip's words.** How many idle stands it asks for, and whether it needs a beat, are
+  written by hand beside them.
 - **They don't rule out the game stopping with an error.** Some sums and indexes are only checked as
   it runs.
 

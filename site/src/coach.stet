@@ -41,6 +41,8 @@ pub table Tip   | idle_stands: Int | needs_beat: Bool | words: Str {
   add_behind    | 1                | false            | "There's room for another wave. Just after a feed, launch one behind it."
   dont_launch   | 0                | false            | "Keep feeding. A launch would meet your wave head-on."
   add_on_drums  | 1                | true             | "Launch another on the drums, but only if it will go the same way."
+  keep_fed      | 0                | false            | "Keep it fed. Stand as its crest passes over your twelve."
+  drums_over    | 0                | false            | "The drummers have finished, and won't play again in this match."
   full_house    | 0                | false            | "That's a full house. Any more would jam, so just keep these fed."
   sit_tight     | 0                | false            | "Now sit tight for a few seconds, unless there's a wave to feed, to keep the crowd keen."
 }
@@ -84,16 +86,22 @@ spec fn would_launch_against_most(crowd: Crowd) -> Bool {
 fn next_move(crowd: Crowd) -> Tip {
   has_old_timers = crowd.stadium.old_timers is not none
   match crowd.waves.surplus(Heading.clockwise, crowd.now).abs() {
-    0 => if has_old_timers { :stand_twice } else { :join_drummers }
+    0 if has_old_timers => :stand_twice
+    0 => if is_beat_coming(crowd) { :join_drummers } else { :drums_over }
     1 | 2 if crowd.waves.laps() == 0 => if crowd.stadium.has_tunnel { :carry_it } else { :feed_it }
-    1 | 2 if is_launch_head_on(crowd) => :dont_launch
+    1 | 2 if rules_out_launch(crowd) => if has_old_timers { :dont_launch } else { :keep_fed }
     1 | 2 => if has_old_timers { :add_behind } else { :add_on_drums }
     else => :full_house
   }
 }
 
-fn is_launch_head_on(crowd: Crowd) -> Bool {
-  old_timers = crowd.stadium.old_timers else return false
+// Whether a launch would meet most of the waves head-on, or needs a beat that isn't coming.
+pub fn rules_out_launch(crowd: Crowd) -> Bool {
+  old_timers = crowd.stadium.old_timers else return not is_beat_coming(crowd)
   away = if old_timers.has(first_fan_column - 1) { Heading.clockwise } else { :anticlockwise }
   crowd.waves.surplus(away, crowd.now) < 0
+}
+
+fn is_beat_coming(crowd: Crowd) -> Bool {
+  crowd.stadium.cheers.any(cheer => cheer.cause == :drums and cheer.tick >= crowd.now)
 }

@@ -1,6 +1,6 @@
 import ./game { full_time }
 import ./helpers { launch, pass, played, press, quiet_stadium }
-import ./stadium { Stadium }
+import ./stadium { Cheer, Stadium }
 import ./venues { Venue }
 
 test "the arrow on the button points the way that the wave will leave the fans" {
@@ -36,7 +36,8 @@ test "after one stand the tip asks for one more, until the chance to launch has 
 }
 
 test "after two stands that launched nothing, the tip is to wait until the row is over" {
-  var crowd = Crowd(each(quiet_stadium, Stadium {}))
+  beat = Cheer { tick: 1000, cause: :drums, span: stadium.sections(1, 1), lasts: 0 }
+  var crowd = Crowd(each(quiet_stadium, Stadium { cheers: [beat] }))
   first_tip = tip(crowd)
   for tick in 0..=150 { crowd.step(tick is 0 | 150) }
   while crowd.now < 350 {

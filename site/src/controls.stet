@@ -3,6 +3,8 @@ import ./advice { Advice }
 import ./coach
 import ./session
 
+const settling_time = 400ms
+
 pub view Controls() {
   live has_coach = session.game.tie()?.has_coach() else true
 
@@ -17,7 +19,15 @@ pub view Controls() {
   task settle_tip {
     restart on @current_tip
 
-    await sleep(400ms)
+    await sleep(settling_time)
+    @shown_tip = @current_tip
+  }
+
+  // But a tip that has become bad advice doesn't stay up for as long as the next keeps changing.
+  task drop_bad_tip {
+    run while @shown_tip.idle_stands > 0 and coach.rules_out_launch(session.game.crowd)
+
+    await sleep(settling_time)
     @shown_tip = @current_tip
   }
 
