@@ -14,6 +14,9 @@ There's room for three waves at once, and they all score. Each of the five stadi
 goals and snack breaks, which the timeline shows in advance. Best scores are kept in the browser, and
 outlast its being killed, as a tie's win does.
 
+The smallest window that it's meant for is 320 by 568 pixels, either way up, where a dialog may have to
+be scrolled. Anything smaller may be cramped.
+
 The page is written in Stet, whose pages are experimental. It needs Node 22.15 or later to run, and
 Chromium for its tests.
 
@@ -47,6 +50,8 @@ in the menu's order.
 - **Other tabs.** A page can't tell a tie that was abandoned from one that's being played elsewhere, so
   opening the game in another tab loses a tie too. A tab that's already open says that the tie has
   kicked off, and can't play it as well.
+- **After a crash,** the menu may say that a tie has kicked off in another tab, though none is open.
+  "Count it as lost" settles it.
 - **Full storage.** A saved run's tie doesn't kick off while the browser has no room to record it, since a
   reload could then take back a loss.
 
@@ -240,7 +245,7 @@ tested.
 - The page shows the clock and the records. Its tests also read some pixels of both pictures.
 - A held key acts once, and a last tap or key at the whistle, Escape included, doesn't dismiss the
   result.
-- The stadium and the button are in sight from a small phone up, and neither picture is stretched.
+- The stadium and the button are in sight from 320 by 568 up, and neither picture is stretched.
 
 The sounds run in the tests, but nobody has listened to them. The page has only been tried in
 Chromium, with no GPU, and the difficulty was set with scripted players.
