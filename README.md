@@ -179,7 +179,8 @@ to find the claims. For the rest, see fairness.stet and crowd.stet.
   match ends at 90′. So does a tie, unless it's one or two laps short while a wave has a dial. Then it
   ends as soon as the target is reached, or at 105′. (`has_had_final_whistle`.)
 - **A best score is the most laps of a finished single match.** No match lowers it or changes another
-  stadium's, and a tie changes none. (`best_laps.note_result`.)
+  stadium's, and a tie changes none. (`best_laps.note_result`.) That a higher best from an earlier
+  version still counts is only tested.
 - **A run advances only when its next tie is finished with the target reached.** Each kickoff gets one
   result at most. (`Career.finish`.)
 - **No later play changes or takes back a result in a run.** A forfeited tie is a loss, a second loss
