@@ -70,7 +70,7 @@ test "it doesn't say launch when a slow ripple would outlast the tired side" {
 
 test "in every real match, a launch works at the first and the last moment that it's offered" {
   set_time_limit(120s)
-  venue = each(Venue.puddle_lane, :harbor_park, :tunnel_road, :the_cauldron, :glacier_bowl)
+  venue = each(Venue.all)
   plan = Tie { cup: each(1, 37), venue }.stadium()
   var crowd = Crowd(plan), rng = random.new(each(1, 2)), chances = 0
   var last_offer: Crowd? = none

@@ -5,7 +5,7 @@ import ./seats
 
 test "the autopilot never makes a third idle stand, even after someone else's" {
   set_time_limit(120s)
-  venue = each(Venue.puddle_lane, :harbor_park, :tunnel_road, :the_cauldron, :glacier_bowl)
+  venue = each(Venue.all)
   var game = Game(venue), rng = random.new(1), stands = 0
   has_stray_presses = each(false, true)
   while not game.is_over() {

@@ -84,7 +84,7 @@ test laps_for_rhythm {
 
 test "no steady rhythm from kickoff wins a star, at any gap under five seconds" {
   set_time_limit(120s)
-  venue = each(Venue.puddle_lane, :harbor_park, :tunnel_road, :the_cauldron, :glacier_bowl)
+  venue = each(Venue.all)
   expect venue.stars(laps_for_rhythm(venue, each(1..200))) == 0
 }
 
@@ -97,7 +97,7 @@ fn Model.next_in_row(self, now: Int) -> Int {
 
 test "in wild play, the energy, the warning and the caption all follow a plain count of stands" {
   set_time_limit(120s)
-  venue = each(Venue.puddle_lane, :harbor_park, :tunnel_road, :the_cauldron, :glacier_bowl)
+  venue = each(Venue.all)
   odds = each(50, 150)
   quarter = venue.stadium().stamina / 4
   var game = Game(venue), rng = random.new(odds), model = Model {}, times_bored = 0

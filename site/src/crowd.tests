@@ -1,5 +1,5 @@
 import ./stadium { Cheer }
-import ./helpers { launch, pass, press, quiet_stadium, standing_seats }
+import ./helpers { launch, pass, press, quiet_stadium, rises_after_press, standing_seats }
 
 test "nobody stands unprompted" {
   var crowd = Crowd(quiet_stadium)
@@ -22,16 +22,8 @@ test "the fans stand for 12 ticks, and then ignore the button for 30" {
 }
 
 test "one press sends a ripple each way, and they wipe each other out on the far side" {
-  var crowd = Crowd(quiet_stadium), times_risen = List.filled(seat_count, 0)
-  press(edit crowd)
-  for _ in 0..300 {
-    for seat in standing_seats(crowd) {
-      if crowd.time_since_rising(seat) == 0 { times_risen[seat.index()] += 1 }
-    }
-
-    pass(edit crowd, 1)
-  }
-
+  var crowd = Crowd(quiet_stadium)
+  times_risen = rises_after_press(edit crowd, it => it.now == 300)
   expect times_risen.all(times => times == 1)
   expect standing_seats(crowd).is_empty()
 }
@@ -60,13 +52,9 @@ test "waves wipe each other out wherever they meet, even if one is much weaker" 
     lasts: 300,
   }
 
-  var crowd = Crowd(Stadium { cheers: [weak] }), times_risen = 0
-  for tick in 0..260 {
-    crowd.step(tick == 0)
-    times_risen += standing_seats(crowd).count(seat => crowd.time_since_rising(seat) == 0)
-  }
-
-  expect times_risen == seat_count and standing_seats(crowd).is_empty()
+  var crowd = Crowd(Stadium { cheers: [weak] })
+  times_risen = rises_after_press(edit crowd, it => it.now == 260)
+  expect times_risen.sum() == seat_count and standing_seats(crowd).is_empty()
 }
 
 test "skipping the quiet columns never misses anyone" {

@@ -56,7 +56,7 @@ fn expect_fair(seat: Seat, seen: [Sighting], crowd: Crowd, now: Int, is_pressed:
 
 test "the referee sees a reason for every rise, and a circuit of its own for every lap" {
   set_time_limit(120s)
-  venue = each(Venue.puddle_lane, :harbor_park, :tunnel_road, :the_cauldron, :glacier_bowl)
+  venue = each(Venue.all)
 
   // Cup 1 has the usual matches. A drawn one is watched to the end of extra time.
   (cup, seed, end) = each((1, 1, 2400), (1, 2, 2400), (37, 1, 4200))

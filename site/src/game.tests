@@ -10,24 +10,24 @@ fn play(venue: Venue, should_press: fn(Crowd) -> Bool) -> Game {
 }
 
 test "every stadium's three stars can be won" {
-  venue = each(Venue.puddle_lane, :harbor_park, :tunnel_road, :the_cauldron, :glacier_bowl)
+  venue = each(Venue.all)
   expect venue.stars(play(venue, crowd => autopilot.should_press(crowd, 3)).laps()) == 3
 }
 
 test "no stadium makes a lap by itself" {
-  venue = each(Venue.puddle_lane, :harbor_park, :tunnel_road, :the_cauldron, :glacier_bowl)
+  venue = each(Venue.all)
   expect play(venue, _ => false).laps() == 0
 }
 
 test "hammering on the button scores nothing" {
-  venue = each(Venue.puddle_lane, :harbor_park, :tunnel_road, :the_cauldron, :glacier_bowl)
+  venue = each(Venue.all)
   gap = each(1, 5, 10, 14, 16, 20)
   expect play(venue, crowd => crowd.now % gap == 0).laps() == 0
 }
 
 test "hammering from kickoff scores nothing, whichever tick it starts on" {
   set_time_limit(120s)
-  venue = each(Venue.puddle_lane, :harbor_park, :tunnel_road, :the_cauldron, :glacier_bowl)
+  venue = each(Venue.all)
   start = each(0..20)
   expect play(venue, crowd => crowd.now % 20 == start).laps() == 0
 }

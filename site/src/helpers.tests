@@ -33,6 +33,20 @@ pub fn standing_seats(crowd: Crowd) -> List<Seat> {
   seats.all_seats().filter(seat => crowd.is_standing(seat))
 }
 
+// Presses, and counts how often each seat's occupant gets up from then until `is_done`.
+pub fn rises_after_press(edit crowd: Crowd, is_done: fn(Crowd) -> Bool) -> List<Int> {
+  var rises = List.filled(seats.seat_count, 0)
+  press(edit crowd)
+  loop {
+    for seat in standing_seats(crowd) {
+      if crowd.time_since_rising(seat) == 0 { rises[seat.index()] += 1 }
+    }
+
+    if is_done(crowd) { return rises }
+    pass(edit crowd, 1)
+  }
+}
+
 // Plays well enough to keep waves going, and also presses at random, about once in `odds` ticks.
 pub fn presses_wildly(crowd: Crowd, edit rng: random.Rng, odds: Int) -> Bool {
   rng.below(odds) == 0 or autopilot.should_press(crowd, 3)

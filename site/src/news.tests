@@ -25,7 +25,7 @@ test "the end of a wave is reported with its reason" {
 }
 
 test "every lap, cheer and snack break is reported once" {
-  venue = each(Venue.puddle_lane, :harbor_park, :tunnel_road, :the_cauldron, :glacier_bowl)
+  venue = each(Venue.all)
   var game = Game(venue), news = List<News>()
   while not game.is_over() {
     news.append(step(edit game, autopilot.should_press(game.crowd, 4)))

@@ -1,7 +1,6 @@
 import ./crowd { Crowd }
 import ./feeding
-import ./helpers { launch, pass, press, quiet_stadium, standing_seats }
-import ./seats { seat_count }
+import ./helpers { launch, pass, press, quiet_stadium, rises_after_press, standing_seats }
 import ./venues { Venue }
 
 fn with_cheer(tick: Int, span: Span, lasts: Int) -> Crowd {
@@ -100,16 +99,11 @@ test "only the fans can carry a wave over the tunnel" {
 }
 
 test "people who come back from a snack don't make a wave swirl" {
-  var crowd = Crowd(Venue.glacier_bowl.stadium()), times_risen = List.filled(seat_count, 0)
+  var crowd = Crowd(Venue.glacier_bowl.stadium())
   pass(edit crowd, each(1064, 1094, 1140))
-  press(edit crowd)
-  while not standing_seats(crowd).is_empty() and crowd.stadium.cheer_at(crowd.now) is none {
-    for seat in standing_seats(crowd) {
-      if crowd.time_since_rising(seat) == 0 { times_risen[seat.index()] += 1 }
-    }
-
-    pass(edit crowd, 1)
-  }
+  times_risen = rises_after_press(edit crowd, it => {
+    standing_seats(it).is_empty() or it.stadium.cheer_at(it.now) is not none
+  })
 
   expect times_risen.max() == 1
 }

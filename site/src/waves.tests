@@ -1,7 +1,9 @@
 import random
 import ./cups { Tie }
 import ./crowd { Crowd }
-import ./helpers { launch, pass, press, presses_wildly, quiet_stadium, standing_seats }
+import ./helpers {
+  launch, pass, press, presses_wildly, quiet_stadium, rises_after_press, standing_seats,
+}
 import ./stadium { Cheer, SnackBreak, Span, Stadium }
 import ./venues { Venue }
 
@@ -50,17 +52,9 @@ test "a few people who jump up just ahead of a wave don't steal its lap" {
 
 // If either ripple of one press got past the other, it would lift people who had stood already.
 fn expect_ripples_wipe_out(stadium: Stadium, pressed_at: Int) {
-  var crowd = Crowd(stadium), times_risen = List.filled(seats.seat_count, 0)
+  var crowd = Crowd(stadium)
   pass(edit crowd, pressed_at)
-  press(edit crowd)
-  for _ in 0..320 {
-    for seat in standing_seats(crowd) {
-      if crowd.time_since_rising(seat) == 0 { times_risen[seat.index()] += 1 }
-    }
-
-    pass(edit crowd, 1)
-  }
-
+  times_risen = rises_after_press(edit crowd, it => it.now == pressed_at + 320)
   expect times_risen.max() == 1 and standing_seats(crowd).is_empty()
 
   // They did meet, since every column stood.
@@ -90,7 +84,7 @@ fn head_on(crowd: Crowd) -> List<(WaveId, Wave)> {
 
 test "in every real match, waves that meet are both gone within 0.6 seconds" {
   set_time_limit(120s)
-  venue = each(Venue.puddle_lane, :harbor_park, :tunnel_road, :the_cauldron, :glacier_bowl)
+  venue = each(Venue.all)
   odds = each(20, 40, 80)
   plan = Tie { cup: each(1, 37), venue }.stadium()
   var crowd = Crowd(plan), rng = random.new(odds), met_at = Map<WaveId, Int>()
@@ -155,7 +149,7 @@ test "a wave is in one place, however a cheer falls across tired people" (
 
 test "in every real match, a wave is in one place after a goal that catches another passing" {
   set_time_limit(120s)
-  venue = each(Venue.puddle_lane, :harbor_park, :tunnel_road, :the_cauldron, :glacier_bowl)
+  venue = each(Venue.all)
   head_start = each(60, 90, 120, 150)
   for goal in venue.stadium().cheers.filter(cheer => cheer.lasts > 0) {
     var crowd = Crowd(Stadium { ..venue.stadium(), cheers: [Cheer { ..goal, tick: head_start }] })
