@@ -1,7 +1,8 @@
+import ./helpers { first_tie, played }
+
 test "a single match sets a stadium's best, but the same laps in a tie don't" {
   is_tie = each(false, true)
-  var game = if is_tie { Game(:puddle_lane, cup: 1) } else { Game(:puddle_lane) }
-  while not game.is_over() { game.step(game.crowd.now is 0 | 56) }
+  game = played(if is_tie { first_tie() } else { Game(:puddle_lane) }, [0, 56])
   var best_laps = Map<Text, Int>()
   best_laps["puddle_lane"] = 1
   note_result(edit best_laps, game)

@@ -2,46 +2,37 @@ import random
 import ./coach
 import ./feeding
 import ./game { Game }
-import ./helpers { launch, pass, press, presses_wildly, quiet_stadium }
+import ./helpers { dials, launch, pass, played, played_by, press, presses_wildly, quiet_stadium }
 import ./news
 import ./stadium { Cheer }
 import ./venues { Venue }
 
-fn play_until(end: Int, presses: [Int]) -> Game {
-  var game = Game(:puddle_lane)
-  while game.crowd.now < end { game.step(presses.has(game.crowd.now)) }
-  game
-}
-
-// What the dials show at Puddle Lane, oldest wave first.
-fn dials_at(tick: Int, presses: [Int]) -> List<Int> {
-  crowd = play_until(tick, presses).crowd
-  crowd.waves.running(tick).map(((id, _)) => crowd.energy(id))
-}
-
 test "an ordinary launch costs nothing" {
-  expect dials_at(56, [0, 56]) == [93, 93] and dials_at(57, [0, 56]) == [93, 93]
-  expect play_until(game.full_time, [0, 56]).laps() == 2
+  expect dials(played(Game(:puddle_lane), [0, 56], until: each(56, 57))) == [93, 93]
+  expect played(Game(:puddle_lane), [0, 56]).laps() == 2
 }
 
 test "a third idle stand costs a quarter of a load, unless it's five seconds after the second" {
-  expect dials_at(255, [0, 56, 255]) == [76] and dials_at(256, [0, 56, 255]) == [50]
-  expect dials_at(256, [0, 56, 256]) == [75] and dials_at(257, [0, 56, 256]) == [75]
+  expect dials(played(Game(:puddle_lane), [0, 56, 255], until: 255)) == [76]
+  expect dials(played(Game(:puddle_lane), [0, 56, 255], until: 256)) == [50]
+  expect dials(played(Game(:puddle_lane), [0, 56, 256], until: each(256, 257))) == [75]
 }
 
 test "each later idle stand costs every running wave, but what it starts begins full" {
   presses = [0, 56, 180, 250]
-  expect dials_at(180, presses).last() == 85 and dials_at(181, presses).last() == 60
-  expect dials_at(250, presses) == [51, 92, 92] and dials_at(251, presses) == [26, 67, 67]
-  expect play_until(game.full_time, presses).laps() == 3
+  expect dials(played(Game(:puddle_lane), presses, until: 180)).last() == 85
+  expect dials(played(Game(:puddle_lane), presses, until: 181)).last() == 60
+  expect dials(played(Game(:puddle_lane), presses, until: 250)) == [51, 92, 92]
+  expect dials(played(Game(:puddle_lane), presses, until: 251)) == [26, 67, 67]
+  expect played(Game(:puddle_lane), presses).laps() == 3
 
-  crowd = play_until(181, presses).crowd
+  crowd = played(Game(:puddle_lane), presses, until: 181).crowd
   expect crowd.energy(crowd.trail_of(captain).wave()) == 100
 }
 
 test "a press while the twelve are resting neither adds to a row nor keeps it going" {
-  expect dials_at(57, [0, 10, 56]) == [93, 93]
-  expect dials_at(257, [0, 56, 90, 256]) == [75]
+  expect dials(played(Game(:puddle_lane), [0, 10, 56], until: 57)) == [93, 93]
+  expect dials(played(Game(:puddle_lane), [0, 56, 90, 256], until: 257)) == [75]
 }
 
 // Presses, and says whether any wave lost more than a tick's worth of energy.
@@ -68,9 +59,7 @@ test "even a scrappy feed ends the row, and two more idle stands are then free" 
 }
 
 fn laps_for_rhythm(venue: Venue, gap: Int) -> Int {
-  var game = Game(venue)
-  while not game.is_over() { game.step(game.crowd.now % gap == 0) }
-  game.laps()
+  played_by(Game(venue), crowd => crowd.now % gap == 0).laps()
 }
 
 // These once scored 14, 19, 15, 17 and 9.
@@ -103,8 +92,8 @@ test "in wild play, the energy, the warning and the caption all follow a plain c
   var game = Game(venue), rng = random.new(odds), model = Model {}, times_bored = 0
   while not game.is_over() {
     (now, before, offered) = (game.crowd.now, copy game.crowd.waves, game.advice())
-    dials = before.running(now).map(((id, _)) => id)
-    would_cost = model.next_in_row(now) >= 3 and dials.any(id => before.time_left(id, now) > 0)
+    on_dials = before.running(now).map(((id, _)) => id)
+    would_cost = model.next_in_row(now) >= 3 and on_dials.any(id => before.time_left(id, now) > 0)
     expect (coach.warning(game.crowd) != "") == would_cost
 
     reported = news.step(edit game, presses_wildly(game.crowd, edit rng, odds))
@@ -118,7 +107,7 @@ test "in wild play, the energy, the warning and the caption all follow a plain c
     expect reported.has(:crowd_bored) == (is_bored and would_cost)
     if is_bored { times_bored += 1 }
     for id, _ in before.all {
-      loss = if is_bored and dials.has(id) { quarter } else { 0 }
+      loss = if is_bored and on_dials.has(id) { quarter } else { 0 }
       expected = max(before.time_left(id, now + 1) - loss, 0)
       left = game.crowd.waves.time_left(id, now + 1)
       expect if fed == id { left > expected } else { left == expected }

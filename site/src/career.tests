@@ -1,12 +1,7 @@
 import ./autopilot
-import ./helpers { loses_on_eight, wins_on_eleven }
+import ./helpers { first_tie, loses_on_eight, played, wins_on_eleven }
 
 const first = Tie { cup: 1, venue: :puddle_lane }
-
-fn played(take game: Game, presses: [Int]) -> Game {
-  while not game.is_over() { game.step(presses.has(game.crowd.now)) }
-  game
-}
 
 fn kick_off_next(edit career: Career) -> Int {
   career.kick_off(career.next_tie() else panic("the run is over")) else panic("it was refused")
@@ -21,8 +16,8 @@ fn at_cup_one() -> Career {
 }
 
 test "a win counts once, and only for the finished tie that kicked off" {
-  var career = at_cup_one(), unfinished = Game(:puddle_lane, cup: 1)
-  for tick in 0..3599 { unfinished.step(wins_on_eleven.has(tick)) }
+  var career = at_cup_one()
+  unfinished = played(first_tie(), wins_on_eleven, until: 3599)
   won = played(unfinished, [])
   career.finish(0, won)
   kickoff = kick_off_next(edit career)
@@ -39,7 +34,7 @@ test "a win counts once, and only for the finished tie that kicked off" {
 
 test "a tie that was left can't be won afterward, and losing its replay ends the run" {
   var career = at_cup_one()
-  won = played(Game(:puddle_lane, cup: 1), wins_on_eleven)
+  won = played(first_tie(), wins_on_eleven)
   kickoff = kick_off_next(edit career)
   career.forfeit(kickoff)
   career.finish(kickoff, won)
@@ -47,7 +42,7 @@ test "a tie that was left can't be won afterward, and losing its replay ends the
   career.finish(kickoff, won)
   expect outcomes(career) == [:left] and career.next_tie() == first
 
-  career.finish(replay, played(Game(:puddle_lane, cup: 1), loses_on_eight))
+  career.finish(replay, played(first_tie(), loses_on_eight))
   expect outcomes(career) == [:left, :lost(8)]
   expect career.next_tie() is none and career.best_totals.is_empty()
 }
@@ -62,7 +57,7 @@ test "there's one run at a time, and a tie of one that was given up counts for n
   expect career.run is none
   career.start(1)
   _ = kick_off_next(edit career)
-  career.finish(kickoff, played(Game(:puddle_lane, cup: 1), wins_on_eleven))
+  career.finish(kickoff, played(first_tie(), wins_on_eleven))
   expect outcomes(career).is_empty()
 }
 

@@ -1,4 +1,4 @@
-import ./game { full_time }
+import ./game { Game }
 import ./helpers { launch, pass, played, press, quiet_stadium }
 import ./stadium { Cheer, Stadium }
 import ./venues { Venue }
@@ -55,28 +55,29 @@ test "with a wave going toward the old-timers, the tip warns that a launch would
     (Venue.harbor_park, [1264, 1546], 1600, "← Launch"),
     (Venue.tunnel_road, [1020, 1305], 1360, "Launch →"),
   )
-  game = played(venue, presses, tick)
+  game = played(Game(venue), presses, until: tick)
   expect cue(game.advice()).0 == button
   expect tip(game.crowd).words == "Keep feeding. A launch would meet your wave head-on."
 }
 
 test "that wave makes a second lap, unless a launch meets it" {
-  expect played(:puddle_lane, [2785, 3066], full_time).laps() == 2
-  expect played(:puddle_lane, [2785, 3066, 3115], full_time).laps() == 1
+  expect played(Game(:puddle_lane), [2785, 3066]).laps() == 2
+  expect played(Game(:puddle_lane), [2785, 3066, 3115]).laps() == 1
 }
 
 test "with a wave going away from the old-timers, the tip is to launch one behind it" {
-  expect tip(played(:puddle_lane, [0, 43, 393], 436).crowd).words
+  expect tip(played(Game(:puddle_lane), [0, 43, 393], until: 436).crowd).words
     == "There's room for another wave. Just after a feed, launch one behind it."
 }
 
 test "at The Cauldron, the tip is to wait for the drummers until they've finished" {
-  expect tip(played(:the_cauldron, [], 72 * 40).crowd).words.starts_with("Wait for the drummers")
-  expect tip(played(:the_cauldron, [], each(74, 75, 80, 89) * 40).crowd).words
+  expect tip(played(Game(:the_cauldron), [], until: 72 * 40).crowd).words
+    .starts_with("Wait for the drummers")
+  expect tip(played(Game(:the_cauldron), [], until: each(74, 75, 80, 89) * 40).crowd).words
     == "The drummers have finished, and won't play again in this match."
 }
 
 test "once the drummers have finished, the tip is to keep a wave fed" {
-  expect tip(played(:the_cauldron, [2920], 3250).crowd).words
+  expect tip(played(Game(:the_cauldron), [2920], until: 3250).crowd).words
     == "Keep it fed. Stand as its crest passes over your twelve."
 }

@@ -1,35 +1,29 @@
 import random
 import ./autopilot
 import ./boredom
-import ./helpers { loses_on_eight, wins_on_eleven }
-
-fn play(venue: Venue, should_press: fn(Crowd) -> Bool) -> Game {
-  var game = Game(venue)
-  while not game.is_over() { game.step(should_press(game.crowd)) }
-  game
-}
+import ./helpers { dials, first_tie, loses_on_eight, played, played_by, wins_on_eleven }
 
 test "every stadium's three stars can be won" {
   venue = each(Venue.all)
-  expect venue.stars(play(venue, crowd => autopilot.should_press(crowd, 3)).laps()) == 3
+  expect venue.stars(played_by(Game(venue), crowd => autopilot.should_press(crowd, 3)).laps()) == 3
 }
 
 test "no stadium makes a lap by itself" {
   venue = each(Venue.all)
-  expect play(venue, _ => false).laps() == 0
+  expect played(Game(venue), []).laps() == 0
 }
 
 test "hammering on the button scores nothing" {
   venue = each(Venue.all)
   gap = each(1, 5, 10, 14, 16, 20)
-  expect play(venue, crowd => crowd.now % gap == 0).laps() == 0
+  expect played_by(Game(venue), crowd => crowd.now % gap == 0).laps() == 0
 }
 
 test "hammering from kickoff scores nothing, whichever tick it starts on" {
   set_time_limit(120s)
   venue = each(Venue.all)
   start = each(0..20)
-  expect play(venue, crowd => crowd.now % 20 == start).laps() == 0
+  expect played_by(Game(venue), crowd => crowd.now % 20 == start).laps() == 0
 }
 
 test "the count of hammered rises includes the one that's allowed" {
@@ -59,8 +53,7 @@ test "uneven hammering brings the fans up once, and they answer again when it st
 }
 
 test "a press that's too early to keep puts the fans off for a moment" {
-  var game = Game(:puddle_lane)
-  for tick in 0..37 { game.step(tick == 0 or tick == 36) }
+  var game = played(Game(:puddle_lane), [0, 36], until: 37)
   expect game.wait_for_fans() == 13
   for _ in 0..13 {
     expect game.advice() == :resting
@@ -72,14 +65,11 @@ test "a press that's too early to keep puts the fans off for a moment" {
 }
 
 test "a second early press puts them off for longer, but isn't held against them next time" {
-  var game = Game(:puddle_lane)
-  for tick in 0..37 { game.step(tick is 0 | 30 | 36) }
+  game = played(Game(:puddle_lane), [0, 30, 36], until: 37)
   expect game.wait_for_fans() == 20
 
   // The stand at 57 is for a press on that tick, or for one that was kept.
-  second_press = each(57, 52)
-  for tick in 37..94 { game.step(tick == second_press or tick == 93) }
-  expect game.wait_for_fans() == 13
+  expect played(game, [each(57, 52), 93], until: 94).wait_for_fans() == 13
 }
 
 // The ticks on which the twelve stand at Puddle Lane.
@@ -116,7 +106,7 @@ test "a press is only refused for hammering once that bout has had its stand" {
 }
 
 test "the match stops at the final whistle" {
-  var game = play(:harbor_park, _ => false)
+  var game = played(Game(:harbor_park), [])
   game.step(true)
   expect game.minute() == 90 and not game.crowd.is_standing(captain)
   expect game.goals(:home) == 3 and game.goals(:away) == 1
@@ -127,72 +117,63 @@ test "a star needs its whole number of laps" {
     == [0, 0, 1, 1, 2, 2, 3, 3]
 }
 
-fn first_tie(presses: [Int], until: Int = 5000) -> Game {
-  var game = Game(:puddle_lane, cup: 1)
-  for tick in 0..until { game.step(presses.has(tick)) }
-  game
-}
-
 // The minute of the final whistle, the laps, and whether there was extra time.
 fn ending(game: Game) -> (Int, Int, Bool) {
   expect game.is_over()
   (game.minute(), game.laps(), game.has_gone_to_extra_time())
 }
 
-fn dials(game: Game) -> List<Int> {
-  game.crowd.waves.running(game.crowd.now).map(((id, _)) => game.crowd.energy(id))
-}
-
 test "reaching the target early doesn't end a tie" {
-  expect first_tie(wins_on_eleven, until: 81 * 40 - 1).laps() == 9
-  expect first_tie(wins_on_eleven, until: 82 * 40 - 1).laps() == 10
-  expect ending(first_tie(wins_on_eleven)) == (90, 11, false)
+  expect played(first_tie(), wins_on_eleven, until: 81 * 40 - 1).laps() == 9
+  expect played(first_tie(), wins_on_eleven, until: 82 * 40 - 1).laps() == 10
+  expect ending(played(first_tie(), wins_on_eleven)) == (90, 11, false)
 }
 
 test "there's no extra time without a dial" {
-  game = first_tie(loses_on_eight)
+  game = played(first_tie(), loses_on_eight)
   expect ending(game) == (90, 8, false) and dials(game).is_empty()
 }
 
 test "extra time lasts until 105′, even once its wave has faded" {
   presses = loses_on_eight + [3045]
-  at_ninety = first_tie(presses, until: 3600)
+  at_ninety = played(first_tie(), presses, until: 3600)
   expect at_ninety.laps() == 9 and dials(at_ninety) == [31] and at_ninety.has_gone_to_extra_time()
-  expect not first_tie(presses, until: 3599).has_gone_to_extra_time()
-  expect dials(first_tie(presses, until: 4000)).is_empty()
-  expect ending(first_tie(presses)) == (105, 9, true) and first_tie(presses).crowd.now == 4200
+  expect not played(first_tie(), presses, until: 3599).has_gone_to_extra_time()
+  expect dials(played(first_tie(), presses, until: 4000)).is_empty()
+  finished = played(first_tie(), presses)
+  expect ending(finished) == (105, 9, true) and finished.crowd.now == 4200
 }
 
 test "extra time ends the moment the target is reached, and a single match has none" {
   presses = loses_on_eight + [3045, 3325, 3600]
-  var game = first_tie(presses)
+  var game = played(first_tie(), presses)
   whistle = game.crowd.now
-  expect ending(game) == (95, 10, true) and first_tie(presses, until: whistle - 1).laps() == 9
+  expect ending(game) == (95, 10, true)
+  expect played(first_tie(), presses, until: whistle - 1).laps() == 9
   game.step(true)
   expect game.crowd.now == whistle and not game.crowd.is_standing(captain)
-  expect ending(play(:puddle_lane, crowd => presses.has(crowd.now))) == (90, 9, false)
+  expect ending(played(Game(:puddle_lane), presses)) == (90, 9, false)
 }
 
 test "two laps short earns extra time, but three doesn't" {
   feeds: List<Int> = [1595, 1880, 2180, 2480, 2760, 3035, 3315, 3595, 3875]
-  expect first_tie(feeds + [1000, 1056, 1400], until: 3600).laps() == 8
-  expect ending(first_tie(feeds + [1000, 1056, 1400])) == (102, 10, true)
-  late = first_tie(feeds + [1200, 1256])
+  expect played(first_tie(), feeds + [1000, 1056, 1400], until: 3600).laps() == 8
+  expect ending(played(first_tie(), feeds + [1000, 1056, 1400])) == (102, 10, true)
+  late = played(first_tie(), feeds + [1200, 1256])
   expect ending(late) == (90, 7, false) and dials(late) == [100]
 }
 
 test "rests and the idle row carry over into extra time" {
-  var game = first_tie(loses_on_eight + [3045, 3470, 3570], until: 3601)
+  game = played(first_tie(), loses_on_eight + [3045, 3470, 3570], until: 3601)
   expect game.has_gone_to_extra_time() and game.wait_for_fans() == 12
   expect boredom.row_so_far(game.crowd) == 2
 }
 
 test "a kept press carries over into extra time, but not past the final whistle" {
   presses = loses_on_eight + [3045, 3560, 3598]
-  expect first_tie(presses, until: 3604).crowd.time_since_rising(captain) == 0
+  expect played(first_tie(), presses, until: 3604).crowd.time_since_rising(captain) == 0
 
-  var game = play(:puddle_lane, crowd => presses.has(crowd.now))
-  for _ in 0..10 { game.step(false) }
+  game = played(Game(:puddle_lane), presses, until: full_time + 10)
   expect game.crowd.trail_of(captain).rose_at == 3561
 }
 

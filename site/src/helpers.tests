@@ -4,7 +4,6 @@ import ./crowd { Crowd }
 import ./game { Game }
 import ./seats { Seat }
 import ./stadium { Span, Stadium }
-import ./venues { Venue }
 
 // The old-timers sit just anticlockwise of the fans, and nothing happens in the match.
 pub const quiet_stadium = Stadium { old_timers: Span { first: 215, width: 8 } }
@@ -22,11 +21,23 @@ pub fn launch(edit crowd: Crowd) {
   press(edit crowd)
 }
 
-// A single match as it stands on tick `until`, after presses on just these ticks.
-pub fn played(venue: Venue, presses: [Int], until: Int) -> Game {
-  var game = Game(venue)
-  for tick in 0..until { game.step(presses.has(tick)) }
+const past_any_whistle = 5000
+
+// The game as it stands on tick `until`, after presses on just these ticks.
+pub fn played(take game: Game, presses: [Int], until: Int = past_any_whistle) -> Game {
+  for tick in game.crowd.now..until { game.step(presses.has(tick)) }
   game
+}
+
+// The game at its final whistle, after a player who decides by watching the crowd.
+pub fn played_by(take game: Game, should_press: fn(Crowd) -> Bool) -> Game {
+  while not game.is_over() { game.step(should_press(game.crowd)) }
+  game
+}
+
+// What the dials show, oldest wave first.
+pub fn dials(game: Game) -> List<Int> {
+  game.crowd.waves.running(game.crowd.now).map(((id, _)) => game.crowd.energy(id))
 }
 
 pub fn standing_seats(crowd: Crowd) -> List<Seat> {
@@ -52,7 +63,9 @@ pub fn presses_wildly(crowd: Crowd, edit rng: random.Rng, odds: Int) -> Bool {
   rng.below(odds) == 0 or autopilot.should_press(crowd, 3)
 }
 
-// Presses for the first tie of cup 1, whose target is 10.
+pub fn first_tie() -> Game { Game(:puddle_lane, cup: 1) }
+
+// Presses for that tie, whose target is 10.
 pub const wins_on_eleven: List<Int> = [
   200, 256, 600, 880, 1160, 1440, 1595, 1880, 2180, 2480, 2760, 3035, 3315,
 ]

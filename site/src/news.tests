@@ -1,6 +1,7 @@
 import ./autopilot
 import ./captions { Caption }
 import ./coach
+import ./helpers { played }
 import ./venues { Venue }
 
 fn news_from(venue: Venue, ticks: Int, presses: [Int]) -> List<News> {
@@ -70,11 +71,6 @@ fn after_presses(venue: Venue, presses: [Int]) -> (Game, List<Text>) {
   (game, shown.map(caption => caption.words))
 }
 
-fn final_laps(take game: Game) -> Int {
-  while not game.is_over() { game.step(false) }
-  game.laps()
-}
-
 test "the button says it's too late once a wave has met a goal's ripple by the fans" {
   expect ticks_saying("Feed it!", :harbor_park, [1340, 1396], 1800) == from_to(1739, 1743)
   expect ticks_saying("Too late", :harbor_park, [1340, 1396], 1800) == from_to(1744, 1755)
@@ -84,7 +80,7 @@ test "a stand that's too late brings the twelve up, and gets no praise" {
   (game, said) = after_presses(:harbor_park, [1340, 1396, 1750])
   expect game.crowd.time_since_rising(seats.captain) == 0
   expect said.is_empty()
-  expect final_laps(game) == 1
+  expect played(game, []).laps() == 1
 }
 
 test "it's too late for as long as two ripples face each other across the tunnel" {
@@ -99,12 +95,12 @@ test "a stand between those ripples is idle, and gets no praise" {
   (game, said) = after_presses(:tunnel_road, [tick])
   expect said.is_empty() and game.crowd.idle_stands == 1
   expect news_from(:tunnel_road, tick + 1, [tick]).last() == :pressed(:too_late)
-  expect final_laps(game) == 0
+  expect played(game, []).laps() == 0
 }
 
 test "a wave that's alone at the tunnel can be fed, and carried over it" {
   (game, said) = after_presses(:tunnel_road, [0, 43, 396])
-  expect said == ["Perfect!", "+1 lap"] and final_laps(game) == 1
+  expect said == ["Perfect!", "+1 lap"] and played(game, []).laps() == 1
 }
 
 test "the warning shows from the second idle stand until its row is over" {
@@ -127,8 +123,7 @@ test "a stand that bores the crowd gets a caption, beside any of its own" {
 
 test "with no wave to lose anything, there's no warning and no caption" {
   // The ripples of the first two stands are all gone by the third.
-  var game = Game(:the_cauldron)
-  for tick in 0..280 { game.step(tick is 0 | 100) }
+  var game = played(Game(:the_cauldron), [0, 100], until: 280)
   expect not boredom.can_afford(game.crowd, 1) and game.crowd.waves.running(280).is_empty()
   expect coach.warning(game.crowd) == "" and not step(edit game, true).has(:crowd_bored)
 }
@@ -197,8 +192,7 @@ test "a kept press bores the crowd when the twelve stand, and not before" {
   expect told.stands == [0, 43, 86] and told.laps == 1
   expect told.said == [(43, "Launched!"), (86, "The crowd's getting bored")]
 
-  var game = Game(:puddle_lane)
-  for tick in 0..86 { game.step(tick is 0 | 40 | 80) }
+  var game = played(Game(:puddle_lane), [0, 40, 80], until: 86)
   (launched, _) = game.crowd.waves.running(86).last() else panic("no wave")
   expect game.crowd.energy(launched) == 95
   game.step(false)
