@@ -2,6 +2,7 @@ import random
 import ./autopilot
 import ./boredom
 import ./helpers { dials, first_tie, loses_on_eight, played, played_by, wins_on_eleven }
+import ./stories { story }
 
 test "every stadium's three stars can be won" {
   venue = each(Venue.all)
@@ -74,13 +75,7 @@ test "a second early press puts them off for longer, but isn't held against them
 
 // The ticks on which the twelve stand at Puddle Lane.
 fn stands_for(presses: [Int]) -> List<Int> {
-  var game = Game(:puddle_lane), stands = List<Int>()
-  for tick in 0..200 {
-    game.step(presses.has(tick))
-    if game.crowd.time_since_rising(captain) == 0 { stands.push(tick) }
-  }
-
-  stands
+  story(Game(:puddle_lane), presses, until: 200).stands()
 }
 
 test "a press up to six ticks early is kept, and more presses meanwhile add nothing" {

@@ -1,28 +1,22 @@
 import ./autopilot
-import ./captions { Caption }
 import ./coach
 import ./helpers { played }
+import ./stories { Story, from_to, story, up_to_last_press }
 import ./venues { Venue }
 
-fn news_from(venue: Venue, ticks: Int, presses: [Int]) -> List<News> {
-  var game = Game(venue), news = List<News>()
-  for tick in 0..ticks { news.append(step(edit game, presses.has(tick))) }
-  news
-}
-
-fn endings(news: [News]) -> List<Ending> {
-  news.filter_map(item => if item is :wave_ended(ending, _) { ending } else { none })
+fn endings(told: Story) -> List<Ending> {
+  told.news().filter_map(item => if item is :wave_ended(ending, _) { ending } else { none })
 }
 
 test "each press is reported with what it did" {
-  expect news_from(:puddle_lane, 70, [0, 10, 56])
+  expect story(Game(:puddle_lane), [0, 10, 56], until: 70).news()
     == [:pressed(:ripple), :pressed(:resting), :pressed(:launch(:clockwise))]
 }
 
 test "the end of a wave is reported with its reason" {
-  expect endings(news_from(:puddle_lane, 300, [0])) == [:met_another, :met_another]
-  expect endings(news_from(:puddle_lane, 1000, [0, 56]))[2..] == [:faded]
-  expect endings(news_from(:tunnel_road, 500, [0, 56]))[2..] == [:fell_at_tunnel]
+  expect endings(story(Game(:puddle_lane), [0], until: 300)) == [:met_another, :met_another]
+  expect endings(story(Game(:puddle_lane), [0, 56], until: 1000))[2..] == [:faded]
+  expect endings(story(Game(:tunnel_road), [0, 56], until: 500))[2..] == [:fell_at_tunnel]
 }
 
 test "every lap, cheer and snack break is reported once" {
@@ -38,86 +32,60 @@ test "every lap, cheer and snack break is reported once" {
 }
 
 test "a wave isn't given up for lost while the fans can still carry it over the tunnel" {
-  news = news_from(:tunnel_road, 480, [0, 56, each(395..420)])
-  was_fed = news.any(item => item is :pressed(:feed(_)))
-  expect was_fed == news.any(item => item is :lap(_))
-  expect not (was_fed and endings(news).has(:fell_at_tunnel))
+  told = story(Game(:tunnel_road), [0, 56, each(395..420)], until: 480)
+  was_fed = told.news().any(item => item is :pressed(:feed(_)))
+  expect was_fed == told.news().any(item => item is :lap(_))
+  expect not (was_fed and endings(told).has(:fell_at_tunnel))
 }
 
 test "waves that slid past each other in a snack break are still reported as having met" {
-  earlier = endings(news_from(:glacier_bowl, 2095, [])).size
-  expect endings(news_from(:glacier_bowl, 2355, [2095]))[earlier..] == [:met_another, :met_another]
-}
-
-// The ticks before `end` on which the button has these words.
-fn ticks_saying(words: Str, venue: Venue, presses: [Int], end: Int) -> List<Int> {
-  var game = Game(venue), ticks = List<Int>()
-  for tick in 0..end {
-    if coach.cue(game.advice()).0 == words { ticks.push(tick) }
-    game.step(presses.has(tick))
-  }
-
-  ticks
-}
-
-fn from_to(first: Int, last: Int) -> List<Int> { List.filled_by(last - first + 1, i => first + i) }
-
-// Plays as far as the last press, and returns the game with the captions that came up on that tick.
-fn after_presses(venue: Venue, presses: [Int]) -> (Game, List<Text>) {
-  last = presses.last() else panic("no press")
-  var game = Game(venue), shown = List<Caption>()
-  for tick in 0..last { game.step(presses.has(tick)) }
-  captions.update(edit shown, step(edit game, true), game.crowd.now)
-  (game, shown.map(caption => caption.words))
+  earlier = endings(story(Game(:glacier_bowl), [], until: 2095)).size
+  expect endings(story(Game(:glacier_bowl), [2095], until: 2355))[earlier..]
+    == [:met_another, :met_another]
 }
 
 test "the button says it's too late once a wave has met a goal's ripple by the fans" {
-  expect ticks_saying("Feed it!", :harbor_park, [1340, 1396], 1800) == from_to(1739, 1743)
-  expect ticks_saying("Too late", :harbor_park, [1340, 1396], 1800) == from_to(1744, 1755)
+  told = story(Game(:harbor_park), [1340, 1396], until: 1800)
+  expect told.ticks_saying("Feed it!") == from_to(1739, 1743)
+  expect told.ticks_saying("Too late") == from_to(1744, 1755)
 }
 
 test "a stand that's too late brings the twelve up, and gets no praise" {
-  (game, said) = after_presses(:harbor_park, [1340, 1396, 1750])
-  expect game.crowd.time_since_rising(seats.captain) == 0
-  expect said.is_empty()
-  expect played(game, []).laps() == 1
+  told = up_to_last_press(:harbor_park, [1340, 1396, 1750])
+  expect told.end.crowd.time_since_rising(seats.captain) == 0
+  expect told.last_words().is_empty()
+  expect played(told.end, []).laps() == 1
 }
 
 test "it's too late for as long as two ripples face each other across the tunnel" {
-  expect ticks_saying("Too late", :tunnel_road, [], 2400) == from_to(2359, 2375)
-  for invitation in ["Feed it!", "Rescue it!"] {
-    expect ticks_saying(invitation, :tunnel_road, [], 2400).is_empty()
-  }
+  told = story(Game(:tunnel_road), [], until: 2400)
+  expect told.ticks_saying("Too late") == from_to(2359, 2375)
+  expect told.ticks_saying("Feed it!").is_empty() and told.ticks_saying("Rescue it!").is_empty()
 }
 
 test "a stand between those ripples is idle, and gets no praise" {
   tick = each(2359, 2366, 2373)
-  (game, said) = after_presses(:tunnel_road, [tick])
-  expect said.is_empty() and game.crowd.idle_stands == 1
-  expect news_from(:tunnel_road, tick + 1, [tick]).last() == :pressed(:too_late)
-  expect played(game, []).laps() == 0
+  told = up_to_last_press(:tunnel_road, [tick])
+  expect told.last_words().is_empty() and told.end.crowd.idle_stands == 1
+  expect told.news().last() == :pressed(:too_late)
+  expect played(told.end, []).laps() == 0
 }
 
 test "a wave that's alone at the tunnel can be fed, and carried over it" {
-  (game, said) = after_presses(:tunnel_road, [0, 43, 396])
-  expect said == ["Perfect!", "+1 lap"] and played(game, []).laps() == 1
+  told = up_to_last_press(:tunnel_road, [0, 43, 396])
+  expect told.last_words() == ["Perfect!", "+1 lap"] and played(told.end, []).laps() == 1
 }
 
 test "the warning shows from the second idle stand until its row is over" {
-  var game = Game(:puddle_lane), ticks = List<Int>()
-  for tick in 0..400 {
-    if coach.warning(game.crowd) != "" { ticks.push(tick) }
-    game.step(tick is 0 | 56)
-  }
-
-  expect ticks == from_to(57, 255)
+  told = story(Game(:puddle_lane), [0, 56], until: 400)
+  expect told.ticks_when(scene => scene.has_warning) == from_to(57, 255)
 }
 
 test "a stand that bores the crowd gets a caption, beside any of its own" {
-  expect after_presses(:puddle_lane, [0, 56, 255]).1 == ["The crowd's getting bored"]
-  expect after_presses(:puddle_lane, [0, 56, 256]).1.is_empty()
-  expect after_presses(:puddle_lane, [0, 56, 90]).1 == ["Still resting!"]
-  expect after_presses(:puddle_lane, [0, 56, 180, 250]).1
+  expect up_to_last_press(:puddle_lane, [0, 56, 255]).last_words() == ["The crowd's getting bored"]
+  expect up_to_last_press(:puddle_lane, [0, 56, 256]).last_words().is_empty()
+  expect up_to_last_press(:puddle_lane, [0, 56, 90]).last_words() == ["Still resting!"]
+  expect up_to_last_press(:puddle_lane, [0, 56, 180, 250]).last_words()
     == ["Launched!", "The crowd's getting bored"]
 }
 
@@ -129,51 +97,43 @@ test "with no wave to lose anything, there's no warning and no caption" {
 }
 
 test "The Cauldron offers a launch from six ticks before each beat" {
-  expect ticks_saying("Launch →", :the_cauldron, [], 500) == from_to(114, 135)
-  expect ticks_saying("← Launch", :the_cauldron, [], 1500) == from_to(1354, 1375)
-  expect after_presses(:the_cauldron, [each(114, 120, 1354)]).1 == ["Launched!"]
+  expect story(Game(:the_cauldron), [], until: 500).ticks_saying("Launch →") == from_to(114, 135)
+  expect story(Game(:the_cauldron), [], until: 1500).ticks_saying("← Launch") == from_to(1354, 1375)
+  expect up_to_last_press(:the_cauldron, [each(114, 120, 1354)]).last_words() == ["Launched!"]
 }
 
 test "resting comes before a launch on the drums" {
-  expect ticks_saying("Resting…", :the_cauldron, [2511], 2600) == from_to(2512, 2553)
-  expect ticks_saying("← Launch", :the_cauldron, [2511], 2600)
-    == from_to(1354, 1375) + from_to(2554, 2569)
+  told = story(Game(:the_cauldron), [2511], until: 2600)
+  expect told.ticks_saying("Resting…") == from_to(2512, 2553)
+  expect told.ticks_saying("← Launch") == from_to(1354, 1375) + from_to(2554, 2569)
 }
 
 // `said` has the captions by the twelve, each with the tick that brought it.
-data Story { stands: List<Int> = [], said: List<(Int, Text)> = [], laps: Int = 0 }
+data Recap { stands: List<Int>, said: List<(Int, Text)>, laps: Int }
 
-fn story(presses: [Int], take game: Game = Game(:puddle_lane)) -> Story {
-  var told = Story {}
-  while not game.is_over() {
-    tick = game.crowd.now
-    var shown = List<Caption>()
-    captions.update(edit shown, step(edit game, presses.has(tick)), tick)
-    if game.crowd.time_since_rising(seats.captain) == 0 { told.stands.push(tick) }
-    for caption in shown {
-      if caption.place is :close_up | :mood { told.said.push((tick, caption.words)) }
-    }
-  }
-
-  expect game.minute() == 90
-  Story { ..told, laps: game.laps() }
+fn recap(presses: [Int], take game: Game = Game(:puddle_lane)) -> Recap {
+  told = story(game, presses)
+  expect told.end.minute() == 90
+  by_the_twelve = told.captions().filter(caption => caption.place is :close_up | :mood)
+  said = by_the_twelve.map(caption => (caption.tick, caption.words))
+  Recap { stands: told.stands(), said, laps: told.end.laps() }
 }
 
 test "a kept press launches when the rest is over, and isn't told off" {
-  launched = Story { stands: [0, 43], said: [(43, "Launched!")], laps: 2 }
-  expect story([0, each(37, 42, 43)]) == launched and story([0, 38, 41]) == launched
-  expect story([0, 10, 40])
-    == Story { ..launched, said: [(10, "Still resting!"), (43, "Launched!")] }
+  launched = Recap { stands: [0, 43], said: [(43, "Launched!")], laps: 2 }
+  expect recap([0, each(37, 42, 43)]) == launched and recap([0, 38, 41]) == launched
+  expect recap([0, 10, 40])
+    == Recap { ..launched, said: [(10, "Still resting!"), (43, "Launched!")] }
 }
 
 test "a press that's seven ticks early is told off, and thrown away" {
-  expect story([0, 36]) == Story { stands: [0], said: [(36, "Still resting!")], laps: 0 }
-  expect ticks_saying("Resting…", :puddle_lane, [0, 36], 100) == from_to(1, 49)
-  expect ticks_saying("Launch →", :puddle_lane, [0, 36], 51) == [50]
+  expect recap([0, 36]) == Recap { stands: [0], said: [(36, "Still resting!")], laps: 0 }
+  expect story(Game(:puddle_lane), [0, 36], until: 100).ticks_saying("Resting…") == from_to(1, 49)
+  expect story(Game(:puddle_lane), [0, 36], until: 51).ticks_saying("Launch →") == [50]
 }
 
 test "a kept press launches a second wave behind a feed" {
-  expect story([0, 43, 393, 431]) == Story {
+  expect recap([0, 43, 393, 431]) == Recap {
     stands: [0, 43, 393, 436],
     said: [(43, "Launched!"), (393, "Perfect!"), (436, "Launched!")],
     laps: 5,
@@ -183,12 +143,12 @@ test "a kept press launches a second wave behind a feed" {
 test "a kept press feeds a wave, and is judged by when the twelve stand" {
   // They're put off until 788, as the second wave arrives. It can't be fed before 784.
   put_off: List<Int> = [0, 43, 393, 436, 683, 719, 726, 740, 754, 767]
-  told = story(put_off + [782])
-  expect told.said.last() == (788, "Good") and told == story(put_off + [788])
+  told = recap(put_off + [782])
+  expect told.said.last() == (788, "Good") and told == recap(put_off + [788])
 }
 
 test "a kept press bores the crowd when the twelve stand, and not before" {
-  told = story([0, 40, 80])
+  told = recap([0, 40, 80])
   expect told.stands == [0, 43, 86] and told.laps == 1
   expect told.said == [(43, "Launched!"), (86, "The crowd's getting bored")]
 
@@ -200,6 +160,6 @@ test "a kept press bores the crowd when the twelve stand, and not before" {
 }
 
 test "a press is kept in the fifth tie" {
-  expect story([0, 40], game: Game(:glacier_bowl, cup: 1))
-    == Story { stands: [0, 43], said: [(43, "Launched!")], laps: 1 }
+  expect recap([0, 40], game: Game(:glacier_bowl, cup: 1))
+    == Recap { stands: [0, 43], said: [(43, "Launched!")], laps: 1 }
 }
