@@ -1,7 +1,9 @@
 import random
 import ./cups { Tie }
-import ./helpers { launch, pass, press, presses_wildly, quiet_stadium }
+import ./game { Game }
+import ./helpers { launch, pass, played, press, presses_wildly, quiet_stadium }
 import ./stadium { Cheer, SnackBreak, Span, Stadium }
+import ./stories { from_to, story, up_to_last_press }
 import ./venues { Venue }
 
 const drumming = Cheer { tick: 0, cause: :drums, span: Span { first: 11, width: 12 }, lasts: 0 }
@@ -195,4 +197,48 @@ test "with a wave on each side of the tunnel it's too late, whichever came first
   }
 
   expect have_met
+}
+
+test "The Cauldron offers a launch from six ticks before each beat" {
+  expect story(Game(:the_cauldron), [], until: 500).ticks_saying("Launch →") == from_to(114, 135)
+  expect story(Game(:the_cauldron), [], until: 1500).ticks_saying("← Launch") == from_to(1354, 1375)
+  expect up_to_last_press(:the_cauldron, [each(114, 120, 1354)]).last_words() == ["Launched!"]
+}
+
+test "resting comes before a launch on the drums" {
+  told = story(Game(:the_cauldron), [2511], until: 2600)
+  expect told.ticks_saying("Resting…") == from_to(2512, 2553)
+  expect told.ticks_saying("← Launch") == from_to(1354, 1375) + from_to(2554, 2569)
+}
+
+test "the button says it's too late once a wave has met a goal's ripple by the fans" {
+  told = story(Game(:harbor_park), [1340, 1396], until: 1800)
+  expect told.ticks_saying("Feed it!") == from_to(1739, 1743)
+  expect told.ticks_saying("Too late") == from_to(1744, 1755)
+}
+
+test "a stand that's too late brings the twelve up, and gets no praise" {
+  told = up_to_last_press(:harbor_park, [1340, 1396, 1750])
+  expect told.end.crowd.time_since_rising(captain) == 0
+  expect told.last_words().is_empty()
+  expect played(told.end, []).laps() == 1
+}
+
+test "it's too late for as long as two ripples face each other across the tunnel" {
+  told = story(Game(:tunnel_road), [], until: 2400)
+  expect told.ticks_saying("Too late") == from_to(2359, 2375)
+  expect told.ticks_saying("Feed it!").is_empty() and told.ticks_saying("Rescue it!").is_empty()
+}
+
+test "a stand between those ripples is idle, and gets no praise" {
+  tick = each(2359, 2366, 2373)
+  told = up_to_last_press(:tunnel_road, [tick])
+  expect told.last_words().is_empty() and told.end.crowd.idle_stands == 1
+  expect told.news().last() == :pressed(:too_late)
+  expect played(told.end, []).laps() == 0
+}
+
+test "a wave that's alone at the tunnel can be fed, and carried over it" {
+  told = up_to_last_press(:tunnel_road, [0, 43, 396])
+  expect told.last_words() == ["Perfect!", "+1 lap"] and played(told.end, []).laps() == 1
 }

@@ -5,6 +5,7 @@ import ./game { Game }
 import ./helpers { dials, launch, pass, played, played_by, press, presses_wildly, quiet_stadium }
 import ./news
 import ./stadium { Cheer }
+import ./stories { from_to, story, up_to_last_press }
 import ./venues { Venue }
 
 test "an ordinary launch costs nothing" {
@@ -33,6 +34,26 @@ test "each later idle stand costs every running wave, but what it starts begins 
 test "a press while the twelve are resting neither adds to a row nor keeps it going" {
   expect dials(played(Game(:puddle_lane), [0, 10, 56], until: 57)) == [93, 93]
   expect dials(played(Game(:puddle_lane), [0, 56, 90, 256], until: 257)) == [75]
+}
+
+test "the warning shows from the second idle stand until its row is over" {
+  told = story(Game(:puddle_lane), [0, 56], until: 400)
+  expect told.ticks_when(scene => scene.has_warning) == from_to(57, 255)
+}
+
+test "a stand that bores the crowd gets a caption, beside any of its own" {
+  expect up_to_last_press(:puddle_lane, [0, 56, 255]).last_words() == ["The crowd's getting bored"]
+  expect up_to_last_press(:puddle_lane, [0, 56, 256]).last_words().is_empty()
+  expect up_to_last_press(:puddle_lane, [0, 56, 90]).last_words() == ["Still resting!"]
+  expect up_to_last_press(:puddle_lane, [0, 56, 180, 250]).last_words()
+    == ["Launched!", "The crowd's getting bored"]
+}
+
+test "with no wave to lose anything, there's no warning and no caption" {
+  // The ripples of the first two stands are all gone by the third.
+  var game = played(Game(:the_cauldron), [0, 100], until: 280)
+  expect not can_afford(game.crowd, 1) and game.crowd.waves.running(280).is_empty()
+  expect coach.warning(game.crowd) == "" and not news.step(edit game, true).has(:crowd_bored)
 }
 
 // Presses, and says whether any wave lost more than a tick's worth of energy.

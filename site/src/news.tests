@@ -1,7 +1,6 @@
 import ./autopilot
-import ./coach
 import ./helpers { played }
-import ./stories { Story, from_to, story, up_to_last_press }
+import ./stories { Story, from_to, story }
 import ./venues { Venue }
 
 fn endings(told: Story) -> List<Ending> {
@@ -42,70 +41,6 @@ test "waves that slid past each other in a snack break are still reported as hav
   earlier = endings(story(Game(:glacier_bowl), [], until: 2095)).size
   expect endings(story(Game(:glacier_bowl), [2095], until: 2355))[earlier..]
     == [:met_another, :met_another]
-}
-
-test "the button says it's too late once a wave has met a goal's ripple by the fans" {
-  told = story(Game(:harbor_park), [1340, 1396], until: 1800)
-  expect told.ticks_saying("Feed it!") == from_to(1739, 1743)
-  expect told.ticks_saying("Too late") == from_to(1744, 1755)
-}
-
-test "a stand that's too late brings the twelve up, and gets no praise" {
-  told = up_to_last_press(:harbor_park, [1340, 1396, 1750])
-  expect told.end.crowd.time_since_rising(seats.captain) == 0
-  expect told.last_words().is_empty()
-  expect played(told.end, []).laps() == 1
-}
-
-test "it's too late for as long as two ripples face each other across the tunnel" {
-  told = story(Game(:tunnel_road), [], until: 2400)
-  expect told.ticks_saying("Too late") == from_to(2359, 2375)
-  expect told.ticks_saying("Feed it!").is_empty() and told.ticks_saying("Rescue it!").is_empty()
-}
-
-test "a stand between those ripples is idle, and gets no praise" {
-  tick = each(2359, 2366, 2373)
-  told = up_to_last_press(:tunnel_road, [tick])
-  expect told.last_words().is_empty() and told.end.crowd.idle_stands == 1
-  expect told.news().last() == :pressed(:too_late)
-  expect played(told.end, []).laps() == 0
-}
-
-test "a wave that's alone at the tunnel can be fed, and carried over it" {
-  told = up_to_last_press(:tunnel_road, [0, 43, 396])
-  expect told.last_words() == ["Perfect!", "+1 lap"] and played(told.end, []).laps() == 1
-}
-
-test "the warning shows from the second idle stand until its row is over" {
-  told = story(Game(:puddle_lane), [0, 56], until: 400)
-  expect told.ticks_when(scene => scene.has_warning) == from_to(57, 255)
-}
-
-test "a stand that bores the crowd gets a caption, beside any of its own" {
-  expect up_to_last_press(:puddle_lane, [0, 56, 255]).last_words() == ["The crowd's getting bored"]
-  expect up_to_last_press(:puddle_lane, [0, 56, 256]).last_words().is_empty()
-  expect up_to_last_press(:puddle_lane, [0, 56, 90]).last_words() == ["Still resting!"]
-  expect up_to_last_press(:puddle_lane, [0, 56, 180, 250]).last_words()
-    == ["Launched!", "The crowd's getting bored"]
-}
-
-test "with no wave to lose anything, there's no warning and no caption" {
-  // The ripples of the first two stands are all gone by the third.
-  var game = played(Game(:the_cauldron), [0, 100], until: 280)
-  expect not boredom.can_afford(game.crowd, 1) and game.crowd.waves.running(280).is_empty()
-  expect coach.warning(game.crowd) == "" and not step(edit game, true).has(:crowd_bored)
-}
-
-test "The Cauldron offers a launch from six ticks before each beat" {
-  expect story(Game(:the_cauldron), [], until: 500).ticks_saying("Launch →") == from_to(114, 135)
-  expect story(Game(:the_cauldron), [], until: 1500).ticks_saying("← Launch") == from_to(1354, 1375)
-  expect up_to_last_press(:the_cauldron, [each(114, 120, 1354)]).last_words() == ["Launched!"]
-}
-
-test "resting comes before a launch on the drums" {
-  told = story(Game(:the_cauldron), [2511], until: 2600)
-  expect told.ticks_saying("Resting…") == from_to(2512, 2553)
-  expect told.ticks_saying("← Launch") == from_to(1354, 1375) + from_to(2554, 2569)
 }
 
 // `said` has the captions by the twelve, each with the tick that brought it.
