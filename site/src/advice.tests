@@ -199,6 +199,12 @@ test "with a wave on each side of the tunnel it's too late, whichever came first
   expect have_met
 }
 
+test "as a wave goes by unfed, the button says not yet, and then offers a launch behind it" {
+  told = story(Game(:puddle_lane), [0, 43], until: 600)
+  expect told.ticks_saying("Not yet") == from_to(412, 429)
+  expect told.ticks_saying("Launch →") == [43] + from_to(430, 462)
+}
+
 test "The Cauldron offers a launch from six ticks before each beat" {
   expect story(Game(:the_cauldron), [], until: 500).ticks_saying("Launch →") == from_to(114, 135)
   expect story(Game(:the_cauldron), [], until: 1500).ticks_saying("← Launch") == from_to(1354, 1375)

@@ -70,6 +70,17 @@ test "with a wave going away from the old-timers, the tip is to launch one behin
     == "There's room for another wave. Just after a feed, launch one behind it."
 }
 
+test "with three waves going, the tip is that there's no room for more" {
+  crowd = played(Game(:puddle_lane), [0, 43, 393, 436, 672, 715], until: 760).crowd
+  expect crowd.waves.running(760).size == 3
+  expect tip(crowd).words == "That's a full house. Any more would jam, so just keep these fed."
+}
+
+test "with a wave going at The Cauldron, the tip is to launch another on the drums" {
+  expect tip(played(Game(:the_cauldron), [120], until: 440).crowd).words
+    == "Launch another on the drums, but only if it will go the same way."
+}
+
 test "at The Cauldron, the tip is to wait for the drummers until they've finished" {
   expect tip(played(Game(:the_cauldron), [], until: 72 * 40).crowd).words
     .starts_with("Wait for the drummers")

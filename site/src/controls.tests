@@ -123,6 +123,19 @@ test "a second after the last beat, the page has stopped asking for one" {
   expect tab.has_text(css(".tip"), "The drummers have finished")
 }
 
+test "a new tip that's settling doesn't start its wait again when the old one goes bad" {
+  set_time_limit(240s)
+  tab = open_menu()
+  tab.click("The Cauldron")
+
+  // The new tip comes at 2917, and the old one goes bad at 2921, after the last beat.
+  play(tab, [2860, 2905], 2931)
+  expect tab.has_text(css(".tip"), "Wait for the drummers")
+  tab.set_frame_rate(40)
+  wait(100ms)
+  expect tab.has_text(css(".tip"), "It's away!")
+}
+
 const three_wins = `{"won":12},{"won":11},{"won":18}`
 
 test "the fourth tie has no coach, but keeps its captions and its warning" {

@@ -56,6 +56,13 @@ test "the menu lists a run's results, its next tie, and the cups that have been 
   expect text_of(tab, "#cups-won li") == "Cup 2: best total 66 laps|Cup 37: best total 70 laps"
 }
 
+test "the menu gives the total of a cup that was won with no loss" {
+  set_time_limit(120s)
+  tab = resume_cup(`{"won":12},{"won":11},{"won":18},{"won":14},{"won":13}`)
+  expect text_of(tab, "#standing")
+    == "You've won cup 1, with a total of 68 laps! You didn't need your replay."
+}
+
 test "a saved run that couldn't have happened is ignored" {
   set_time_limit(120s)
   tab = resume_cup(each("nonsense", `"left","left",{"won":12}`, `{"won":20},`.repeat(5) + `"left"`))

@@ -37,6 +37,11 @@ test "a wave isn't given up for lost while the fans can still carry it over the 
   expect not (was_fed and endings(told).has(:fell_at_tunnel))
 }
 
+test "a wave that's cut off by a ripple too short to be a wave is still reported as having met it" {
+  told = story(Game(:puddle_lane), [0, 43, each(364..376)], until: 400)
+  expect endings(told)[2..] == [:met_another]
+}
+
 test "waves that slid past each other in a snack break are still reported as having met" {
   earlier = endings(story(Game(:glacier_bowl), [], until: 2095)).size
   expect endings(story(Game(:glacier_bowl), [2095], until: 2355))[earlier..]

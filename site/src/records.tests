@@ -52,3 +52,17 @@ test "bests that an earlier version saved are still there, until they're beaten"
   tab.reload()
   expect text_of(tab, ".venue small") == "2 laps|12 laps|||"
 }
+
+test "a worse match is measured against the best that an earlier version saved, and leaves it" {
+  set_time_limit(240s)
+  tab = open_menu()
+  tab.store(:local, "records", `{"best_laps":{"puddle_lane":7}}`)
+  tab.reload()
+  tab.click("Kick off")
+  launch(tab)
+  wait(90s)
+  expect text_of(tab, "#result") == "2 laps"
+  expect text_of(tab, "#verdict") == "Your best here is 7. 1 more would earn the next star."
+  tab.reload()
+  expect text_of(tab, "#best-puddle_lane") == "7 laps"
+}

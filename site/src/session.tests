@@ -25,6 +25,13 @@ test "a match ends after 90 seconds, and its laps are kept as a best" {
   expect text_of(tab, "#best-puddle_lane") == "2 laps"
 }
 
+test "the last stadium's result offers no next one" {
+  set_time_limit(240s)
+  tab = start("Glacier Bowl")
+  wait(91s)
+  expect tab.texts(css("dialog button")) == ["Stadiums", "Play again"]
+}
+
 test "a worse match leaves the best alone, and playing again starts afresh" {
   set_time_limit(240s)
   tab = start("Tunnel Road")
@@ -57,6 +64,17 @@ test "the clock stops for a pause, however it's asked for" {
   tab.click("Resume")
   wait(1s)
   expect text_of(tab, "#clock") == "3′" and text_of(tab, "#cue") == "Stand"
+}
+
+test "P pauses the match, but Ctrl+P is left to the browser" {
+  set_time_limit(120s)
+  tab = start()
+  wait(2500ms)
+  tab.press("ctrl+p")
+  expect tab.count(role(:dialog)) == 0
+  tab.press("p")
+  wait(3s)
+  expect tab.is_visible(role(:dialog, "Paused")) and text_of(tab, "#clock") == "2′"
 }
 
 test "the demonstration's laps aren't the player's, and nor is a tap in the menu" {

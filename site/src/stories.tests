@@ -49,10 +49,11 @@ pub fn Story.captions(self) -> List<Caption> {
   })
 }
 
-// The captions that the last tick brought.
-pub fn Story.last_words(self) -> List<Text> {
-  @captions().filter(caption => caption.tick == @scenes.last()?.tick).map(caption => caption.words)
+pub fn Story.words_at(self, tick: Int) -> List<Text> {
+  @captions().filter(caption => caption.tick == tick).map(caption => caption.words)
 }
+
+pub fn Story.last_words(self) -> List<Text> { @words_at(@end.crowd.now - 1) }
 
 pub fn from_to(first: Int, last: Int) -> List<Int> {
   List.filled_by(last - first + 1, i => first + i)
