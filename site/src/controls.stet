@@ -9,7 +9,7 @@ pub view Controls() {
   live has_coach = session.game.tie()?.has_coach() else true
 
   // Otherwise a cue would flash up for the one tick between the rest and a kept press's stand.
-  live advice = if session.game.has_kept_press { Advice.resting } else { session.game.advice() }
+  live advice = if session.game.button.has_kept_press { Advice.resting } else { session.game.advice() }
   live cue = if @has_coach { coach.cue(@advice) } else { coach.bare_cue(@advice) }
   live warning = coach.warning(session.game.crowd)
   live current_tip = coach.tip(session.game.crowd)

@@ -1,5 +1,6 @@
 // One match, from kickoff to the final whistle.
 import ./advice { Advice }
+import ./button { Button }
 import ./crowd { Crowd }
 import ./cups { Cup, Tie }
 import ./fairness { fans_rose, is_fair_tick }
@@ -17,42 +18,26 @@ pub const end_of_extra_time = 105 * ticks_per_second
 // A tie can go to extra time if the player is no more than this many laps short.
 const most_laps_short = 2
 
-// A press that's no more than this early is kept until the fans can stand.
-const keeping_time = 6
-
-// A press that comes within this long of the last is hammering.
-const hammering_time = ticks_per_second / 2
-
-// Pressing the button at tired fans flusters them for this long.
-const fluster_time = 14
-
-// Doing it again flusters them for just over half a second, so that hammering gets nowhere.
-const long_fluster_time = 21
-
 pub type Game {
   pub readonly venue: Venue,
   // It's none in a single match.
   pub readonly cup: Cup?,
   pub readonly crowd: Crowd,
-  pub readonly has_kept_press: Bool = false,
-  flustered_until: Int = 0,
-  was_last_press_early: Bool = false,
-  // A press before this tick carries on a bout of hammering that has already earned its one stand.
-  hammering_until: Int = 0,
+  pub readonly button: Button,
 }
-  claim 0 <= @crowd.now <= end_of_extra_time and @flustered_until >= 0
+  claim 0 <= @crowd.now <= end_of_extra_time
   claim @crowd.now <= full_time or @cup is not none
   // No press is kept for more than six ticks, counting its own.
-  claim if @has_kept_press { @wait_for_fans() <= 5 }
+  claim if @button.has_kept_press { @wait_for_fans() <= 5 }
   claim every method { laps_run(@crowd.waves) >= laps_run(old @crowd.waves) }
 
 pub fn Game.new(venue: Venue, cup: Cup? = none) -> Game {
   claim result.venue == venue and result.crowd.now == 0 and laps_run(result.crowd.waves) == 0
   claim result.crowd.idle_stands == 0 and result.cup == cup
-  claim not result.has_kept_press and result.hammering_until == 0
+  claim not result.button.has_kept_press and result.button.hammered_at is none
 
   plan = if cup is some(number) { Tie { cup: number, venue }.stadium() } else { venue.stadium() }
-  Game { venue, cup, crowd: Crowd(plan) }
+  Game { venue, cup, crowd: Crowd(plan), button: Button() }
 }
 
 pub fn Game.tie(self) -> Tie? { Tie { cup: try @cup, venue: @venue } }
@@ -95,10 +80,7 @@ pub fn Game.goals(self, team: Team) -> Int {
   @crowd.stadium.cheers.count(cheer => cheer.cause == :goal(team) and cheer.tick < @crowd.now)
 }
 
-// How long it will be until the fans answer the button. It's 0 once they will.
-pub fn Game.wait_for_fans(self) -> Int {
-  max(max(@crowd.rest_left(captain), @flustered_until - @crowd.now), 0)
-}
+pub fn Game.wait_for_fans(self) -> Int { @button.wait(@crowd) }
 
 pub fn Game.advice(self) -> Advice {
   claim (result is :resting) == (@wait_for_fans() > 0)
@@ -109,29 +91,16 @@ pub fn Game.advice(self) -> Advice {
   if @wait_for_fans() > 0 { :resting } else { advice.advise(@crowd) }
 }
 
-// What the fans make of the button on one tick.
-pub type Response = sit | stand | keep_press | get_flustered
-
-pub fn Game.response(self, is_pressed: Bool) -> Response {
-  if not is_pressed and not @has_kept_press { return :sit }
-  wait = @wait_for_fans()
-  if wait == 0 { return :stand }
-  if @has_kept_press or (wait <= keeping_time and not @is_hammering()) { return :keep_press }
-  :get_flustered
-}
-
-fn Game.is_hammering(self) -> Bool { @crowd.now < @hammering_until }
-
 // Nothing changes after the final whistle. Until then the crowd keeps its rules, and the twelve get
 // up just when there's a press, new or kept, and their wait is over.
 pub spec fn is_played_fairly(before: Game, after: Game, is_pressed: Bool) -> Bool {
   if has_had_final_whistle(before) { return identical(after, before) }
-  has_press = is_pressed or before.has_kept_press
+  has_press = is_pressed or before.button.has_kept_press
   after.venue == before.venue
     and after.cup == before.cup
     and is_fair_tick(before.crowd, after.crowd, has_press)
     and fans_rose(after.crowd, has_press and before.wait_for_fans() == 0)
-    and after.has_kept_press == is_press_kept(before, is_pressed)
+    and after.button.has_kept_press == is_press_kept(before, is_pressed)
     and is_fluster_fair(before, after, is_pressed)
     and is_hammering_noted(before, after, is_pressed)
 }
@@ -139,30 +108,34 @@ pub spec fn is_played_fairly(before: Game, after: Game, is_pressed: Bool) -> Boo
 // Only a press that's thrown away puts the twelve off, and a second in a row does so for longer.
 spec fn is_fluster_fair(before: Game, after: Game, is_pressed: Bool) -> Bool {
   if is_press_wasted(before, is_pressed) {
-    after.was_last_press_early
-      and after.flustered_until
-        == before.crowd.now + if before.was_last_press_early { 21 } else { 14 }
+    after.button.was_last_press_early
+      and after.button.flustered_until
+        == before.crowd.now + if before.button.was_last_press_early { 21 } else { 14 }
   } else {
-    after.was_last_press_early == (before.was_last_press_early and not is_pressed)
-      and after.flustered_until == before.flustered_until
+    after.button.was_last_press_early == (before.button.was_last_press_early and not is_pressed)
+      and after.button.flustered_until == before.button.flustered_until
   }
 }
 
 // From the press that earns a bout its stand, each press keeps it going for another half second.
 spec fn is_hammering_noted(before: Game, after: Game, is_pressed: Bool) -> Bool {
-  has_earned_stand =
-    not is_press_wasted(before, is_pressed) or before.crowd.now < before.hammering_until
-  after.hammering_until
+  has_earned_stand = not is_press_wasted(before, is_pressed) or is_in_spent_bout(before, 0)
+  after.button.hammered_at
     == if is_pressed and has_earned_stand {
-      after.crowd.now + ticks_per_second / 2
+      some(before.crowd.now)
     } else {
-      before.hammering_until
+      before.button.hammered_at
     }
 }
 
+// A press that's `to_go` ticks away would be part of a bout that has had its stand.
+spec fn is_in_spent_bout(game: Game, to_go: Int) -> Bool {
+  game.button.hammered_at is some(tick) and game.crowd.now + to_go <= tick + ticks_per_second / 2
+}
+
 spec fn is_press_kept(game: Game, is_pressed: Bool) -> Bool {
-  if game.has_kept_press { return game.wait_for_fans() > 0 }
-  is_pressed and 1 <= game.wait_for_fans() <= 6 and game.crowd.now >= game.hammering_until
+  if game.button.has_kept_press { return game.wait_for_fans() > 0 }
+  is_pressed and 1 <= game.wait_for_fans() <= 6 and not is_in_spent_bout(game, 0)
 }
 
 pub spec fn is_press_wasted(game: Game, is_pressed: Bool) -> Bool {
@@ -180,24 +153,12 @@ pub fn Game.step(edit self, is_pressed: Bool) {
 
   // The crowd can't tell a kept press from one that's made on the tick of the stand.
   claim if not has_had_final_whistle(old self) {
-    has_press = is_pressed or old @has_kept_press
+    has_press = is_pressed or old @button.has_kept_press
     identical(@crowd, stepped(old @crowd, has_press and old @wait_for_fans() == 0))
   }
 
   if @is_over() { return }
-  response = @response(is_pressed)
-  is_early = response == :get_flustered
-  if is_early {
-    @flustered_until = @crowd.now
-      + if @was_last_press_early { long_fluster_time } else { fluster_time }
-  }
-
-  if is_pressed {
-    @was_last_press_early = is_early
-    if not is_early or @is_hammering() { @hammering_until = @crowd.now + hammering_time + 1 }
-  }
-
-  @has_kept_press = response == :keep_press
+  response = @button.step(@crowd, is_pressed)
   @crowd.step(response == :stand)
 }
 
@@ -208,7 +169,7 @@ pub fn count_stands(venue: Venue, cup: Cup?, presses: [Bool]) -> Int {
 
   var game = Game(venue, cup: cup), stands = 0
   for tick, is_pressed in presses {
-    invariant stands + (if game.has_kept_press { 1 } else { 0 })
+    invariant stands + (if game.button.has_kept_press { 1 } else { 0 })
       <= presses[..tick].count(was_pressed => was_pressed)
 
     if game.is_over() { return stands }
@@ -235,9 +196,7 @@ pub fn count_hammered_rises(take game: Game, gaps: [HammeringGap]) -> Int {
     for idle in 0..gap {
       invariant rises == 0
         or (rises == 1 and game.outwaits_hammering(if idle == 0 { 0 } else { gap - idle }))
-      invariant if idle > 0 and game.has_kept_press {
-        game.crowd.now + gap - idle < game.hammering_until
-      }
+      invariant if idle > 0 and game.button.has_kept_press { is_in_spent_bout(game, gap - idle) }
 
       if game.is_over() { return rises }
       _ = news.step(edit game, idle == 0)
@@ -251,8 +210,8 @@ pub fn count_hammered_rises(take game: Game, gaps: [HammeringGap]) -> Int {
 // The next press is `to_go` ticks away, and won't be kept. Either the fans' rest will outlast both
 // it and the one after, or it will be a second early one.
 spec fn Game.outwaits_hammering(self, to_go: Int) -> Bool {
-  not @has_kept_press
-    and @crowd.now + to_go < @hammering_until
+  not @button.has_kept_press
+    and is_in_spent_bout(self, to_go)
     and (@crowd.rest_left(captain) > to_go + ticks_per_second / 2
-      or (@was_last_press_early and @wait_for_fans() > to_go))
+      or (@button.was_last_press_early and @wait_for_fans() > to_go))
 }

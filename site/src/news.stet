@@ -44,7 +44,7 @@ pub fn step(edit game: Game, is_pressed: Bool) -> List<News> {
   var news = from_the_match(game.crowd)
 
   // A kept press is reported when the fans stand for it.
-  if game.response(is_pressed) is :stand | :get_flustered {
+  if game.button.response(game.crowd, is_pressed) is :stand | :get_flustered {
     offered = game.advice()
     news.push(:pressed(offered))
     is_idle = offered is not :resting | :feed(_)
