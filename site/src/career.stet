@@ -1,7 +1,8 @@
 // The rules for a player's runs and totals, which cup_records.stet keeps in the browser.
 import json { Json }
 import ./cups { Cup, Tie }
-import ./game { Game, has_had_final_whistle }
+import ./game { Game }
+import ./game_spec { has_had_final_whistle }
 import ./run { Outcome, Run, is_win }
 import ./scoring { laps_run }
 import ./targets

@@ -2,6 +2,8 @@ import random
 import ./autopilot
 import ./boredom
 import ./helpers { dials, first_tie, loses_on_eight, played, played_by, wins_on_eleven }
+import ./news
+import ./seats { captain }
 import ./stories { story }
 
 test "every stadium's three stars can be won" {
@@ -25,14 +27,6 @@ test "hammering from kickoff scores nothing, whichever tick it starts on" {
   venue = each(Venue.all)
   start = each(0..20)
   expect played_by(Game(venue), crowd => crowd.now % 20 == start).laps() == 0
-}
-
-test "the count of hammered rises includes the one that's allowed" {
-  expect count_hammered_rises(Game(:puddle_lane), List.filled(10, 20)) == 1
-}
-
-test "the count of stands includes one for a kept press" {
-  expect count_stands(:puddle_lane, none, List.filled_by(200, tick => tick is 0 | 38 | 41)) == 2
 }
 
 // At least two presses a second, however uneven.

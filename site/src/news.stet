@@ -1,9 +1,11 @@
 // Works out what just happened, for the captions and the sounds. Nothing here affects the crowd.
 import ./advice { Advice }
 import ./boredom
+import ./button_spec { is_press_wasted }
 import ./crowd { Crowd }
 import ./fairness { has_lost_energy, have_fans_risen }
-import ./game { Game, has_had_final_whistle, is_played_fairly, is_press_wasted }
+import ./game { Game }
+import ./game_spec { has_had_final_whistle, is_played_fairly }
 import ./seats { Column }
 import ./stadium { Cheer, SnackBreak, standing_time }
 import ./trail { WaveId }
