@@ -24,7 +24,12 @@ pub type Button {
 }
 
 pub fn Button.new() -> Button {
-  Button { has_kept_press: false, flustered_until: 0, was_last_press_early: false, hammered_at: none }
+  Button {
+    has_kept_press: false,
+    flustered_until: 0,
+    was_last_press_early: false,
+    hammered_at: none,
+  }
 }
 
 // How long it will be until the fans answer the button. It's 0 once they will.

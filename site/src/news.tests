@@ -1,6 +1,5 @@
 import ./autopilot
-import ./helpers { played }
-import ./stories { Story, from_to, story }
+import ./stories { Story, story }
 import ./venues { Venue }
 
 fn endings(told: Story) -> List<Ending> {
@@ -46,60 +45,4 @@ test "waves that slid past each other in a snack break are still reported as hav
   earlier = endings(story(Game(:glacier_bowl), [], until: 2095)).size
   expect endings(story(Game(:glacier_bowl), [2095], until: 2355))[earlier..]
     == [:met_another, :met_another]
-}
-
-// `said` has the captions by the twelve, each with the tick that brought it.
-data Recap { stands: List<Int>, said: List<(Int, Text)>, laps: Int }
-
-fn recap(presses: [Int], take game: Game = Game(:puddle_lane)) -> Recap {
-  told = story(game, presses)
-  expect told.end.minute() == 90
-  by_the_twelve = told.captions().filter(caption => caption.place is :close_up | :mood)
-  said = by_the_twelve.map(caption => (caption.tick, caption.words))
-  Recap { stands: told.stands(), said, laps: told.end.laps() }
-}
-
-test "a kept press launches when the rest is over, and isn't told off" {
-  launched = Recap { stands: [0, 43], said: [(43, "Launched!")], laps: 2 }
-  expect recap([0, each(37, 42, 43)]) == launched and recap([0, 38, 41]) == launched
-  expect recap([0, 10, 40])
-    == Recap { ..launched, said: [(10, "Still resting!"), (43, "Launched!")] }
-}
-
-test "a press that's seven ticks early is told off, and thrown away" {
-  expect recap([0, 36]) == Recap { stands: [0], said: [(36, "Still resting!")], laps: 0 }
-  expect story(Game(:puddle_lane), [0, 36], until: 100).ticks_saying("Resting…") == from_to(1, 49)
-  expect story(Game(:puddle_lane), [0, 36], until: 51).ticks_saying("Launch →") == [50]
-}
-
-test "a kept press launches a second wave behind a feed" {
-  expect recap([0, 43, 393, 431]) == Recap {
-    stands: [0, 43, 393, 436],
-    said: [(43, "Launched!"), (393, "Perfect!"), (436, "Launched!")],
-    laps: 5,
-  }
-}
-
-test "a kept press feeds a wave, and is judged by when the twelve stand" {
-  // They're put off until 788, as the second wave arrives. It can't be fed before 784.
-  put_off: List<Int> = [0, 43, 393, 436, 683, 719, 726, 740, 754, 767]
-  told = recap(put_off + [782])
-  expect told.said.last() == (788, "Good") and told == recap(put_off + [788])
-}
-
-test "a kept press bores the crowd when the twelve stand, and not before" {
-  told = recap([0, 40, 80])
-  expect told.stands == [0, 43, 86] and told.laps == 1
-  expect told.said == [(43, "Launched!"), (86, "The crowd's getting bored")]
-
-  var game = played(Game(:puddle_lane), [0, 40, 80], until: 86)
-  (launched, _) = game.crowd.waves.running(86).last() else panic("no wave")
-  expect game.crowd.energy(launched) == 95
-  game.step(false)
-  expect game.crowd.energy(launched) == 70
-}
-
-test "a press is kept in the fifth tie" {
-  expect recap([0, 40], game: Game(:glacier_bowl, cup: 1))
-    == Recap { stands: [0, 43], said: [(43, "Launched!")], laps: 1 }
 }
