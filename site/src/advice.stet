@@ -61,9 +61,7 @@ fn is_wave_coming(crowd: Crowd) -> Bool {
 }
 
 fn is_beat_near(crowd: Crowd) -> Bool {
-  crowd.stadium.cheers.any(
-    cheer => cheer.cause == :drums and crowd.now <= cheer.tick <= crowd.now + time_before_beat
-  )
+  crowd.stadium.next_beat(crowd.now) is some(tick) and tick - crowd.now <= time_before_beat
 }
 
 // Which way a press would launch, if it would. Before a beat, that can't be read from who's tired.

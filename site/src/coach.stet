@@ -32,27 +32,30 @@ pub fn warning(crowd: Crowd) -> Str {
 }
 
 // `idle_stands` is how many a tip asks for.
-pub table Tip   | idle_stands: Int | needs_beat: Bool | words: Str {
-  stand_twice   | 2                | false            | "Stand once to tire your neighbors. Stand again when only the old-timers are still blue."
-  stand_again   | 1                | false            | "Now stand again when only the old-timers are still blue, and a single wave will get away."
-  join_drummers | 1                | true             | "Wait for the drummers, and stand on their beat while they're too tired to follow you."
-  feed_it       | 0                | false            | "It's away! When it comes back, stand as its crest passes over your twelve."
-  carry_it      | 0                | false            | "It's away! It will stop at the tunnel, so stand once the people right beside you are up."
-  add_behind    | 1                | false            | "There's room for another wave. Just after a feed, launch one behind it."
-  dont_launch   | 0                | false            | "Keep feeding. A launch would meet your wave head-on."
-  add_on_drums  | 1                | true             | "Launch another on the drums, but only if it will go the same way."
-  keep_fed      | 0                | false            | "Keep it fed. Stand as its crest passes over your twelve."
-  drums_over    | 0                | false            | "The drummers have finished, and won't play again in this match."
-  full_house    | 0                | false            | "That's a full house. Any more would jam, so just keep these fed."
-  sit_tight     | 0                | false            | "Now sit tight for a few seconds, unless there's a wave to feed, to keep the crowd keen."
+pub table Tip   | idle_stands: Int | wants_launch: Bool | needs_beat: Bool | words: Str {
+  stand_twice   | 2                | true               | false            | "Stand once to tire your neighbors. Stand again when only the old-timers are still blue."
+  stand_again   | 1                | true               | false            | "Now stand again when only the old-timers are still blue, and a single wave will get away."
+  join_drummers | 1                | true               | true             | "Wait for the drummers, and stand on their beat while they're too tired to follow you."
+  feed_it       | 0                | false              | false            | "It's away! When it comes back, stand as its crest passes over your twelve."
+  carry_it      | 0                | false              | false            | "It's away! It will stop at the tunnel, so stand once the people right beside you are up."
+  add_behind    | 1                | true               | false            | "There's room for another wave. Just after a feed, launch one behind it."
+  dont_launch   | 0                | false              | false            | "Keep feeding. A launch would meet your wave head-on."
+  add_on_drums  | 1                | true               | true             | "Launch another on the drums, but only if it will go the same way."
+  keep_fed      | 0                | false              | false            | "Keep it fed. Stand as its crest passes over your twelve."
+  drums_over    | 0                | false              | false            | "The drummers have finished, and won't play again in this match."
+  full_house    | 0                | false              | false            | "That's a full house. Any more would jam, so just keep these fed."
+  sit_tight     | 0                | false              | false            | "Now sit tight for a few seconds, unless there's a wave to feed, to keep the crowd keen."
 }
+
+// A tip only asks for an idle stand as part of a launch, so the rules on launches cover them all.
+claim every advised: Tip { advised.wants_launch == (advised.idle_stands > 0) }
 
 pub fn tip(crowd: Crowd) -> Tip {
   // No tip asks for a third idle stand in a row.
   claim result.idle_stands == 0 or idle_row(crowd) + result.idle_stands <= 2
 
   // Nor for a launch that would go against most of the waves.
-  claim if would_launch_against_most(crowd) { result.idle_stands == 0 }
+  claim if would_launch_against_most(crowd) { not result.wants_launch }
 
   // Nor for a beat that isn't coming.
   claim if result.needs_beat {
@@ -89,19 +92,22 @@ fn next_move(crowd: Crowd) -> Tip {
     0 if has_old_timers => :stand_twice
     0 => if is_beat_coming(crowd) { :join_drummers } else { :drums_over }
     1 | 2 if crowd.waves.laps() == 0 => if crowd.stadium.has_tunnel { :carry_it } else { :feed_it }
-    1 | 2 if rules_out_launch(crowd) => if has_old_timers { :dont_launch } else { :keep_fed }
-    1 | 2 => if has_old_timers { :add_behind } else { :add_on_drums }
+    1 | 2 if has_old_timers => if is_launch_head_on(crowd) { :dont_launch } else { :add_behind }
+    1 | 2 => if is_beat_coming(crowd) { :add_on_drums } else { :keep_fed }
     else => :full_house
   }
 }
 
-// Whether a launch would meet most of the waves head-on, or needs a beat that isn't coming.
-pub fn rules_out_launch(crowd: Crowd) -> Bool {
-  old_timers = crowd.stadium.old_timers else return not is_beat_coming(crowd)
+// Whether a tip that was given earlier would now be bad advice.
+pub fn Tip.has_gone_bad(self, crowd: Crowd) -> Bool {
+  (@wants_launch and is_launch_head_on(crowd)) or (@needs_beat and not is_beat_coming(crowd))
+}
+
+// Whether a launch away from the old-timers would meet most of the waves head-on.
+fn is_launch_head_on(crowd: Crowd) -> Bool {
+  old_timers = crowd.stadium.old_timers else return false
   away = if old_timers.has(first_fan_column - 1) { Heading.clockwise } else { :anticlockwise }
   crowd.waves.surplus(away, crowd.now) < 0
 }
 
-fn is_beat_coming(crowd: Crowd) -> Bool {
-  crowd.stadium.cheers.any(cheer => cheer.cause == :drums and cheer.tick >= crowd.now)
-}
+fn is_beat_coming(crowd: Crowd) -> Bool { crowd.stadium.next_beat(crowd.now) is not none }

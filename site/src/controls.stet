@@ -9,26 +9,34 @@ pub view Controls() {
   live has_coach = session.game.tie()?.has_coach() else true
 
   // Otherwise a cue would flash up for the one tick between the rest and a kept press's stand.
-  live advice = if session.game.button.has_kept_press { Advice.resting } else { session.game.advice() }
+  live advice = if session.game.button.has_kept_press {
+    Advice.resting
+  } else {
+    session.game.advice()
+  }
+
   live cue = if @has_coach { coach.cue(@advice) } else { coach.bare_cue(@advice) }
   live warning = coach.warning(session.game.crowd)
   live current_tip = coach.tip(session.game.crowd)
   var shown_tip = @current_tip
 
-  // Two ripples start and end a moment apart, which would otherwise make the tip flicker.
-  task settle_tip {
-    restart on @current_tip
-
+  fn settle_tip() {
     await sleep(settling_time)
     @shown_tip = @current_tip
   }
 
-  // But a tip that has become bad advice doesn't stay up for as long as the next keeps changing.
-  task drop_bad_tip {
-    run while @shown_tip.idle_stands > 0 and coach.rules_out_launch(session.game.crowd)
+  // Two ripples start and end a moment apart, so a new tip has to last before it's shown.
+  task show_new_tip {
+    restart on @current_tip
 
-    await sleep(settling_time)
-    @shown_tip = @current_tip
+    await settle_tip()
+  }
+
+  // This has a clock of its own, so that a bad tip goes even while the next keeps changing.
+  task drop_bad_tip {
+    run while @shown_tip.has_gone_bad(session.game.crowd)
+
+    await settle_tip()
   }
 
   <footer class="controls">

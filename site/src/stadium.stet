@@ -78,6 +78,16 @@ pub fn Stadium.cheer_at(self, tick: Int) -> Cheer? {
   @cheers.first_where(cheer => cheer.tick == tick)
 }
 
+// The tick of the first drum beat that's on or after `now`. The cheers may be in any order.
+pub fn Stadium.next_beat(self, now: Int) -> Int? {
+  var next: Int? = none
+  for cheer in @cheers {
+    if cheer.cause == :drums and cheer.tick >= now { next = min(next else cheer.tick, cheer.tick) }
+  }
+
+  next
+}
+
 pub fn Stadium.is_old_timer(self, seat: Seat) -> Bool {
   @old_timers is some(span) and span.has(seat.column) and not seat.is_fan()
 }

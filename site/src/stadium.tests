@@ -23,6 +23,13 @@ test "a span can run across the top of the ring" {
   expect [213, 214, 215, 0, 1, 2].filter(column => span.has(column)) == [214, 215, 0, 1]
 }
 
+test "the next beat is the soonest on either side, until the last has gone" {
+  cauldron = Venue.the_cauldron.stadium()
+  expect [0, 120, 121, 921, 2920, 2921].map(now => cauldron.next_beat(now))
+    == [120, 120, 520, 1360, 2920, none]
+  expect Venue.harbor_park.stadium().next_beat(0) is none
+}
+
 test "a cheer lifts its own sections, and spreads only if it has energy" {
   lasts = each(0, 60)
   var crowd = with_cheer(10, sections(3, 2), lasts)
