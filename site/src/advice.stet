@@ -33,7 +33,11 @@ const time_before_beat = 6
 pub fn advise(crowd: Crowd) -> Advice {
   if not crowd.is_rested(captain) { return :resting }
   if feeding.feed_on_offer(crowd) is some(feed) { return :feed(feed) }
-  if feeding.wave_to_join(crowd) is not none or is_tunnel_blocked(crowd) { return :too_late }
+  if feeding.wave_to_join(crowd) is not none { return :too_late }
+
+  // Waves that have met across the tunnel stand there for a moment after nobody can join them. They
+  // mustn't be taken for waves that are coming.
+  if crowd.waves.is_tunnel_blocked(crowd.now, crowd.stadium.has_tunnel) { return :too_late }
   if is_wave_coming(crowd) { return :wave_coming }
   if is_beat_near(crowd) and rehearse(crowd) is some(heading) { return :launch(heading) }
 
@@ -43,14 +47,6 @@ pub fn advise(crowd: Crowd) -> Advice {
     (:rested | :stirring, :rested | :stirring) => :ripple
     else => :neighbors_tired
   }
-}
-
-// Waves that have met across the tunnel stand there for a moment after nobody can join them. They
-// mustn't be taken for waves that are coming.
-fn is_tunnel_blocked(crowd: Crowd) -> Bool {
-  crowd.stadium.has_tunnel
-    and crowd.waves.running(crowd.now)
-      .any(((_, wave)) => wave.met_at is not none and wave.is_beside_fans())
 }
 
 fn is_wave_coming(crowd: Crowd) -> Bool {

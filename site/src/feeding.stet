@@ -29,7 +29,7 @@ pub fn feed_on_offer(crowd: Crowd) -> Feed? {
   claim if result is some(feed) { not has_met(crowd.waves, feed.wave) }
 
   wave = try wave_to_join(crowd)
-  if crowd.waves.all.get(wave)?.met_at is not none { return none }
+  if crowd.waves.has_met(wave) { return none }
   Feed {
     wave,
     timing: timing_among(crowd, crowd.standing_neighbors(captain)),

@@ -7,7 +7,7 @@ import ./fairness { has_lost_energy, have_fans_risen }
 import ./game { Game }
 import ./game_spec { has_had_final_whistle, is_played_fairly }
 import ./seats { Column }
-import ./stadium { Cheer, SnackBreak, standing_time }
+import ./stadium { Cheer, SnackBreak }
 import ./trail { WaveId }
 import ./waves { Wave }
 
@@ -77,12 +77,7 @@ fn from_the_match(crowd: Crowd) -> List<News> {
 }
 
 fn ending(crowd: Crowd, id: WaveId, wave: Wave) -> Ending {
-  has_met_another = crowd.waves.all.any(
-    (other_id, other) => other_id.heading != id.heading
-      and seats.offset(wave.front(), other.front()).abs() <= 8
-      and (wave.last_joined_at - other.last_joined_at).abs() <= standing_time
-  )
-  if wave.met_at is not none or has_met_another { return :met_another }
+  if crowd.waves.was_stopped_by_another(wave) { return :met_another }
   if crowd.energy(id) == 0 { return :faded }
 
   ahead = seats.Seat { column: seats.wrap(wave.front() + id.heading.sign), row: 0 }

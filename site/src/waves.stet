@@ -13,6 +13,9 @@ pub const shortest_run = 8
 // Two waves have met once their fronts are this many columns apart, or fewer.
 const meeting_distance = 4
 
+// Two stirs that die out together, no more than this many columns apart, have stopped each other.
+const blocking_distance = 8
+
 pub data Wave {
   // The trail of the chain that has carried it furthest.
   lead: Trail,
@@ -30,15 +33,8 @@ pub fn Wave.is_running(self, now: Int) -> Bool {
   @lead.distance() >= shortest_run and now - @last_joined_at < standing_time
 }
 
-// Whether its front has come within reach of the twelve's columns, and has yet to cross them.
-pub fn Wave.is_beside_fans(self) -> Bool {
-  match @lead.heading() {
-    :clockwise => first_fan_column - reach <= @front() < first_fan_column
-    :anticlockwise => last_fan_column < @front() <= last_fan_column + reach
-  }
-}
-
-// The tunnel holds two waves further apart, but neither could get past the other's tired people.
+// The rule for when two waves meet. The tunnel holds them further apart, but neither could get past
+// the other's tired people.
 fn Wave.meets(self, other: Wave, now: Int, has_tunnel: Bool) -> Bool {
   claim result
     == (@is_running(now)
@@ -49,8 +45,18 @@ fn Wave.meets(self, other: Wave, now: Int, has_tunnel: Bool) -> Bool {
     and other.is_running(now)
     and @lead.heading() != other.lead.heading()
     and (seats.offset(@front(), other.front()).abs() <= meeting_distance
-      or (has_tunnel and @is_beside_fans() and other.is_beside_fans()))
+      or (has_tunnel and @is_at_tunnel() and other.is_at_tunnel()))
 }
+
+// In a stadium that has a tunnel, whether its front is within reach of that, and has yet to cross.
+fn Wave.is_at_tunnel(self) -> Bool {
+  match @lead.heading() {
+    :clockwise => first_fan_column - reach <= @front() < first_fan_column
+    :anticlockwise => last_fan_column < @front() <= last_fan_column + reach
+  }
+}
+
+fn Wave.has_met(self) -> Bool { @met_at is not none }
 
 // Waves that meet almost always die out against each other's tired people. But those who are just
 // back from a snack could carry one past the other, so both end when their fronts have sat down.
@@ -125,6 +131,25 @@ pub fn Waves.note_meetings(edit self, now: Int, has_tunnel: Bool) {
 
 fn Waves.note_meeting(edit self, id: WaveId, now: Int) {
   if edit @all.get(id) is some(wave) { wave.met_at = min(wave.met_at else now, now) }
+}
+
+pub fn Waves.has_met(self, id: WaveId) -> Bool { @all.get(id)?.has_met() else false }
+
+// Whether a wave that has met another is still on its feet at the tunnel.
+pub fn Waves.is_tunnel_blocked(self, now: Int, has_tunnel: Bool) -> Bool {
+  has_tunnel and @running(now).any(((_, wave)) => wave.has_met() and wave.is_at_tunnel())
+}
+
+// Whether a wave that has just ended looks to have been wiped out. This is only for the news, and
+// is looser than `Wave.meets`: a ripple that's too short to count as a wave meets nothing, but its
+// tired people still stop one, as after a press that's too early. Nor would nearness do alone,
+// since waves that meet in a snack break can slide well past each other before they end.
+pub fn Waves.was_stopped_by_another(self, ended: Wave) -> Bool {
+  ended.has_met() or @all.any((_, other) => {
+    other.lead.heading() != ended.lead.heading()
+      and seats.offset(ended.front(), other.front()).abs() <= blocking_distance
+      and (ended.last_joined_at - other.last_joined_at).abs() <= standing_time
+  })
 }
 
 // Nobody joins a wave that's wiped out, out of energy or long gone by. Without the last rule,
