@@ -225,7 +225,7 @@ test "the button says it's too late once a wave has met a goal's ripple by the f
 
 test "a stand that's too late brings the twelve up, and gets no praise" {
   told = up_to_last_press(:harbor_park, [1340, 1396, 1750])
-  expect told.end.crowd.time_since_rising(captain) == 0
+  expect told.end.crowd.have_fans_just_stood()
   expect told.last_words().is_empty()
   expect played(told.end, []).laps() == 1
 }

@@ -1,7 +1,6 @@
 import random
 import ./game { Game }
 import ./venues { Venue }
-import ./seats
 
 test "the autopilot never makes a third idle stand, even after someone else's" {
   set_time_limit(120s)
@@ -11,7 +10,7 @@ test "the autopilot never makes a third idle stand, even after someone else's" {
   while not game.is_over() {
     is_pressed = should_press(game.crowd, 3)
     game.step(is_pressed or (has_stray_presses and rng.below(150) == 0))
-    if is_pressed and game.crowd.time_since_rising(seats.captain) == 0 {
+    if is_pressed and game.crowd.have_fans_just_stood() {
       expect game.crowd.idle_stands <= 2
       stands += 1
     }

@@ -118,7 +118,7 @@ test "in wild play, the energy, the warning and the caption all follow a plain c
     expect (coach.warning(game.crowd) != "") == would_cost
 
     reported = news.step(edit game, presses_wildly(game.crowd, edit rng, odds))
-    did_stand = game.crowd.time_since_rising(captain) == 0
+    did_stand = game.crowd.have_fans_just_stood()
     fed = if did_stand and offered is :feed(feed) { some(feed.wave) } else { none }
     if did_stand {
       model = Model { row: if fed is none { model.next_in_row(now) } else { 0 }, last_stand: now }

@@ -33,7 +33,7 @@ test "uneven hammering brings the fans up once, and they answer again when it st
   expect game.crowd.trail_of(captain).rose_at == 1
   for _ in 0..ticks_per_second { game.step(false) }
   game.step(true)
-  expect game.crowd.time_since_rising(captain) == 0
+  expect game.crowd.have_fans_just_stood()
 }
 
 test "a press that's too early to keep puts the fans off for a moment" {
@@ -179,7 +179,7 @@ test "presses at any pace play as the model says, and as presses on the stands' 
   var game = Game(venue), punctual = Game(venue)
   for tick in 0..full_time {
     var reported = news.step(edit game, model.presses.has(tick))
-    expect (game.crowd.time_since_rising(captain) == 0) == model.stands.has(tick)
+    expect game.crowd.have_fans_just_stood() == model.stands.has(tick)
     expect reported.has(:pressed(:resting)) == model.scoldings.has(tick)
     reported.retain(item => item != :pressed(:resting))
     expect reported == news.step(edit punctual, model.stands.has(tick))

@@ -1,7 +1,8 @@
 // The crowd, and the rule for when each person in it stands.
 import ./boredom
 import ./fairness {
-  fans_rose, gaps_before, has_enough_neighbors, is_fair, is_fair_tick, is_linked, is_ready, is_up,
+  fans_acted_as_one, gaps_before, has_enough_neighbors, have_fans_just_stood, is_fair, is_fair_tick,
+  is_linked, is_ready, is_up,
 }
 import ./feeding { Feed }
 import ./scoring { are_meetings_noted, furthest, has_met_by, keeps_energy, keeps_progress }
@@ -59,6 +60,13 @@ pub fn Crowd.is_standing(self, seat: Seat) -> Bool {
   @time_since_rising(seat) < standing_time
 }
 
+// Whether the twelve got up on the tick that has just been played.
+pub fn Crowd.have_fans_just_stood(self) -> Bool {
+  claim result == have_fans_just_stood(self)
+
+  @time_since_rising(captain) == 0
+}
+
 // How long it will be until this person can stand again. It's 0 or less once they can.
 pub fn Crowd.rest_left(self, seat: Seat) -> Int {
   standing_time + @stadium.rest_for(seat) - @time_since_rising(seat)
@@ -82,7 +90,7 @@ pub fn Crowd.energy(self, wave: WaveId) -> Int {
 // Moves on by one tick. Everyone decides by what they see now, and then they all rise together.
 pub fn Crowd.step(edit self, is_pressed: Bool) {
   claim is_fair_tick(old self, self, is_pressed)
-  claim fans_rose(self, is_pressed and is_ready(captain, old self))
+  claim fans_acted_as_one(self, is_pressed and is_ready(captain, old self))
 
   rises = @find_rises(is_pressed)
   feed = if is_pressed { feeding.feed_on_offer(self) } else { none }

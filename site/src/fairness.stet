@@ -17,7 +17,9 @@ pub spec fn is_fair_tick(before: Crowd, after: Crowd, is_pressed: Bool) -> Bool 
     and every id: WaveId { has_right_energy(id, before, after) }
     // A wave loses energy only as time passes, or to a third or later idle stand in a row.
     and every id: WaveId {
-      if has_lost_energy(id, before, after) { have_fans_risen(after) and after.idle_stands >= 3 }
+      if has_lost_energy(id, before, after) {
+        have_fans_just_stood(after) and after.idle_stands >= 3
+      }
     }
     // Nothing feeds a wave that has met another.
     and every id: WaveId {
@@ -38,7 +40,9 @@ pub spec fn is_fair_tick(before: Crowd, after: Crowd, is_pressed: Bool) -> Bool 
     }
 }
 
-pub spec fn have_fans_risen(crowd: Crowd) -> Bool { crowd.trail_of(captain).rose_at == crowd.now }
+pub spec fn have_fans_just_stood(crowd: Crowd) -> Bool {
+  crowd.trail_of(captain).rose_at == crowd.now
+}
 
 // The row of idle stands is over once five seconds have gone by since the last stand of any kind.
 pub spec fn idle_row(crowd: Crowd) -> Int {
@@ -48,7 +52,7 @@ pub spec fn idle_row(crowd: Crowd) -> Int {
 
 // Only a stand changes the row. A feed ends it, and any other stand adds to it.
 spec fn counts_idle_stands(before: Crowd, after: Crowd) -> Bool {
-  if not have_fans_risen(after) { return after.idle_stands == before.idle_stands }
+  if not have_fans_just_stood(after) { return after.idle_stands == before.idle_stands }
   after.idle_stands == if feed_on_offer(before) is none { idle_row(before) + 1 } else { 0 }
 }
 
@@ -57,7 +61,7 @@ spec fn counts_idle_stands(before: Crowd, after: Crowd) -> Bool {
 spec fn has_right_energy(id: WaveId, before: Crowd, after: Crowd) -> Bool {
   (untouched, left) =
     (energy_left(before.waves, id, after.now), energy_left(after.waves, id, after.now))
-  if not have_fans_risen(after) { return left == untouched }
+  if not have_fans_just_stood(after) { return left == untouched }
   if feed_on_offer(before)?.wave == id { return left >= untouched }
   if after.idle_stands >= 3 and has_dial(before.waves, id, before.now) {
     left == max(untouched - before.stadium.stamina / 4, 0)
@@ -71,8 +75,8 @@ pub spec fn has_lost_energy(id: WaveId, before: Crowd, after: Crowd) -> Bool {
   energy_left(after.waves, id, after.now) < energy_left(before.waves, id, after.now)
 }
 
-// Either all twelve have just got up, or none of them has.
-pub spec fn fans_rose(crowd: Crowd, did_rise: Bool) -> Bool {
+// All twelve have just got up if `did_rise`, and otherwise none of them has.
+pub spec fn fans_acted_as_one(crowd: Crowd, did_rise: Bool) -> Bool {
   every seat: Seat {
     if seat.is_fan() { (crowd.trail_of(seat).rose_at == crowd.now) == did_rise }
   }

@@ -79,7 +79,7 @@ test "rests and the idle row carry over into extra time" {
 
 test "a kept press carries over into extra time, but not past the final whistle" {
   presses = loses_on_eight + [3045, 3560, 3598]
-  expect played(first_tie(), presses, until: 3604).crowd.time_since_rising(captain) == 0
+  expect played(first_tie(), presses, until: 3604).crowd.have_fans_just_stood()
 
   game = played(Game(:puddle_lane), presses, until: full_time + 10)
   expect game.crowd.trail_of(captain).rose_at == 3561

@@ -1,7 +1,7 @@
 // When the whistle goes, and what one tick of a match may do. The game is proved against this.
 import ./button_spec { is_fluster_fair, is_hammering_noted, is_press_kept }
 import ./crowd { Crowd }
-import ./fairness { fans_rose, is_fair_tick }
+import ./fairness { fans_acted_as_one, is_fair_tick }
 import ./game { Game }
 import ./scoring { has_dial, laps_run }
 import ./stadium { ticks_per_second }
@@ -23,7 +23,7 @@ pub spec fn is_played_fairly(before: Game, after: Game, is_pressed: Bool) -> Boo
   after.venue == before.venue
     and after.cup == before.cup
     and is_fair_tick(before.crowd, after.crowd, has_press)
-    and fans_rose(after.crowd, has_press and before.wait_for_fans() == 0)
+    and fans_acted_as_one(after.crowd, has_press and before.wait_for_fans() == 0)
     and after.button.has_kept_press == is_press_kept(before, is_pressed)
     and is_fluster_fair(before, after, is_pressed)
     and is_hammering_noted(before, after, is_pressed)

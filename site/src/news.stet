@@ -3,7 +3,7 @@ import ./advice { Advice }
 import ./boredom
 import ./button_spec { is_press_wasted }
 import ./crowd { Crowd }
-import ./fairness { has_lost_energy, have_fans_risen }
+import ./fairness { has_lost_energy, have_fans_just_stood }
 import ./game { Game }
 import ./game_spec { has_had_final_whistle, is_played_fairly }
 import ./seats { Column }
@@ -38,7 +38,7 @@ pub fn step(edit game: Game, is_pressed: Bool) -> List<News> {
     every offer: Advice {
       result.has(:pressed(offer))
         == (offer == (old game).advice()
-          and (have_fans_risen(game.crowd) or is_press_wasted(old game, is_pressed)))
+          and (have_fans_just_stood(game.crowd) or is_press_wasted(old game, is_pressed)))
     }
   }
 

@@ -19,7 +19,7 @@ pub fn count_stands(venue: Venue, cup: Cup?, presses: [Bool]) -> Int {
 
     if game.is_over() { return stands }
     _ = news.step(edit game, is_pressed)
-    if game.crowd.time_since_rising(captain) == 0 { stands += 1 }
+    if game.crowd.have_fans_just_stood() { stands += 1 }
   }
 
   stands
@@ -44,7 +44,7 @@ pub fn count_hammered_rises(take game: Game, gaps: [HammeringGap]) -> Int {
 
       if game.is_over() { return rises }
       _ = news.step(edit game, idle == 0)
-      if game.crowd.time_since_rising(captain) == 0 { rises += 1 }
+      if game.crowd.have_fans_just_stood() { rises += 1 }
     }
   }
 

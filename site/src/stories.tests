@@ -3,7 +3,6 @@ import ./captions { Caption }
 import ./coach
 import ./game { Game, end_of_extra_time }
 import ./news { News }
-import ./seats { captain }
 import ./venues { Venue }
 
 // What the button showed as a tick began, and what then came of that tick.
@@ -18,7 +17,7 @@ pub fn story(take game: Game, presses: [Int], until: Int = end_of_extra_time) ->
     (tick, cue) = (game.crowd.now, coach.cue(game.advice()).0)
     has_warning = coach.warning(game.crowd) != ""
     reported = news.step(edit game, presses.has(tick))
-    did_stand = game.crowd.time_since_rising(captain) == 0
+    did_stand = game.crowd.have_fans_just_stood()
     scenes.push(Scene { tick, cue, has_warning, did_stand, news: reported })
   }
 
