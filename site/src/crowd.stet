@@ -67,6 +67,8 @@ pub fn Crowd.have_fans_just_stood(self) -> Bool {
   @time_since_rising(captain) == 0
 }
 
+pub fn Crowd.was_last_stand_idle(self) -> Bool { @idle_stands > 0 }
+
 // How long it will be until this person can stand again. It's 0 or less once they can.
 pub fn Crowd.rest_left(self, seat: Seat) -> Int {
   standing_time + @stadium.rest_for(seat) - @time_since_rising(seat)
@@ -94,9 +96,9 @@ pub fn Crowd.step(edit self, is_pressed: Bool) {
 
   rises = @find_rises(is_pressed)
   feed = if is_pressed { feeding.feed_on_offer(self) } else { none }
-  if feed is not none {
-    @idle_stands = 0
-  } else if is_pressed and @is_rested(captain) {
+  is_idle_stand = is_pressed and @is_rested(captain) and feed is none
+  if feed is not none { @idle_stands = 0 }
+  if is_idle_stand {
     is_boring = not boredom.can_afford(self, 1)
     @idle_stands = boredom.row_so_far(self) + 1
     if is_boring { @waves.drain(boredom.cost(@stadium), @now) }

@@ -46,15 +46,13 @@ pub fn step(edit game: Game, is_pressed: Bool) -> List<News> {
   var news = from_the_match(game.crowd)
 
   // A kept press is reported when the fans stand for it.
-  if game.button.response(game.crowd, is_pressed) is :stand | :get_flustered {
-    offered = game.advice()
-    news.push(:pressed(offered))
-    is_idle = offered is not :resting | :feed(_)
-    if is_idle and boredom.is_at_risk(game.crowd) { news.push(:crowd_bored) }
-  }
+  response = game.button.response(game.crowd, is_pressed)
+  if response is :stand | :get_flustered { news.push(:pressed(game.advice())) }
 
+  is_risky_stand = response == :stand and boredom.is_at_risk(game.crowd)
   before = game.crowd.waves.running(game.crowd.now)
   game.step(is_pressed)
+  if is_risky_stand and game.crowd.was_last_stand_idle() { news.push(:crowd_bored) }
   for (id, earlier) in before {
     wave = game.crowd.waves.all.get(id) else panic("waves stay on record")
     if wave.lead.laps() > earlier.lead.laps() { news.push(:lap(wave.front())) }
