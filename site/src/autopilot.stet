@@ -1,12 +1,17 @@
-// A steady player, who shows the game off behind the menu. It knows no more than the button shows.
+// A steady player, who knows no more than the button shows. The laps that it makes set all 500 of
+// the Cup's targets, so a change to its play means new numbers in targets.stet. It also shows the
+// game off behind the menu.
 import ./advice
 import ./boredom
 import ./crowd { Crowd }
 import ./fairness { idle_row }
 import ./feeding
 
+// A stadium has room for this many waves, and every target rests on the number.
+const usual_waves = 3
+
 // It tries to keep `wanted` waves going.
-pub fn should_press(crowd: Crowd, wanted: Int) -> Bool {
+pub fn should_press(crowd: Crowd, wanted: Int = usual_waves) -> Bool {
   // It never bores the crowd.
   claim if result {
     feeding.feed_on_offer(crowd) is not none or idle_row(crowd) < 2

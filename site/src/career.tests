@@ -66,7 +66,7 @@ test "there's one run at a time, and a tie of one that was given up counts for n
 fn ending_on(laps: Int, tie: Tie) -> Game {
   var game = Game(tie.venue, cup: tie.cup)
   while not game.is_over() {
-    is_pressed = autopilot.should_press(game.crowd, 3)
+    is_pressed = autopilot.should_press(game.crowd)
     if is_pressed and game.laps() >= laps - 8 {
       for delay in [5000, 100, 5] {
         stopped = played(game, [game.crowd.now + delay])

@@ -155,7 +155,7 @@ test "winning the last tie wins the cup, whose result fits a small phone and who
   set_time_limit(300s)
   var rehearsal = Game(:glacier_bowl, cup: 1), presses = List<Int>()
   while not rehearsal.is_over() {
-    if autopilot.should_press(rehearsal.crowd, 3) { presses.push(rehearsal.crowd.now) }
+    if autopilot.should_press(rehearsal.crowd) { presses.push(rehearsal.crowd.now) }
     rehearsal.step(presses.has(rehearsal.crowd.now))
   }
 

@@ -5,7 +5,7 @@ import ./seats { captain }
 
 test "every stadium's three stars can be won" {
   venue = each(Venue.all)
-  expect venue.stars(played_by(Game(venue), crowd => autopilot.should_press(crowd, 3)).laps()) == 3
+  expect venue.stars(played_by(Game(venue), crowd => autopilot.should_press(crowd)).laps()) == 3
 }
 
 test "no stadium makes a lap by itself" {

@@ -60,7 +60,7 @@ pub fn rises_after_press(edit crowd: Crowd, is_done: fn(Crowd) -> Bool) -> List<
 
 // Plays well enough to keep waves going, and also presses at random, about once in `odds` ticks.
 pub fn presses_wildly(crowd: Crowd, edit rng: random.Rng, odds: Int) -> Bool {
-  rng.below(odds) == 0 or autopilot.should_press(crowd, 3)
+  rng.below(odds) == 0 or autopilot.should_press(crowd)
 }
 
 pub fn first_tie() -> Game { Game(:puddle_lane, cup: 1) }

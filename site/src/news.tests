@@ -21,7 +21,7 @@ test "every lap, cheer and snack break is reported once" {
   venue = each(Venue.all)
   var game = Game(venue), news = List<News>()
   while not game.is_over() {
-    news.append(step(edit game, autopilot.should_press(game.crowd, 4)))
+    news.append(step(edit game, autopilot.should_press(game.crowd, wanted: 4)))
   }
 
   expect news.count(item => item is :lap(_)) == game.laps()

@@ -38,7 +38,7 @@ var kickoff: Int? = none
 // This skips the first few seconds, so that there's a wave to see at once.
 fn demonstration(venue: Venue) -> Game {
   var shown = Game(venue)
-  for _ in 0..4 * ticks_per_second { shown.step(autopilot.should_press(shown.crowd, 3)) }
+  for _ in 0..4 * ticks_per_second { shown.step(autopilot.should_press(shown.crowd)) }
   shown
 }
 
@@ -123,7 +123,7 @@ task keep_time {
 fn tick() {
   match @phase {
     :menu => {
-      advance(autopilot.should_press(@game.crowd, 3))
+      advance(autopilot.should_press(@game.crowd))
       if @game.is_over() { show_menu(@game.venue) }
     }
     :playing => {
