@@ -4,7 +4,7 @@
 import ./advice
 import ./boredom
 import ./crowd { Crowd }
-import ./fairness { idle_row }
+import ./energy_spec { idle_row }
 import ./feeding
 
 // A stadium has room for this many waves, and every target rests on the number.

@@ -1,7 +1,6 @@
 // A stand that feeds no wave is idle, and too many of those in a row bore the crowd.
 import ./crowd { Crowd }
-import ./fairness { idle_row }
-import ./scoring { energy_left, has_dial }
+import ./energy_spec { energy_left, has_dial, idle_row }
 import ./seats { captain }
 import ./stadium { Stadium, ticks_per_second }
 import ./trail { WaveId }

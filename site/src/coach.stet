@@ -2,7 +2,7 @@
 import ./advice { Advice }
 import ./boredom
 import ./crowd { Crowd }
-import ./fairness { idle_row }
+import ./energy_spec { idle_row }
 import ./seats { first_fan_column }
 import ./trail { Heading }
 

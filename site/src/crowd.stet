@@ -1,11 +1,13 @@
 // The crowd, and the rule for when each person in it stands.
 import ./boredom
+import ./energy_spec { keeps_energy }
 import ./fairness {
   fans_acted_as_one, gaps_before, has_enough_neighbors, have_fans_just_stood, is_fair, is_fair_tick,
   is_linked, is_ready, is_up,
 }
 import ./feeding { Feed }
-import ./scoring { are_meetings_noted, furthest, has_met_by, keeps_energy, keeps_progress }
+import ./meeting_spec { are_meetings_noted, has_met_by }
+import ./scoring { furthest, keeps_progress }
 import ./seats { Column, Seat, can_see, captain, column_count, reach, row_count, seat_count }
 import ./stadium { Span, Stadium, Tick, standing_time }
 import ./trail { Origin, Trail, WaveId }

@@ -1,10 +1,14 @@
-// What has to be true whenever someone stands up. The crowd's code is proved against this.
+// What one tick may do to the crowd, which is proved against this. The rules for standing up are
+// here, and those for the score, meetings and energy come from files of their own.
 import ./chain { Link }
 import ./crowd { Crowd }
-import ./feeding { feed_on_offer }
-import ./scoring { are_meetings_real, energy_left, has_dial, has_met, has_met_by, keeps_progress }
+import ./energy_spec {
+  counts_idle_stands, gains_nothing_once_met, has_right_energy, loses_only_to_boredom,
+}
+import ./meeting_spec { are_meetings_real, has_met_by }
+import ./scoring { keeps_progress }
 import ./seats { Column, Seat, can_see, captain, row_count }
-import ./stadium { Span, standing_time, ticks_per_second }
+import ./stadium { Span, standing_time }
 import ./trail { Trail, WaveId }
 
 // One tick of a match. Every layer from the crowd up to the page's own step is held to this.
@@ -15,18 +19,8 @@ pub spec fn is_fair_tick(before: Crowd, after: Crowd, is_pressed: Bool) -> Bool 
     and are_meetings_real(before.waves, after.waves, after.now, after.stadium.has_tunnel)
     and counts_idle_stands(before, after)
     and every id: WaveId { has_right_energy(id, before, after) }
-    // A wave loses energy only as time passes, or to a third or later idle stand in a row.
-    and every id: WaveId {
-      if has_lost_energy(id, before, after) {
-        have_fans_just_stood(after) and after.idle_stands >= 3
-      }
-    }
-    // Nothing feeds a wave that has met another.
-    and every id: WaveId {
-      if has_met(before.waves, id) {
-        energy_left(after.waves, id, after.now) <= energy_left(before.waves, id, after.now)
-      }
-    }
+    and every id: WaveId { loses_only_to_boredom(id, before, after) }
+    and every id: WaveId { gains_nothing_once_met(id, before, after) }
     // Nobody stands unless they're rested and prompted.
     and every seat: Seat {
       identical(after.trail_of(seat), before.trail_of(seat))
@@ -42,37 +36,6 @@ pub spec fn is_fair_tick(before: Crowd, after: Crowd, is_pressed: Bool) -> Bool 
 
 pub spec fn have_fans_just_stood(crowd: Crowd) -> Bool {
   crowd.trail_of(captain).rose_at == crowd.now
-}
-
-// The row of idle stands is over once five seconds have gone by since the last stand of any kind.
-pub spec fn idle_row(crowd: Crowd) -> Int {
-  last_pressed_at = crowd.trail_of(captain).rose_at - 1
-  if crowd.now >= last_pressed_at + 5 * ticks_per_second { 0 } else { crowd.idle_stands }
-}
-
-// Only a stand changes the row. A feed ends it, and any other stand adds to it.
-spec fn counts_idle_stands(before: Crowd, after: Crowd) -> Bool {
-  if not have_fans_just_stood(after) { return after.idle_stands == before.idle_stands }
-  after.idle_stands == if feed_on_offer(before) is none { idle_row(before) + 1 } else { 0 }
-}
-
-// A feed takes nothing away, and boring the crowd takes a quarter of a full load from each wave
-// that was running. Otherwise only time tells on a wave.
-spec fn has_right_energy(id: WaveId, before: Crowd, after: Crowd) -> Bool {
-  (untouched, left) =
-    (energy_left(before.waves, id, after.now), energy_left(after.waves, id, after.now))
-  if not have_fans_just_stood(after) { return left == untouched }
-  if feed_on_offer(before)?.wave == id { return left >= untouched }
-  if after.idle_stands >= 3 and has_dial(before.waves, id, before.now) {
-    left == max(untouched - before.stadium.stamina / 4, 0)
-  } else {
-    left == untouched
-  }
-}
-
-// It has lost more than the passing of time accounts for.
-pub spec fn has_lost_energy(id: WaveId, before: Crowd, after: Crowd) -> Bool {
-  energy_left(after.waves, id, after.now) < energy_left(before.waves, id, after.now)
 }
 
 // All twelve have just got up if `did_rise`, and otherwise none of them has.

@@ -1,6 +1,6 @@
 // Standing as a wave passes gives it fresh energy, and better timing gives it more.
 import ./crowd { Crowd }
-import ./scoring { has_met }
+import ./meeting_spec { has_met }
 import ./seats { Seat, captain }
 import ./stadium { standing_time }
 import ./trail { WaveId }

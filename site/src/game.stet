@@ -4,7 +4,8 @@ import ./button { Button }
 import ./crowd { Crowd }
 import ./cups { Cup, Tie }
 import ./game_spec { has_had_final_whistle, is_played_fairly, stepped }
-import ./scoring { has_met, laps_run }
+import ./meeting_spec { has_met }
+import ./scoring { laps_run }
 import ./stadium { Team, ticks_per_second }
 import ./targets
 import ./venues { Venue, match_minutes }

@@ -1,9 +1,10 @@
 // When the whistle goes, and what one tick of a match may do. The game is proved against this.
 import ./button_spec { is_fluster_fair, is_hammering_noted, is_press_kept }
 import ./crowd { Crowd }
+import ./energy_spec { has_dial }
 import ./fairness { fans_acted_as_one, is_fair_tick }
 import ./game { Game }
-import ./scoring { has_dial, laps_run }
+import ./scoring { laps_run }
 import ./stadium { ticks_per_second }
 import ./trail { WaveId }
 

@@ -3,7 +3,8 @@ import ./advice { Advice }
 import ./boredom
 import ./button_spec { is_press_wasted }
 import ./crowd { Crowd }
-import ./fairness { has_lost_energy, have_fans_just_stood }
+import ./energy_spec { has_lost_energy }
+import ./fairness { have_fans_just_stood }
 import ./game { Game }
 import ./game_spec { has_had_final_whistle, is_played_fairly }
 import ./seats { Column }

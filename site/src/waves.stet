@@ -1,8 +1,9 @@
 // The record of how far each wave has got, from which the score comes.
-import ./scoring {
-  are_face_to_face, are_head_on, are_meetings_noted, are_meetings_real, furthest, has_dial,
-  has_met_by, keeps_energy, keeps_progress, laps_run, runs_out_at,
+import ./energy_spec { has_dial, keeps_energy, runs_out_at }
+import ./meeting_spec {
+  are_face_to_face, are_head_on, are_meetings_noted, are_meetings_real, has_met_by,
 }
+import ./scoring { furthest, keeps_progress, laps_run }
 import ./seats { Column, column_count, first_fan_column, last_fan_column, reach, section_width }
 import ./stadium { standing_time }
 import ./trail { Heading, Trail, WaveId }
