@@ -1,4 +1,5 @@
-// The parts of the stadium that never move, with the whole crowd seated. It's painted once a match.
+// The parts of the stadium that never move, with the whole crowd seated. It's painted again only
+// when the stadium changes, or the size of the picture does.
 import browser
 import math { tau }
 import ./bowl { Bowl, middle }

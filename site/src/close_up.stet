@@ -4,6 +4,7 @@ import math
 import ./crowd { Crowd }
 import ./effects
 import ./figure { Figure, Headwear }
+import ./forecasts { forecast_time }
 import ./game { Game }
 import ./looks { Look }
 import ./paint { Pen, Point }
@@ -12,7 +13,6 @@ import ./session
 import ./sprites { Sprites }
 import ./stadium { Span, fan_columns, standing_time, ticks_per_second }
 import ./stands
-import ./warnings { warning_time }
 
 // The picture is scaled to show at least this much. Its origin is at the bottom, below the fans.
 const least_width = 560.0
@@ -89,7 +89,7 @@ fn draw(pen: Pen, edit figures: Sprites, frame: Frame, game: Game, blend: F64) {
   draw_board(pen, frame.first, frame.end, game.crowd)
   for cheer in game.crowd.stadium.cheers {
     ticks_to_go = F64(cheer.tick - game.crowd.now) - blend
-    if cheer.cause == :drums and 0.0 < ticks_to_go <= F64(warning_time) {
+    if cheer.cause == :drums and 0.0 < ticks_to_go <= F64(forecast_time) {
       draw_beat(pen, middle_of(cheer.span), ticks_to_go)
     }
   }

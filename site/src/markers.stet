@@ -5,19 +5,19 @@ import math { pi, tau }
 import ./bowl { Bowl }
 import ./crowd { Crowd }
 import ./feeding { flagging_energy }
+import ./forecasts
 import ./game { Game }
 import ./looks
 import ./paint { Pen, Point }
 import ./seats { column_count, first_fan_row, last_fan_row }
 import ./stadium { fan_columns }
 import ./trail { Trail }
-import ./warnings
 
 // `pixel` is the size of a pixel of the page, in the picture's units.
 pub fn draw(pen: Pen, bowl: Bowl, game: Game, pixel: F64) {
   now = game.crowd.now
-  coming = warnings.due(game.crowd.stadium, game.venue.snack, now)
-  for warning in coming { warnings.draw_outline(pen, bowl, warning, pixel) }
+  coming = forecasts.due(game.crowd.stadium, game.venue.snack, now)
+  for forecast in coming { forecasts.draw_outline(pen, bowl, forecast, pixel) }
 
   block = bowl.patch(
     fan_columns.first,
@@ -37,7 +37,7 @@ pub fn draw(pen: Pen, bowl: Bowl, game: Game, pixel: F64) {
         "{game.venue.snack}!",
         bowl.at(snack.span.middle(), 7.0),
         22.0,
-        warnings.snack_color,
+        forecasts.snack_color,
       )
     }
   }
@@ -48,7 +48,7 @@ pub fn draw(pen: Pen, bowl: Bowl, game: Game, pixel: F64) {
     draw_progress(pen, bowl, lead, game.crowd.energy(lead.wave()), lane)
   }
 
-  warnings.draw_signs(pen, bowl, coming, pixel)
+  forecasts.draw_signs(pen, bowl, coming, pixel)
   for lead in leads {
     draw_dial(pen, bowl, lead.seat.column, game.crowd.energy(lead.wave()), pixel)
   }

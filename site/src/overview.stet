@@ -3,11 +3,11 @@ import browser
 import ./backdrop
 import ./bowl { Bowl }
 import ./effects
+import ./footballers
 import ./game { Game }
 import ./looks
 import ./markers
 import ./paint { Pen }
-import ./players
 import ./session
 import ./stands
 import ./venues { Venue }
@@ -62,7 +62,7 @@ fn prepare(game: Game, scale: F64) -> Scenery {
 fn draw(pen: Pen, plan: Bowl, game: Game, blend: F64, pixel: F64) {
   look = looks.of(game.venue)
   time = F64(game.crowd.now) + blend
-  players.draw(pen, look, game.crowd.stadium.cheers, time)
+  footballers.draw(pen, look, game.crowd.stadium.cheers, time)
   stands.draw(pen, plan, look, game.crowd, blend)
   if game.venue == :glacier_bowl { effects.draw_snow(pen, time) }
   markers.draw(pen, plan, game, pixel)

@@ -57,7 +57,7 @@ pub data Stadium {
   stamina: Stamina = 800,
   // These people need a longer rest than anyone else, so they're the ones to launch a wave beside.
   old_timers: Span? = none,
-  // The fans sit on a balcony over the players' tunnel, which no wave can cross without them.
+  // The fans sit on a balcony over the teams' tunnel, which no wave can cross without them.
   has_tunnel: Bool = false,
   cheers: List<Cheer> = [],
   snack_breaks: List<SnackBreak> = [],

@@ -3,7 +3,7 @@ import ./stadium { sections }
 import ./venues { Venue }
 
 fn outlined(venue: Venue, now: Int) -> List<(Text, Span)> {
-  due(venue.stadium(), venue.snack, now).map(warning => (warning.name, warning.span))
+  due(venue.stadium(), venue.snack, now).map(forecast => (forecast.name, forecast.span))
 }
 
 test "a goal's section is outlined for the three seconds before it" {
@@ -39,7 +39,7 @@ test "two signs never cover each other or leave the picture, wherever their stan
   for snack_column in 36..163 by 9 {
     for cheer_column in 0..181 by 9 {
       both = [("Fish and chips", snack_column, 36), ("Near miss", cheer_column, 18)].map(
-        ((name, first, width)) => Warning {
+        ((name, first, width)) => Forecast {
           name,
           span: Span { first, width },
           ticks_to_go: 81,

@@ -1,5 +1,5 @@
-// The match on the pitch. It's only a picture, worked out from the time, but it's in step with the
-// cheers, so an attack on a goal is a warning.
+// Draws the footballers and the ball. It's only a picture, worked out from the time, but it's in
+// step with the cheers, so an attack shows that a goal or a near miss is coming.
 import ./backdrop { pitch_breadth, pitch_length }
 import ./bowl { middle }
 import ./looks { Look }
@@ -19,14 +19,14 @@ pub fn draw(pen: Pen, look: Look, cheers: [Cheer], time: F64) {
   for team in Team.all {
     side = -attack_direction(team)
     shirt = if team == :home { look.home } else { look.away }
-    draw_player(
+    draw_footballer(
       pen,
       middle.moved(side * pitch_length * 0.48, (ball.y - middle.y) * 0.14),
       "#20242e",
     )
     for number, (along, across) in formation {
       post = middle.moved(side * along * pitch_length * 0.4, across * pitch_breadth / 2.0)
-      draw_player(pen, chasing(post, ball, time / 50.0 + F64(number) * 2.3 + side), shirt)
+      draw_footballer(pen, chasing(post, ball, time / 50.0 + F64(number) * 2.3 + side), shirt)
     }
   }
 
@@ -66,14 +66,14 @@ fn pull_of_shot(since: F64) -> F64 {
   }
 }
 
-// Players drift with the play, and close in when the ball is near.
+// Footballers drift with the play, and close in when the ball is near.
 fn chasing(post: Point, ball: Point, phase: F64) -> Point {
   drifted = post.moved((ball.x - middle.x) * 0.32 + 12.0 * phase.sin(), 10.0 * (phase * 1.3).cos())
   distance = (ball.x - drifted.x).hypot(ball.y - drifted.y)
   drifted.toward(ball, 0.1 + 0.65 * max(1.0 - distance / 130.0, 0.0))
 }
 
-fn draw_player(pen: Pen, foot: Point, shirt: Str) {
+fn draw_footballer(pen: Pen, foot: Point, shirt: Str) {
   paint.block(pen, foot.moved(2.0, 2.5), 11.0, 4.0, "rgb(0 0 0 / 0.28)")
   paint.block(pen, foot, 8.0, 10.0, shirt)
   paint.disc(pen, foot.moved(0.0, -12.0), 3.0, "#e0ad85")
