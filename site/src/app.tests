@@ -21,6 +21,27 @@ test "the button and the tips talk a newcomer through a first lap" {
   expect tab.has_text(css(".tip"), "room for another wave")
 }
 
+test "the first match goes as README.md shows it" {
+  set_time_limit(240s)
+  tab = playing.open_menu()
+  tab.press("enter")
+  wait(500ms)
+  tab.press("space")
+  wait_for_cue(tab, "Launch →")
+  wait(300ms)
+  tab.press("space")
+  wait(200ms)
+  expect text_of(tab, "#said") == "Launched!"
+  for (time, laps) in [(7s, "0"), (2s, "1"), (6s, "1"), (2s, "2")] {
+    wait(time)
+    expect text_of(tab, "#laps") == laps
+  }
+
+  wait(72s)
+  expect text_of(tab, "dialog h2") == "Full time at Puddle Lane"
+  expect text_of(tab, "#result") == "2 laps"
+}
+
 test "Space, Enter and a tap on the crowd all work as the button" {
   set_time_limit(120s)
   tab = start()
