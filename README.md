@@ -123,8 +123,8 @@ seats.
 
 ### Waves and laps
 
-- A stand sends a ripple each way, unless tired people stop one. A ripple that has gone eight
-  columns is shown as a wave, with a *dial* for its energy.
+- A stand that joins no wave sends a ripple each way, unless tired people stop one. A ripple that
+  has gone eight columns is shown as a wave, with a *dial* for its energy.
 - **A lap is one connected wave that has passed every section in order, counted from wherever it
   began. Behind each lap is one chain of people, which the button or the match started. Each person
   in it got up while the one before was standing within two seats of them, or of their block if
